@@ -1,0 +1,15 @@
+# Notes
+
+## Open questions about the spec
+- **What is the median of an even number of times?** We take the later of the two in the middle, as Bitcoin does, so an event is rejected if any usual reading would reject it.
+- **What stops an event that's dated far in the future?** The spec's median only limits backdating. We also have the caller pass the latest time that it will believe. That decides whether an event is accepted yet, and never changes a difficulty.
+- **How large can a difficulty be?** We take 1 to 2^63 - 1. A ledger with more work than that for each event has to count it in larger units.
+
+## Rules that must always hold
+1. The same history always gives exactly the same difficulty, whether it's processed at once or resumed from a summary.
+2. No step exceeds the allowed ratio, up or down.
+3. An event dated at or before the median of its recent predecessors is rejected.
+4. Verifying a history names its first wrong entry, and never refuses a history that has none.
+5. Events keep the target pace however many people take part, and the difficulty never gets stuck.
+6. False timestamps buy little: backdating an event never makes the next one easier, and no stretch of time is counted twice.
+7. No history or summary, however hostile, crashes the program that checks it.

@@ -1,0 +1,3 @@
+# retarget
+
+A Stet package that adjusts a whole-number difficulty, so that randomly timed events keep a target pace.
