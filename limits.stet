@@ -1,0 +1,59 @@
+// How far a difficulty may move, whichever method proposes the move.
+
+// The effort that one event takes on average. Twice the difficulty makes events half as frequent.
+pub type Difficulty = Int where it >= 1
+
+pub type Positive = Int where it >= 1
+
+// A ratio above 1, such as 5 to 4.
+pub data Ratio { numerator: Positive, denominator: Positive = 1 }
+  where numerator > denominator, "must be more than 1"
+
+// Of two difficulties in a row, the larger is at most `max_step` times the smaller.
+//
+// `lowest` has to be large enough for a step to reach the next whole number. With a ratio of 5 to
+// 4, a difficulty of 3 could never rise again, so `lowest` must be at least 4.
+pub data Limits {
+  max_step: Ratio = Ratio { numerator: 2 },
+  lowest: Difficulty = 1,
+  highest: Difficulty = Int.max_value(),
+}
+  where lowest <= highest, "lowest can't be above highest",
+    max_step.can_raise(lowest), "lowest must be large enough for max_step to raise it by 1"
+
+fn Ratio.can_raise(self, difficulty: Difficulty) -> Bool {
+  i128(difficulty) * (@numerator - @denominator) >= @denominator
+}
+
+pub spec fn Ratio.allows(self, from: Int, to: Int) -> Bool {
+  to * @denominator <= from * @numerator and from * @denominator <= to * @numerator
+}
+
+pub fn Limits.contains(self, difficulty: Int) -> Bool { @lowest <= difficulty <= @highest }
+
+// Returns the difficulty nearest to `wanted` that may follow `previous`.
+pub fn Limits.step(self, previous: Difficulty, wanted: i128) -> Difficulty {
+  require @contains(previous)
+
+  claim @max_step.allows(previous, result) and @lowest <= result <= @highest
+
+  // It goes as far as it may toward what's wanted, and no further.
+  claim min(previous, wanted) <= result <= max(previous, wanted)
+  claim if result < wanted {
+    result == @highest or not @max_step.allows(previous, result + 1)
+  }
+
+  claim if result > wanted {
+    result == @lowest or not @max_step.allows(previous, result - 1)
+  }
+
+  // Rounding to a whole number never leaves it stuck.
+  claim if wanted > previous and previous < @highest { result > previous }
+  claim if wanted < previous and previous > @lowest { result < previous }
+
+  // Both are rounded toward `previous`, so that rounding can't exceed the ratio.
+  Ratio { numerator, denominator } = @max_step
+  hardest = i128(previous) * numerator / denominator
+  easiest = (i128(previous) * denominator + numerator - 1) / numerator
+  Int(wanted.clamp(max(easiest, @lowest), min(hardest, @highest)))
+}
