@@ -1,0 +1,55 @@
+// The rule against backdating: an event has to be later than the median of its recent predecessors.
+// One liar can't move a median, so honest events whose clocks disagree may still be out of order.
+
+// Whether `time` is later than more than half of `recent`. The first event has none to follow.
+pub spec fn follows_most(recent: [Int], time: Int) -> Bool {
+  recent.size == 0 or 2 * recent.count(earlier => earlier < time) > recent.size
+}
+
+// Returns the middle time, or the later of the two in the middle.
+pub fn of(recent: [Int]) -> Int? {
+  claim (result is none) == recent.is_empty()
+  claim if result is some(median) {
+    every time: Int { follows_most(recent, time) == (time > median) }
+  }
+
+  in_order = recent.sorted()
+  prove every time: Int {
+    recent.size == 0 or follows_most(recent, time) == (time > in_order[recent.size / 2])
+  } by {
+    middle_splits(recent, in_order, time)
+  }
+
+  in_order.get(recent.size / 2)
+}
+
+// Returns the median if `time` is at or before it.
+pub fn not_passed_by(recent: [Int], time: Int) -> Int? {
+  claim (result is none) == follows_most(recent, time)
+
+  // Counting is cheaper than sorting, and settles it for every event that's accepted.
+  if recent.count(earlier => earlier < time) > recent.size / 2 { none } else { of(recent) }
+}
+
+proof fn middle_splits(recent: [Int], in_order: [Int], time: Int) {
+  require is_permutation(in_order, recent)
+  require every j in 0..in_order.size {
+    every i in 0..j { in_order[i] <= in_order[j] }
+  }
+
+  claim recent.size == 0 or follows_most(recent, time) == (time > in_order[recent.size / 2])
+
+  permutation_size(in_order, recent)
+  if recent.size > 0 {
+    middle = recent.size / 2
+    cut = if time > in_order[middle] { middle + 1 } else { middle }
+    prove recent.count(earlier => earlier < time) == in_order.count(earlier => earlier < time)
+    prove in_order == in_order[..cut] + in_order[cut..]
+    count_join(in_order[..cut], in_order[cut..], earlier => earlier < time)
+    if time > in_order[middle] {
+      prove in_order[..cut].count(earlier => earlier < time) == cut
+    } else {
+      prove in_order[cut..].count(earlier => earlier < time) == 0
+    }
+  }
+}
