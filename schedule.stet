@@ -1,0 +1,67 @@
+// Steers toward an absolute schedule. The difficulty doubles for each half-life that the events are
+// ahead of it, and halves for each that they're behind. It's always worked out from the initial
+// difficulty, so neither rounding nor an old false timestamp builds up.
+import ./limits { Difficulty, Positive }
+
+part lemmas/schedule
+
+// Exponents and powers are fixed-point numbers, in which this stands for 1.
+const one = 1 << fraction_bits
+const fraction_bits = 16
+
+// Returns `initial * 2^(lead / half_life)`, to the nearest whole number that the fixed point gives.
+// `lead` is how far the events are ahead of the schedule.
+pub fn wanted(initial: Difficulty, lead: i128, half_life: Positive) -> i128 {
+  claim if lead == 0 { result == initial }
+
+  scaled(initial, exponent_of(lead, half_life))
+}
+
+// 64 halvings take any difficulty below 1, and 63 doublings take it above the largest, so a wider
+// range would change no answer.
+type Exponent = Int where -64 * one <= it <= 63 * one
+
+fn exponent_of(lead: i128, half_life: Positive) -> Exponent {
+  near_lead = lead.clamp(-64 * i128(half_life), 63 * i128(half_life))
+  Int((near_lead * one).floor_div(half_life))
+}
+
+fn scaled(difficulty: Difficulty, exponent: Exponent) -> i128 {
+  doubled(i128(difficulty) * two_to_the(exponent.floor_mod(one)), exponent.floor_div(one))
+}
+
+// Doubles a fixed-point number, or halves it if `times` is negative, and rounds it to a whole one.
+fn doubled(fixed: i128, times: Int) -> i128 {
+  require 0 <= fixed < 1 << 80, -64 <= times <= 63
+
+  shift = times - fraction_bits
+  if shift >= 0 { fixed << shift } else { (fixed + (i128(1) << (-shift - 1))) >> -shift }
+}
+
+// The cubic of Bitcoin Cash's aserti3-2d, which is within 0.013% of the true power. Everyone who
+// shares a history has to use exactly these numbers.
+fn two_to_the(fraction: Int) -> Int {
+  require 0 <= fraction < one
+
+  claim one <= result < 2 * one
+
+  x = i128(fraction)
+  cubic = 195_766_423_245_049 * x + 971_821_376 * x * x + 5127 * x * x * x
+  one + Int((cubic + (1 << 47)) >> 48)
+}
+
+// An earlier timestamp means a greater lead, so backdating can't lower the difficulty.
+pub proof fn more_lead_is_no_easier(
+  initial: Difficulty,
+  less: i128,
+  more: i128,
+  half_life: Positive,
+) {
+  require less <= more
+
+  claim wanted(initial, less, half_life) <= wanted(initial, more, half_life)
+
+  prove exponent_of(less, half_life) <= exponent_of(more, half_life)
+
+  scaled_rises(initial, exponent_of(less, half_life), exponent_of(more, half_life))
+}
