@@ -1,0 +1,61 @@
+// Why the running sums are the sums of the samples, and fit their type.
+part of window
+
+proof fn sums_with_newest(samples: [Sample], newest: Sample) {
+  claim adds(difficulties(samples + [newest]), difficulties(samples), newest.difficulty)
+  claim adds(gaps(samples + [newest]), gaps(samples), newest.gap)
+
+  prove difficulties(samples + [newest]) == difficulties(samples) + [Int(newest.difficulty)]
+  prove gaps(samples + [newest]) == gaps(samples) + [Int(newest.gap)]
+}
+
+spec fn adds(values: [Int], rest: [Int], newest: Int) -> Bool {
+  values.sum() == rest.sum() + newest
+    and weighted_sum(values) == weighted_sum(rest) + (rest.size + 1) * newest
+}
+
+proof fn sums_without_oldest(oldest: Sample, rest: [Sample]) {
+  claim drops(difficulties([oldest] + rest), oldest.difficulty, difficulties(rest))
+  claim drops(gaps([oldest] + rest), oldest.gap, gaps(rest))
+
+  prove difficulties([oldest] + rest) == [Int(oldest.difficulty)] + difficulties(rest)
+  prove gaps([oldest] + rest) == [Int(oldest.gap)] + gaps(rest)
+
+  weights_fall(oldest.difficulty, difficulties(rest))
+  weights_fall(oldest.gap, gaps(rest))
+}
+
+spec fn drops(values: [Int], oldest: Int, rest: [Int]) -> Bool {
+  rest.sum() == values.sum() - oldest and weighted_sum(rest) == weighted_sum(values) - values.sum()
+}
+
+proof fn weights_fall(oldest: Int, rest: [Int]) {
+  claim drops([oldest] + rest, oldest, rest)
+
+  if rest.size > 0 {
+    prove ([oldest] + rest)[..rest.size] == [oldest] + rest[..rest.size - 1]
+    weights_fall(oldest, rest[..rest.size - 1])
+  }
+}
+
+proof fn sums_fit(samples: [Sample]) {
+  require samples.size <= largest_size
+
+  claim fits(difficulties(samples)) and fits(gaps(samples))
+
+  values_fit(difficulties(samples))
+  values_fit(gaps(samples))
+}
+
+spec fn fits(values: [Int]) -> Bool {
+  0 <= values.sum() <= values.size * (1 << 64)
+    and 0 <= weighted_sum(values) <= values.size * (largest_size << 64)
+}
+
+proof fn values_fit(values: [Int]) {
+  require values.size <= largest_size, every value in values { 0 <= value < 1 << 64 }
+
+  claim fits(values)
+
+  if values.size > 0 { values_fit(values[..values.size - 1]) }
+}
