@@ -1,13 +1,108 @@
 // Adjusts a whole-number difficulty, so that randomly timed events keep a target pace.
+//
+// It uses only integer arithmetic and never reads a clock, so everyone gets the same answers.
 
 pub module
 
 must not panic
 
 import ./limits
-
-pub type Positive = limits.Positive
+import ./median
+import ./terms
+import ./schedule
+import ./window { Sample, Window }
 
 pub type Difficulty = limits.Difficulty
 pub type Limits = limits.Limits
+pub type Positive = limits.Positive
 pub type Ratio = limits.Ratio
+pub type Event = terms.Event
+pub type Method = terms.Method
+pub type Reason = terms.Reason
+pub type Rejected = terms.Rejected
+pub type Rules = terms.Rules
+pub type WindowSize = window.WindowSize
+
+pub type Count = Int where it >= 0
+
+// Follows a history as it grows. It keeps only the recent events, and a copy can follow a fork.
+pub type Tracker {
+  pub readonly rules: Rules,
+  pub readonly count: Count,
+  pub readonly next_difficulty: Difficulty,
+  // The latest time that any event has claimed. Both methods measure by this, which never goes
+  // back, so that dating events back and forth can't make the same time pass twice.
+  latest_time: Int,
+  recent_times: List<Int>,
+  window: Window,  // This stays empty under a schedule.
+}
+  claim @rules.limits.contains(@next_difficulty)
+  claim @recent_times.size == min(@count, @rules.median_span)
+  claim @window.samples.size == min(@count, @rules.method.samples_kept())
+
+pub fn Tracker.new(rules: Rules) -> Tracker {
+  Tracker {
+    rules,
+    count: 0,
+    next_difficulty: rules.initial,
+    latest_time: rules.start,
+    recent_times: [],
+    window: Window.new(),
+  }
+}
+
+// Returns the event to record for something that happens at `now`. It's dated just after the median
+// if `now` isn't, as happens when other clocks run fast or many events come at once.
+pub fn Tracker.next_event(self, now: Int) -> Event fails Rejected {
+  claim if succeeds {
+    median.follows_most(@recent_times, result.time) and result.difficulty == @next_difficulty
+  }
+
+  claim if median.follows_most(@recent_times, now) { succeeds and result.time == now }
+
+  difficulty = @next_difficulty
+  middle = median.not_passed_by(@recent_times, now) else return Event { time: now, difficulty }
+  time = middle.checked_add(1) else fail Rejected { index: @count, reason: :too_early(middle) }
+  Event { time, difficulty }
+}
+
+// Checks an event and adds it to the history. One that's rejected changes nothing.
+//
+// `not_after` is the latest time that you believe: your own clock, plus a few intervals for clocks
+// that disagree. Nothing else stops a liar from lowering the difficulty by a date far ahead.
+pub fn Tracker.add(edit self, event: Event, not_after: Int) fails Rejected {
+  claim if fails { identical(self, old self) }
+  claim if not median.follows_most(old @recent_times, event.time) { fails }
+  claim if succeeds {
+    @rules.limits.max_step.allows(old @next_difficulty, @next_difficulty)
+  }
+
+  if @objection(event, not_after) is some(reason) { fail Rejected { index: @count, reason } }
+
+  gap = u64(max(i128(event.time) - @latest_time, 0))
+  @latest_time = max(@latest_time, event.time)
+  @count += 1
+  if @recent_times.size == @rules.median_span { _ = @recent_times.remove(0) }
+  @recent_times.push(event.time)
+
+  wanted: i128 = match @rules.method {
+    :window(size) => {
+      @window.slide(Sample { difficulty: @next_difficulty, gap }, size)
+      @window.wanted(@rules.interval)
+    }
+    :schedule(half_life) => {
+      due = i128(@count) * @rules.interval + @rules.start
+      schedule.wanted(@rules.initial, due - @latest_time, half_life)
+    }
+  }
+
+  @next_difficulty = @rules.limits.step(@next_difficulty, wanted)
+}
+
+fn Tracker.objection(self, event: Event, not_after: Int) -> Reason? {
+  if @count == Int.max_value() { return :history_full }
+  if median.not_passed_by(@recent_times, event.time) is some(middle) { return :too_early(middle) }
+  if event.difficulty != @next_difficulty { return :wrong_difficulty(@next_difficulty) }
+  if event.time > not_after { return :in_future(not_after) }
+  none
+}

@@ -79,13 +79,13 @@ fn work_per_interval(work: i128, time: i128, interval: Positive) -> Int {
 
 type Sums { plain: i128 = 0, weighted: i128 = 0 }
 
-fn Sums.add(edit self, value: i128, weight: Int) {
+inline fn Sums.add(edit self, value: i128, weight: Int) {
   @plain += value
   @weighted += value * weight
 }
 
 // Every weight falls by one, which takes the oldest value's to zero.
-fn Sums.drop_oldest(edit self, value: i128) {
+inline fn Sums.drop_oldest(edit self, value: i128) {
   @weighted -= @plain
   @plain -= value
 }

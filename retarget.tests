@@ -1,0 +1,91 @@
+const by_window = Rules {
+  start: 0,
+  interval: 60,
+  initial: 1000,
+  method: :window(3),
+  median_span: 3,
+}
+
+const by_schedule = Rules { ..by_window, method: :schedule(600) }
+const any_time = Int.max_value()
+
+// Adds an event at each time, with the difficulty that it should have.
+fn tracker_after(rules: Rules, times: [Int]) -> Tracker {
+  var tracker = Tracker.new(rules)
+  for time in times {
+    tracker.add(Event { time, difficulty: tracker.next_difficulty }, any_time)
+  }
+
+  tracker
+}
+
+test "events exactly on pace leave the difficulty alone" {
+  rules = each(by_window, by_schedule)
+  times = [60, 120, 180, 240, 300]
+  expect tracker_after(rules, times[..each(0..=5)]).next_difficulty == 1000
+}
+
+test "fast events raise the difficulty, and slow ones lower it" {
+  expect tracker_after(by_window, [40]).next_difficulty == 1500
+  expect tracker_after(by_window, [80]).next_difficulty == 750
+  expect tracker_after(by_schedule, [30, 60]).next_difficulty == 1072  // 2^0.1
+  expect tracker_after(by_schedule, [360]).next_difficulty == 707      // 2^-0.5
+}
+
+test "a wild time moves the difficulty by no more than the ratio" {
+  expect tracker_after(each(by_window, by_schedule), [any_time]).next_difficulty == 500
+  expect tracker_after(by_window, [Int.min_value()]).next_difficulty == 2000
+}
+
+test "an event at or before the recent median is rejected" {
+  var tracker = tracker_after(each(by_window, by_schedule), [60, 120, 180, 240, 300])
+  expect tracker.add(
+    Event { time: each(Int.min_value(), 239, 240), difficulty: 1000 },
+    any_time,
+  ) fails Rejected { index: 5, reason: :too_early(240) }
+
+  tracker.add(Event { time: 241, difficulty: 1000 }, any_time)
+  expect tracker.count == 6
+}
+
+test "an event with any other difficulty is rejected, even if it's in the future too" {
+  var tracker = Tracker.new(by_window)
+  expect tracker.add(
+    Event { time: 60, difficulty: each(-1, 0, 999, 1001) },
+    each(59, 60),
+  ) fails Rejected { index: 0, reason: :wrong_difficulty(1000) }
+}
+
+test "an event in the future is accepted once its time has come" {
+  var tracker = Tracker.new(by_window)
+  event = Event { time: 60, difficulty: 1000 }
+  expect tracker.add(event, not_after: 59) fails Rejected { index: 0, reason: :in_future(59) }
+  tracker.add(event, not_after: 60)
+}
+
+test "going back in time and forward again doesn't count that time twice" {
+  rules = each(by_window, by_schedule)
+  expect tracker_after(rules, [60, 120, 180, 121, 240]).next_difficulty
+    == tracker_after(rules, [60, 120, 180, 180, 240]).next_difficulty
+}
+
+test "a slow clock's event is dated just after the median" {
+  tracker = tracker_after(by_window, [60, 120, 180])
+  expect tracker.next_event(now: 200) == Event { time: 200, difficulty: 1000 }
+  expect tracker.next_event(now: each(5, 120, 121)) == Event { time: 121, difficulty: 1000 }
+}
+
+test "no event can follow the end of time" {
+  expect tracker_after(by_window, [any_time]).next_event(now: 60) fails Rejected {
+    index: 1,
+    reason: :too_early(_),
+  }
+}
+
+test "a rejection says which event is wrong, and why" {
+  expect "{Rejected { index: 4, reason: :too_early(120) }}"
+    == "event 4 must be dated after 120, the recent median"
+  expect "{Rejected { index: 4, reason: :wrong_difficulty(9) }}" == "event 4 must have difficulty 9"
+  expect "{Rejected { index: 4, reason: :in_future(70) }}"
+    == "event 4 is dated in the future, after 70"
+}

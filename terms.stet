@@ -1,0 +1,50 @@
+// What everyone who shares a history has to agree on, and how an entry can be wrong.
+import ./limits { Difficulty, Limits, Positive }
+import ./window { WindowSize }
+
+// `window` follows the effort of the last `size` events, and forgets any time that was lost or
+// gained before them. `schedule` makes that time up, so that event n comes n intervals after the
+// start.
+pub type Method = window(size: WindowSize) | schedule(half_life: Positive)
+
+internal fn Method.samples_kept(self) -> Int {
+  match self {
+    :window(size) => size
+    :schedule(_) => 0
+  }
+}
+
+// Times can be in any one unit, such as seconds or a game's ticks.
+pub data Rules {
+  start: Int,           // When the wait for the first event began.
+  interval: Positive,   // The target time from one event to the next.
+  initial: Difficulty,  // The first event's difficulty.
+  method: Method,
+  limits: Limits = Limits {},
+  median_span: Positive = 11,  // How many of an event's predecessors count as recent.
+} where limits.contains(initial), "initial must be within the limits"
+
+// What an event claims. Either number may be false.
+pub data Event { time: Int, difficulty: Int }
+
+// `index` is the event's position in the whole history, from 0.
+pub data Rejected { index: Int, reason: Reason }
+
+// If several apply, the first is given. So an event that's `in_future` has nothing else wrong with
+// it, and can be offered again later.
+pub type Reason =
+  | history_full
+  | too_early(median: Int)
+  | wrong_difficulty(expected: Difficulty)
+  | in_future(not_after: Int)
+
+Rejected is Shown {
+  fn text(self) -> Text {
+    match @reason {
+      :history_full => "event {@index} is one more than a history can count"
+      :too_early(median) => "event {@index} must be dated after {median}, the recent median"
+      :wrong_difficulty(expected) => "event {@index} must have difficulty {expected}"
+      :in_future(not_after) => "event {@index} is dated in the future, after {not_after}"
+    }
+  }
+}
