@@ -25,6 +25,14 @@ pub type WindowSize = window.WindowSize
 
 pub type Count = Int where it >= 0
 
+// Checks a whole history, and fails with its first wrong entry. The tracker that it returns has the
+// next difficulty, and can carry on from there. `not_after` is as in `Tracker.add`.
+pub fn verify(rules: Rules, history: [Event], not_after: Int) -> Tracker fails Rejected {
+  var tracker = Tracker.new(rules)
+  tracker.add_all(history, not_after)
+  tracker
+}
+
 // Follows a history as it grows. It keeps only the recent events, and a copy can follow a fork.
 pub type Tracker {
   pub readonly rules: Rules,
@@ -97,6 +105,11 @@ pub fn Tracker.add(edit self, event: Event, not_after: Int) fails Rejected {
   }
 
   @next_difficulty = @rules.limits.step(@next_difficulty, wanted)
+}
+
+// Adds events in order, and fails at the first that's wrong. Those before it stay added.
+pub fn Tracker.add_all(edit self, events: [Event], not_after: Int) fails Rejected {
+  for event in events { @add(event, not_after) }
 }
 
 fn Tracker.objection(self, event: Event, not_after: Int) -> Reason? {

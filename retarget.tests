@@ -89,3 +89,29 @@ test "a rejection says which event is wrong, and why" {
   expect "{Rejected { index: 4, reason: :in_future(70) }}"
     == "event 4 is dated in the future, after 70"
 }
+
+fn on_pace(count: Size) -> List<Event> {
+  List.filled_by(count, i => Event { time: 60 * (i + 1), difficulty: 1000 })
+}
+
+test "an empty history has the initial difficulty" {
+  expect verify(each(by_window, by_schedule), [], not_after: 0).next_difficulty == 1000
+}
+
+test "verifying names the first of several wrong entries" {
+  var history = on_pace(10)
+  history[4].difficulty = 999
+  history[7].time = 0
+  expect verify(each(by_window, by_schedule), history, not_after: 540) fails Rejected {
+    index: 4,
+    reason: :wrong_difficulty(1000),
+  }
+}
+
+test "a batch is added up to its wrong entry, which is numbered within the whole history" {
+  var history = on_pace(10)
+  history[7].time = 0
+  var tracker = verify(by_window, history[..5], any_time)
+  expect tracker.add_all(history[5..], any_time) fails Rejected { index: 7, .. }
+  expect tracker == verify(by_window, history[..7], any_time)
+}

@@ -1,0 +1,69 @@
+// The package and the plain model are offered the same events, and have to agree on every answer.
+import random
+import retarget { Event, Limits, Ratio, Rejected, Rules, Tracker }
+import ./model
+
+// With no `false_difficulty`, the event has the right one.
+data Offer { time: Int, not_after: Int? = none, false_difficulty: Int? = none }
+
+fn expect_agreement(rules: Rules, offers: [Offer]) {
+  var tracker = Tracker.new(rules), history = List<Event>()
+  for offer in offers {
+    event = Event {
+      time: offer.time,
+      difficulty: offer.false_difficulty else tracker.next_difficulty,
+    }
+
+    not_after = offer.not_after else Int.max_value()
+    if model.objection(rules, history, event, not_after) is some(reason) {
+      expect rejection(edit tracker, event, not_after) == Rejected { index: history.size, reason }
+    } else {
+      tracker.add(event, not_after)
+      history.push(event)
+    }
+
+    expect tracker.next_difficulty == model.next_difficulty(rules, history)
+  }
+
+  at_once = retarget.verify(rules, history, not_after: Int.max_value())
+  expect at_once.next_difficulty == tracker.next_difficulty
+}
+
+fn rejection(edit tracker: Tracker, event: Event, not_after: Int) -> Rejected? {
+  tracker.add(event, not_after) catch rejected { return rejected }
+  none
+}
+
+test "they agree on any rules and any times" (rules: Rules, offers: List<Offer>) {
+  expect_agreement(rules, offers)
+  expect_agreement(rules, offers.sorted_by(offer => offer.time))  // More of these are accepted.
+}
+
+test "they agree at the ends of every range" {
+  most = Int.max_value()
+  rules = Rules {
+    start: each(Int.min_value(), 0, most),
+    interval: each(1, most),
+    initial: each(1, most),
+    method: each(:window(1), :window(2), :window(1 << 31), :schedule(1), :schedule(most)),
+    limits: Limits { max_step: Ratio { numerator: each(2, most) } },
+    median_span: each(1, most),
+  }
+
+  times = [Int.min_value(), -most, 1 - most, most, -1, 0, most - 1, most, most]
+  expect_agreement(rules, times.map(time => Offer { time }))
+}
+
+test "they agree on long histories with clocks that disagree" {
+  var rng = random.new(each(1, 2, 3))
+  rules = Rules {
+    start: 0,
+    interval: 60,
+    initial: each(5, 1_000_000_000),
+    method: each(:window(5), :window(45), :schedule(900)),
+    limits: Limits { max_step: Ratio { numerator: 5, denominator: 4 }, lowest: 4 },
+    median_span: each(4, 11),
+  }
+
+  expect_agreement(rules, List.filled_by(300, i => Offer { time: 55 * i + rng.below(600) - 300 }))
+}

@@ -1,0 +1,73 @@
+// A slow, plain version of the rules, which works each answer out from the whole history in big
+// integers. It shares only the package's types.
+import big { Integer }
+import retarget { Event, Reason, Rules }
+
+pub fn objection(rules: Rules, history: [Event], event: Event, not_after: Int) -> Reason? {
+  recent = history.last_items(rules.median_span).map(earlier => earlier.time).sorted()
+  if recent.get(recent.size / 2) is some(median) and event.time <= median {
+    return :too_early(median)
+  }
+
+  expected = next_difficulty(rules, history)
+  if event.difficulty != expected { return :wrong_difficulty(expected) }
+  if event.time > not_after { :in_future(not_after) } else { none }
+}
+
+pub fn next_difficulty(rules: Rules, history: [Event]) -> Int {
+  last = history.last() else return rules.initial
+  wanted = match rules.method {
+    :window(size) => by_window(rules, history, size)
+    :schedule(half_life) => by_schedule(rules, history, half_life)
+  }
+
+  step = rules.limits.max_step
+  most = divide(wide(last.difficulty).mul_int(step.numerator), wide(step.denominator), :floor)
+  least = divide(wide(last.difficulty).mul_int(step.denominator), wide(step.numerator), :ceiling)
+  wanted
+    .clamp(nearest_int(least), nearest_int(most))
+    .clamp(rules.limits.lowest, rules.limits.highest)
+}
+
+fn by_window(rules: Rules, history: [Event], size: Int) -> Int {
+  first = max(0, history.size - size)
+  var work = wide(0), time = wide(0)
+  for i in first..history.size {
+    gap = latest(rules, history[..i + 1]).sub(latest(rules, history[..i]))
+    work = work.add(wide(history[i].difficulty).mul_int(i - first + 1))
+    time = time.add(gap.mul_int(i - first + 1))
+  }
+
+  if time.is_zero() { return Int.max_value() }
+  nearest_int(divide(work.mul_int(rules.interval), time, :half_up))
+}
+
+fn by_schedule(rules: Rules, history: [Event], half_life: Int) -> Int {
+  lead = wide(rules.interval).mul_int(history.size).add_int(rules.start).sub(latest(rules, history))
+  exponent = nearest_int(divide(lead.mul_int(65_536), wide(half_life), :floor))
+  doublings = exponent.floor_div(65_536)
+  if doublings.abs() > 1000 {
+    return if doublings > 0 { Int.max_value() } else { 0 }
+  }
+
+  x = wide(exponent.floor_mod(65_536))
+  cubic = x.mul_int(5127).add_int(971_821_376).mul(x).add_int(195_766_423_245_049).mul(x)
+  product = cubic.add_int(1 << 47).shr(48).add_int(65_536).mul_int(rules.initial)
+  nearest_int(divide(product.shl(1000 + doublings), wide(65_536).shl(1000), :half_up))
+}
+
+fn latest(rules: Rules, history: [Event]) -> Integer {
+  var time = rules.start
+  for event in history { time = max(time, event.time) }
+  wide(time)
+}
+
+fn wide(number: Int) -> Integer { Integer.from_int(number) }
+
+fn nearest_int(number: Integer) -> Int {
+  number.to_int() else if number.negative { Int.min_value() } else { Int.max_value() }
+}
+
+fn divide(dividend: Integer, divisor: Integer, rounding: Round) -> Integer {
+  dividend.div_rounded(divisor, rounding) else panic("no divisor here is zero")
+}
