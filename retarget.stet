@@ -6,11 +6,15 @@ pub module
 
 must not panic
 
+import bytes { Bytes }
+import json { Json }
 import ./limits
 import ./median
 import ./terms
 import ./schedule
-import ./window { Sample, Window }
+import ./window { Window }
+
+part summary
 
 pub type Difficulty = limits.Difficulty
 pub type Limits = limits.Limits
@@ -21,6 +25,7 @@ pub type Method = terms.Method
 pub type Reason = terms.Reason
 pub type Rejected = terms.Rejected
 pub type Rules = terms.Rules
+pub type Sample = window.Sample
 pub type WindowSize = window.WindowSize
 
 pub type Count = Int where it >= 0
@@ -47,6 +52,7 @@ pub type Tracker {
   claim @rules.limits.contains(@next_difficulty)
   claim @recent_times.size == min(@count, @rules.median_span)
   claim @window.samples.size == min(@count, @rules.method.samples_kept())
+  claim @rules.start <= @latest_time and every time in @recent_times { time <= @latest_time }
 
 pub fn Tracker.new(rules: Rules) -> Tracker {
   Tracker {
@@ -55,7 +61,7 @@ pub fn Tracker.new(rules: Rules) -> Tracker {
     next_difficulty: rules.initial,
     latest_time: rules.start,
     recent_times: [],
-    window: Window.new(),
+    window: Window.of([]),
   }
 }
 

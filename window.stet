@@ -17,10 +17,19 @@ pub type Window { pub readonly samples: Deque<Sample>, work: Sums, time: Sums }
   claim @samples.size <= largest_size
   claim @work.are_of(difficulties(@samples.items())) and @time.are_of(gaps(@samples.items()))
 
-pub fn Window.new() -> Window {
-  claim result.samples.items() == []
+pub fn Window.of(samples: [Sample]) -> Window {
+  require samples.size <= largest_size
 
-  Window { samples: Deque(), work: Sums {}, time: Sums {} }
+  claim result.samples.items() == samples
+
+  var window = Window { samples: Deque(), work: Sums {}, time: Sums {} }
+  for at, sample in samples {
+    invariant window.samples.items() == samples[..at]
+
+    window.add(sample)
+  }
+
+  window
 }
 
 // Adds the newest sample, and drops the oldest if there were `size` already.

@@ -1,5 +1,5 @@
 fn window_of(samples: [(Difficulty, u64)], size: WindowSize) -> Window {
-  var window = Window.new()
+  var window = Window.of([])
   for (difficulty, gap) in samples { window.slide(Sample { difficulty, gap }, size) }
   window
 }

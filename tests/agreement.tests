@@ -22,11 +22,13 @@ fn expect_agreement(rules: Rules, offers: [Offer]) {
       history.push(event)
     }
 
+    // Resuming now and then must make no difference.
+    if history.size % 3 == 0 { tracker = Tracker.resume(rules, tracker.summary()) }
     expect tracker.next_difficulty == model.next_difficulty(rules, history)
   }
 
   at_once = retarget.verify(rules, history, not_after: Int.max_value())
-  expect at_once.next_difficulty == tracker.next_difficulty
+  expect at_once.summary() == tracker.summary()
 }
 
 fn rejection(edit tracker: Tracker, event: Event, not_after: Int) -> Rejected? {

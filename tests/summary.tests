@@ -1,0 +1,79 @@
+import bytes
+import json
+import retarget { Event, Limits, Rejected, Rules, Summary, Tracker }
+
+const rules = Rules {
+  start: 0,
+  interval: 60,
+  initial: 1000,
+  method: :window(2),
+  limits: Limits { highest: 5000 },
+  median_span: 3,
+}
+
+const saved_json = `{"rules":{"start":0,"interval":60,"initial":1000,"method":{"window":2},`
+  + `"limits":{"max_step":{"numerator":2,"denominator":1},"lowest":1,"highest":5000},`
+  + `"median_span":3},"count":4,"next_difficulty":1000,"latest_time":240,`
+  + `"recent_times":[120,180,240],`
+  + `"samples":[{"difficulty":1000,"gap":60},{"difficulty":1000,"gap":60}]}`
+
+fn saved() -> Summary {
+  history = [60, 120, 180, 240].map(time => Event { time, difficulty: 1000 })
+  retarget.verify(rules, history, not_after: 240).summary()
+}
+
+test "a summary reads back from JSON and from bytes" {
+  expect json.encode(saved()) == saved_json
+  expect json.decode<Summary>(saved_json) == saved()
+  expect bytes.try_decode<Summary>(bytes.encode(saved())) == saved()
+}
+
+test "a resumed tracker remembers the count, the median and the window" {
+  var tracker = Tracker.resume(rules, saved())
+  expect tracker.add(Event { time: 180, difficulty: 1000 }, not_after: 300) fails Rejected {
+    index: 4,
+    reason: :too_early(180),
+  }
+
+  tracker.add(Event { time: 270, difficulty: 1000 }, not_after: 300)
+  expect tracker.next_difficulty == 1500  // 3000 * 60 / (60 + 2 * 30)
+}
+
+test "a summary that was made under other rules is refused" {
+  expect Tracker.resume(Rules { ..rules, interval: 61 }, saved()) fails :other_rules
+}
+
+test "a summary that contradicts itself is refused" {
+  damaged = each(
+    Summary { ..saved(), count: 2 },
+    Summary { ..saved(), next_difficulty: 5001 },
+    Summary { ..saved(), latest_time: 239 },
+    Summary { ..saved(), latest_time: -1, recent_times: [-3, -2, -1] },
+    Summary { ..saved(), recent_times: [] },
+    Summary { ..saved(), samples: [] },
+  )
+
+  expect Tracker.resume(rules, damaged) fails :inconsistent
+}
+
+test "numbers out of range are refused as they're read" {
+  (good, bad) = each(
+    (`"interval":60`, `"interval":0`),
+    (`"initial":1000`, `"initial":5001`),
+    (`"window":2`, `"window":0`),
+    (`"numerator":2`, `"numerator":1`),
+    (`"numerator":2,"denominator":1`, `"numerator":5,"denominator":4`),
+    (`"count":4`, `"count":-1`),
+    (`"gap":60`, `"gap":-1`),
+  )
+
+  expect json.try_decode<Summary>(saved_json.replace(good, bad)) is none
+}
+
+test "a count that can't grow is refused, and doesn't overflow" {
+  var tracker = Tracker.resume(rules, Summary { ..saved(), count: Int.max_value() })
+  expect tracker.add(tracker.next_event(now: 300), not_after: 300) fails Rejected {
+    reason: :history_full,
+    ..,
+  }
+}
