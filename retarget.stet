@@ -14,7 +14,7 @@ import ./terms
 import ./schedule
 import ./window { Window }
 
-part summary
+part summary, meaning, lemmas/tracker
 
 pub type Difficulty = limits.Difficulty
 pub type Limits = limits.Limits
@@ -33,7 +33,12 @@ pub type Count = Int where it >= 0
 // Checks a whole history, and fails with its first wrong entry. The tracker that it returns has the
 // next difficulty, and can carry on from there. `not_after` is as in `Tracker.add`.
 pub fn verify(rules: Rules, history: [Event], not_after: Int) -> Tracker fails Rejected {
+  claim succeeds == is_valid(rules, history, not_after)
+  claim if succeeds { result.rules == rules and result.is_after(history) }
+  claim if fails Rejected { index, .. } { is_first_wrong(rules, history, index, not_after) }
+
   var tracker = Tracker.new(rules)
+  prove tracker.is_after(List<Event>())
   tracker.add_all(history, not_after)
   tracker
 }
@@ -55,6 +60,8 @@ pub type Tracker {
   claim @rules.start <= @latest_time and every time in @recent_times { time <= @latest_time }
 
 pub fn Tracker.new(rules: Rules) -> Tracker {
+  claim result.rules == rules and result.is_after([])
+
   Tracker {
     rules,
     count: 0,
@@ -91,6 +98,10 @@ pub fn Tracker.add(edit self, event: Event, not_after: Int) fails Rejected {
     @rules.limits.max_step.allows(old @next_difficulty, @next_difficulty)
   }
 
+  claim succeeds == (old self).accepts(event, not_after)
+  claim if succeeds { advances(old self, event, self) }
+  claim if fails Rejected { index, .. } { index == @count }
+
   if @objection(event, not_after) is some(reason) { fail Rejected { index: @count, reason } }
 
   gap = u64(max(i128(event.time) - @latest_time, 0))
@@ -115,7 +126,33 @@ pub fn Tracker.add(edit self, event: Event, not_after: Int) fails Rejected {
 
 // Adds events in order, and fails at the first that's wrong. Those before it stay added.
 pub fn Tracker.add_all(edit self, events: [Event], not_after: Int) fails Rejected {
-  for event in events { @add(event, not_after) }
+  claim @rules == old @rules and 0 <= @count - old @count <= events.size
+  claim succeeds == (@count == old @count + events.size)
+  claim if fails Rejected { index, .. } {
+    index == @count and not @accepts(events[@count - old @count], not_after)
+  }
+
+  claim every history: List<Event> {
+    if (old self).is_after(history) {
+      @has_added(history, events[..@count - old @count], not_after)
+    }
+  }
+
+  for at, event in events {
+    invariant @rules == old @rules and @count == old @count + at
+    invariant every history: List<Event> {
+      if (old self).is_after(history) { @has_added(history, events[..at], not_after) }
+    }
+
+    spec before = self
+    @add(event, not_after)
+    prove events[..at + 1] == events[..at] + [event]
+    prove every history: List<Event> {
+      if (old self).is_after(history) { @has_added(history, events[..at + 1], not_after) }
+    } by {
+      one_more_added(before, event, self, history, events[..at], not_after)
+    }
+  }
 }
 
 fn Tracker.objection(self, event: Event, not_after: Int) -> Reason? {

@@ -99,7 +99,9 @@ inline fn Sums.drop_oldest(edit self, value: i128) {
   @plain -= value
 }
 
-pub spec fn estimate(samples: [Sample], interval: Int) -> Int {
+pub spec fn estimate(samples: [Sample], interval: Positive) -> Int {
+  claim 0 <= result <= Int.max_value()
+
   rounded_quotient(weighted_sum(difficulties(samples)) * interval, weighted_sum(gaps(samples)))
 }
 
@@ -109,6 +111,8 @@ spec fn rounded_quotient(dividend: Int, divisor: Int) -> Int {
 }
 
 spec fn weighted_sum(values: [Int]) -> Int {
+  claim if every value in values { value >= 0 } { result >= 0 }
+
   newest = values.last() else return 0
   weighted_sum(values[..values.size - 1]) + values.size * newest
 }

@@ -1,0 +1,103 @@
+// What the answers should be, in terms of the whole history. The package's claims are written in
+// these definitions, which are never compiled.
+part of retarget
+
+pub spec fn is_valid(rules: Rules, history: [Event], not_after: Int) -> Bool {
+  every i in 0..history.size { may_follow(rules, history[..i], history[i], not_after) }
+}
+
+pub spec fn is_first_wrong(rules: Rules, history: [Event], index: Int, not_after: Int) -> Bool {
+  0 <= index < history.size
+    and is_valid(rules, history[..index], not_after)
+    and not may_follow(rules, history[..index], history[index], not_after)
+}
+
+pub spec fn may_follow(rules: Rules, history: [Event], event: Event, not_after: Int) -> Bool {
+  median.follows_most(recent_times_of(rules, history), event.time)
+    and event.difficulty == difficulty_after(rules, history)
+    and event.time <= not_after
+    and history.size < Int.max_value()
+}
+
+pub spec fn difficulty_after(rules: Rules, history: [Event]) -> Int {
+  last = history.last() else return rules.initial
+
+  // No valid history is like this, so no difficulty is right after it.
+  if not rules.limits.contains(last.difficulty) or history.size > Int.max_value() { return 0 }
+
+  match rules.method {
+    :window(size) => {
+      samples = samples_of(rules, history).last_items(size)
+      rules.limits.step(last.difficulty, window.estimate(samples, rules.interval))
+    }
+    :schedule(half_life) => {
+      lead = rules.start + history.size * rules.interval - latest_time_of(rules, history)
+      rules.limits.step(last.difficulty, schedule.wanted(rules.initial, lead, half_life))
+    }
+  }
+}
+
+// Whether the tracker is where this history would leave it, however it got there.
+pub spec fn Tracker.is_after(self, history: [Event]) -> Bool {
+  @count == history.size
+    and @next_difficulty == difficulty_after(@rules, history)
+    and @latest_time == latest_time_of(@rules, history)
+    and @recent_times == recent_times_of(@rules, history)
+    and @window.samples.items()
+      == samples_of(@rules, history).last_items(@rules.method.samples_kept())
+}
+
+// Whether it's after `history` and then `events`, each of which had the right to follow.
+pub spec fn Tracker.has_added(self, history: [Event], events: [Event], not_after: Int) -> Bool {
+  @is_after(history + events) and every i in 0..events.size {
+    may_follow(@rules, history + events[..i], events[i], not_after)
+  }
+}
+
+spec fn recent_times_of(rules: Rules, history: [Event]) -> [Int] {
+  history.map(event => event.time).last_items(rules.median_span)
+}
+
+spec fn latest_time_of(rules: Rules, history: [Event]) -> Int {
+  claim rules.start <= result <= Int.max_value()
+
+  last = history.last() else return rules.start
+  max(latest_time_of(rules, history[..history.size - 1]), last.time)
+}
+
+spec fn samples_of(rules: Rules, history: [Event]) -> [Sample] {
+  last = history.last() else return []
+  earlier = history[..history.size - 1]
+  gap = max(last.time - latest_time_of(rules, earlier), 0)
+  samples_of(rules, earlier) + [Sample { difficulty: max(last.difficulty, 1), gap: u64(gap) }]
+}
+
+// The same as `may_follow`, in terms of what a tracker keeps.
+spec fn Tracker.accepts(self, event: Event, not_after: Int) -> Bool {
+  median.follows_most(@recent_times, event.time)
+    and event.difficulty == @next_difficulty
+    and event.time <= not_after
+    and @count < Int.max_value()
+}
+
+// What accepting an event does to a tracker.
+spec fn advances(before: Tracker, event: Event, after: Tracker) -> Bool {
+  rules = before.rules
+  gap = u64(max(event.time - before.latest_time, 0))
+  samples = before.window.samples.items() + [Sample { difficulty: before.next_difficulty, gap }]
+  wanted = match rules.method {
+    :window(_) => window.estimate(after.window.samples.items(), rules.interval)
+    :schedule(half_life) => {
+      lead = rules.start + after.count * rules.interval - after.latest_time
+      schedule.wanted(rules.initial, lead, half_life)
+    }
+  }
+
+  after.rules == rules
+    and event.difficulty == before.next_difficulty
+    and after.count == before.count + 1
+    and after.latest_time == max(before.latest_time, event.time)
+    and after.recent_times == (before.recent_times + [event.time]).last_items(rules.median_span)
+    and after.window.samples.items() == samples.last_items(rules.method.samples_kept())
+    and after.next_difficulty == rules.limits.step(before.next_difficulty, wanted)
+}
