@@ -57,3 +57,9 @@ pub fn Limits.step(self, previous: Difficulty, wanted: i128) -> Difficulty {
   easiest = (i128(previous) * denominator + numerator - 1) / numerator
   Int(wanted.clamp(max(easiest, @lowest), min(hardest, @highest)))
 }
+
+pub proof fn step_rises(limits: Limits, previous: Difficulty, less: i128, more: i128) {
+  require limits.contains(previous), less <= more
+
+  claim limits.step(previous, less) <= limits.step(previous, more)
+}

@@ -1,4 +1,4 @@
-// Why a tracker that keeps only the recent events stays in step with the whole history.
+// Why a tracker stays in step with the whole history, and why backdating never helps.
 part of retarget
 
 proof fn stays_in_step(before: Tracker, event: Event, after: Tracker, history: [Event]) {
@@ -46,4 +46,46 @@ proof fn last_items_slide<T: Exact>(items: [T], newest: T, size: Int) {
     (items.last_items(size) + [newest]).last_items(size),
     (items + [newest]).last_items(size),
   )
+}
+
+internal proof fn earlier_is_no_easier(
+  before: Tracker,
+  earlier: Int,
+  backdated: Tracker,
+  later: Int,
+  honest: Tracker,
+) {
+  require Int.min_value() <= earlier <= later <= Int.max_value()
+  require advances(before, Event { time: earlier, difficulty: before.next_difficulty }, backdated)
+  require advances(before, Event { time: later, difficulty: before.next_difficulty }, honest)
+
+  claim backdated.next_difficulty >= honest.next_difficulty
+
+  rules = before.rules
+  difficulty = before.next_difficulty
+  match rules.method {
+    :window(size) => {
+      kept = before.window.samples.items().last_items(size - 1)
+      short = Sample { difficulty, gap: u64(max(earlier - before.latest_time, 0)) }
+      long = Sample { difficulty, gap: u64(max(later - before.latest_time, 0)) }
+      prove backdated.window.samples.items() == kept + [short]
+      prove honest.window.samples.items() == kept + [long]
+      window.shorter_gap_is_no_easier(kept, short, long, rules.interval)
+      less = window.estimate(kept + [long], rules.interval)
+      more = window.estimate(kept + [short], rules.interval)
+      limits.step_rises(rules.limits, difficulty, less, more)
+    }
+    :schedule(half_life) => {
+      due = rules.start + honest.count * rules.interval
+      schedule.more_lead_is_no_easier(
+        rules.initial,
+        due - honest.latest_time,
+        due - backdated.latest_time,
+        half_life,
+      )
+      less = schedule.wanted(rules.initial, due - honest.latest_time, half_life)
+      more = schedule.wanted(rules.initial, due - backdated.latest_time, half_life)
+      limits.step_rises(rules.limits, difficulty, less, more)
+    }
+  }
 }

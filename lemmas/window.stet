@@ -1,4 +1,4 @@
-// Why the running sums are the sums of the samples, and fit their type.
+// Why the running sums are right and fit their type, and how the estimate moves with a gap.
 part of window
 
 proof fn sums_with_newest(samples: [Sample], newest: Sample) {
@@ -58,4 +58,29 @@ proof fn values_fit(values: [Int]) {
   claim fits(values)
 
   if values.size > 0 { values_fit(values[..values.size - 1]) }
+}
+
+pub proof fn shorter_gap_is_no_easier(
+  kept: [Sample],
+  short: Sample,
+  long: Sample,
+  interval: Positive,
+) {
+  require short.difficulty == long.difficulty, short.gap <= long.gap
+
+  claim estimate(kept + [long], interval) <= estimate(kept + [short], interval)
+
+  sums_with_newest(kept, short)
+  sums_with_newest(kept, long)
+  quotient_falls(
+    weighted_sum(difficulties(kept + [short])) * interval,
+    weighted_sum(gaps(kept + [short])),
+    weighted_sum(gaps(kept + [long])),
+  )
+}
+
+proof fn quotient_falls(dividend: Int, less: Int, more: Int) {
+  require dividend >= 0, less <= more
+
+  claim rounded_quotient(dividend, more) <= rounded_quotient(dividend, less)
 }

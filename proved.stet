@@ -1,0 +1,51 @@
+// Laws that span several calls or a whole history. This file is only here for its proofs.
+import bytes
+import json
+import ./retarget { Event, Rules, Summary, Tracker }
+
+// The same history gives the same difficulty, at once or resumed from a summary at any point.
+pub fn resuming_changes_nothing(rules: Rules, history: [Event], cut: Size, not_after: Int) -> Bool {
+  require cut <= history.size
+
+  claim if retarget.is_valid(rules, history, not_after) { succeeds and result }
+
+  at_once = retarget.verify(rules, history, not_after)
+  earlier = copy history[..cut]
+  var resumed = Tracker.resume(rules, retarget.verify(rules, earlier, not_after).summary())
+  prove resumed.is_after(earlier)
+  prove every i in 0..=history.size - cut { earlier + history[cut..][..i] == history[..cut + i] }
+  resumed.add_all(history[cut..], not_after)
+  prove resumed.is_after(history)
+  resumed.next_difficulty == at_once.next_difficulty and resumed.summary() == at_once.summary()
+}
+
+// So a resumed tracker also rejects the same events, for the same reasons.
+pub fn resuming_restores(tracker: Tracker) -> Bool {
+  claim succeeds and result
+
+  Tracker.resume(tracker.rules, tracker.summary()) == tracker
+}
+
+pub proof fn summaries_read_back(summary: Summary) {
+  claim bytes.try_decode<Summary>(bytes.encode(summary)) == summary
+  claim json.try_decode<Summary>(json.encode(summary)) == summary
+}
+
+pub proof fn no_step_exceeds_the_ratio(rules: Rules, history: [Event], not_after: Int, at: Int) {
+  require retarget.is_valid(rules, history, not_after), 1 <= at < history.size
+
+  claim rules.limits.max_step.allows(history[at - 1].difficulty, history[at].difficulty)
+}
+
+// Of two times that an event could claim, the earlier never makes the next event easier.
+pub fn backdating_never_helps(tracker: Tracker, earlier: Int, later: Int, not_after: Int) -> Bool {
+  require earlier <= later
+
+  claim if succeeds { result }
+
+  var backdated = copy tracker, honest = copy tracker
+  backdated.add(Event { time: earlier, difficulty: tracker.next_difficulty }, not_after)
+  honest.add(Event { time: later, difficulty: tracker.next_difficulty }, not_after)
+  proof retarget.earlier_is_no_easier(tracker, earlier, backdated, later, honest)
+  backdated.next_difficulty >= honest.next_difficulty
+}
