@@ -1,0 +1,105 @@
+// Runs lotteries with random waits, honest and not, and measures the pace by the true time.
+import random
+import retarget { Limits, Method, Ratio, Rules, Tracker }
+
+const interval = 60_000
+const allowed_drift = 5 * interval
+const usual_effort = 1000
+const by_window = Method.window(60)
+const by_schedule = Method.schedule(30 * interval)
+
+type World { tracker: Tracker, rng: random.Rng, now: Int = 0, effort: Int = usual_effort }
+
+fn World.new(method: Method, limits: Limits = Limits {}) -> World {
+  rules = Rules { start: 0, interval, initial: usual_effort * interval, method, limits }
+  World { tracker: Tracker.new(rules), rng: random.new(each(1, 2, 3)) }
+}
+
+// Returns the mean wait, in thousandths of the target. `clock` gives the time that an event claims,
+// from its number and the true time. An event that's dated too far ahead waits until it's believed.
+fn World.run(edit self, events: Int, clock: fn(Int, Int) -> Int) -> Int {
+  began = @now
+  for number in 0..events {
+    mean_wait = F64(@tracker.next_difficulty) / F64(@effort)
+    @now += (-mean_wait * (1.0 - @rng.float()).ln()).to_int() else panic("the wait is finite")
+    event = @tracker.next_event(clock(number, @now))
+    @now = max(@now, event.time - allowed_drift)
+    @tracker.add(event, not_after: @now + allowed_drift)
+  }
+
+  (@now - began) * 1000 / (events * interval)
+}
+
+fn honest(_number: Int, now: Int) -> Int { now }
+
+test "a schedule keeps the pace to within 0.2%" {
+  var world = World.new(by_schedule)
+  expect 998 <= world.run(20_000, honest) < 1002
+}
+
+// Dividing by a random time overestimates the effort a little, and less so in a larger window.
+test "a window of 60 runs less than 2% slow, and one of 144 less than 1%" {
+  var small = World.new(by_window), large = World.new(:window(144))
+  expect 1000 <= small.run(20_000, honest) < 1020
+  expect 1000 <= large.run(20_000, honest) < 1010
+}
+
+test "a window is back on pace within 500 events of a thousandfold change of effort" {
+  var world = World.new(by_window)
+  _ = world.run(200, honest)
+  world.effort = each(usual_effort * 1000, usual_effort / 1000)
+  _ = world.run(500, honest)
+  expect 970 <= world.run(2000, honest) <= 1030
+}
+
+// It settles ten half-lives, or 300 intervals, from where it was: one for each doubling of effort.
+test "a schedule makes up the time that a thousandfold change of effort cost" {
+  var world = World.new(by_schedule)
+  (effort, lead) = each((usual_effort * 1000, 300), (usual_effort / 1000, -300))
+  world.effort = effort
+  _ = world.run(10_000, honest)
+  expect (10_000 - world.now / interval - lead).abs() <= 15
+  expect 990 <= world.run(2000, honest) <= 1010
+}
+
+test "the difficulty climbs back from the lowest after a long outage" {
+  var world = World.new(each(by_window, by_schedule), Limits { lowest: 1_000_000 })
+  world.now += 10_000 * interval
+  _ = world.run(20, honest)
+  expect world.tracker.next_difficulty == 1_000_000
+  _ = world.run(10_500, honest)
+  expect 970 <= world.run(2000, honest) <= 1030
+}
+
+test "a third of the events lying as far as they can barely moves the pace" {
+  var world = World.new(each(by_window, by_schedule))
+  lie = each(allowed_drift, -1000 * interval)
+  pace = world.run(20_000, (number, now) => if number % 3 == 0 { now + lie } else { now })
+  expect 998 <= pace <= 1030
+}
+
+// This is the time warp that works on Bitcoin: hold the median back, and now and then jump ahead.
+test "dating every event back and forth doesn't quicken the pace" {
+  var world = World.new(each(by_window, by_schedule))
+  period = each(2, 3, 7, 13)
+  pace =
+    world.run(5000, (number, now) => if number % period == 0 { now + allowed_drift } else { 0 })
+  expect pace >= 990
+}
+
+// The liar claims slow events until they're cheap, and then a burst that takes no time at all.
+fn slow_then_burst(number: Int, _now: Int) -> Int {
+  (number / 2000 * 1000 + min(number % 2000, 1000) + 1) * interval * 11 / 10
+}
+
+// A window with a ratio this tight does forget it. See the open question in NOTES.md.
+test "a schedule remembers a burst, however tight the ratio" {
+  tight = Limits { max_step: Ratio { numerator: 1001, denominator: 1000 }, lowest: 1000 }
+  var world = World.new(by_schedule, tight)
+  expect world.run(10_000, slow_then_burst) >= 1000
+}
+
+test "at the default ratio, a window makes a burst cost more than it gains" {
+  var world = World.new(by_window, Limits { highest: 1000 * usual_effort * interval })
+  expect world.run(10_000, slow_then_burst) >= 1000
+}
