@@ -1,0 +1,43 @@
+// A shared world wants one rare find every ten minutes, while its players come and go.
+import json
+import random
+import retarget { Event, Rules, Summary, Tracker }
+
+const rules = Rules { start: 0, interval: 600, initial: 6000, method: :window(60) }
+const allowed_drift = 120  // The seconds by which a clock may be ahead of ours.
+const finds_per_row = 200
+
+// Each second, each player has a chance of 1 in the difficulty.
+fn seconds_until_find(edit rng: random.Rng, players: Int, difficulty: retarget.Difficulty) -> Int {
+  var seconds = 1
+  while rng.below(difficulty) >= players { seconds += 1 }
+  seconds
+}
+
+fn main() {
+  var tracker = Tracker.new(rules), history = List<Event>(), rng = random.new(1), now = 0
+  for players in [10, 10, 500, 500, 500, 50, 50] {
+    began = now
+    for _ in 0..finds_per_row {
+      now += seconds_until_find(edit rng, players, tracker.next_difficulty)
+      event = tracker.next_event(now)
+      tracker.add(event, not_after: now + allowed_drift)
+      history.push(event)
+    }
+
+    pace = (now - began) / finds_per_row
+    Console.print("{players} players: a find every {pace} s, difficulty {tracker.next_difficulty}")
+  }
+
+  newcomer = retarget.verify(rules, history, not_after: now + allowed_drift)
+  Console.print("From the whole history: difficulty {newcomer.next_difficulty}")
+
+  saved = json.encode(tracker.summary())
+  restarted = Tracker.resume(rules, json.decode<Summary>(saved))
+  Console.print("From a summary: difficulty {restarted.next_difficulty}")
+
+  history[700].time -= 24 * 3600
+  _ = retarget.verify(rules, history, not_after: now + allowed_drift) catch rejected {
+    Console.print("With one find backdated by a day: {rejected}")
+  }
+}

@@ -1,0 +1,19 @@
+import system { FakeLog, FakeStdout }
+
+test "the pace returns after each change, and everyone agrees on the difficulty" {
+  var stdout = FakeStdout.new()
+  code = with Console = edit stdout, Log = FakeLog.new() { main() }
+  expect code == 0
+  expect stdout.out.utf8_lossy().trim_end() == """
+    10 players: a find every 582 s, difficulty 8112
+    10 players: a find every 642 s, difficulty 4872
+    500 players: a find every 485 s, difficulty 255283
+    500 players: a find every 597 s, difficulty 273560
+    500 players: a find every 593 s, difficulty 338769
+    50 players: a find every 852 s, difficulty 30763
+    50 players: a find every 602 s, difficulty 32181
+    From the whole history: difficulty 32181
+    From a summary: difficulty 32181
+    With one find backdated by a day: event 700 must be dated after 397397, the recent median
+    """
+}
