@@ -14,3 +14,12 @@
 5. Events keep the target pace however many people take part, and the difficulty never gets stuck.
 6. False timestamps buy little: backdating an event never makes the next one easier, and no stretch of time is counted twice.
 7. No history or summary, however hostile, crashes the program that checks it.
+
+## Other rules that a user would notice
+- The first event has no predecessors, so no time is too early for it. A time before `start` counts as `start`.
+- Until a history fills the median's span or the window, they use the events that there are.
+- If the window's events took no time at all, the difficulty rises as far as the limits allow.
+- A window holds at most 2^31 events, so that its sums fit in 128 bits.
+- A wanted difficulty is rounded to the nearest, with halves going up. The ratio's bounds are rounded toward the previous difficulty.
+- The schedule's exponent is rounded down to 1/65,536 of a half-life, and its power of 2 is the cubic of aserti3-2d. Changing any rounding would make existing histories invalid.
+- An event with several faults is rejected for the first of: a full history, too early, the wrong difficulty, in the future.

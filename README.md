@@ -1,3 +1,84 @@
 # retarget
 
-A Stet package that adjusts a whole-number difficulty, so that randomly timed events keep a target pace.
+A Stet package that adjusts a whole-number difficulty, so that randomly timed events, such as a shared world's rare finds or a ledger's records, keep a target pace however many people take part. It uses only integer arithmetic and never reads a clock, so everyone gets the same answers.
+
+Add it with `stet add PATH/TO/THIS/FOLDER pace/retarget`, and then:
+
+```stet
+import json
+import pace/retarget { Event, Rules, Summary, Tracker }
+
+// One event every 60 seconds, from time 0. Any unit of time will do.
+const rules = Rules { start: 0, interval: 60, initial: 1000, method: :window(60) }
+
+fn main() {
+  now = 100
+  history = [Event { time: 40, difficulty: 1000 }]
+
+  // Fails with the first wrong entry. We believe clocks that are up to two minutes ahead of ours.
+  var tracker = retarget.verify(rules, history, not_after: now + 120)
+  Console.print("{tracker.next_difficulty}")  // 1500, since that event came early.
+
+  tracker.add(tracker.next_event(now), not_after: now + 120)
+
+  saved = json.encode(tracker.summary())
+  resumed = Tracker.resume(rules, json.decode<Summary>(saved))
+  Console.print("{resumed.count} events")  // 2 events
+}
+```
+
+The lottery itself is yours: give each try a chance of 1 in the difficulty, and check that an event really won. demo/main.stet runs one, and `stet run demo/main.stet` builds and runs it.
+
+| Call | What it does |
+|-|-|
+| `verify(rules, history, not_after)` | Checks a whole history, and returns a tracker that's at its end. |
+| `Tracker.new(rules)` | Starts an empty history. |
+| `tracker.next_difficulty` | The difficulty that the next event must have. |
+| `tracker.next_event(now)` | Makes that event, dated `now`, or just after the median if `now` is too early. |
+| `tracker.add(event, not_after)` | Checks an event and adds it. One that's rejected changes nothing. |
+| `tracker.add_all(events, not_after)` | Adds events up to the first wrong one, and fails there. |
+| `tracker.summary()` | What's needed to carry on, which you can write as JSON or bytes. |
+| `Tracker.resume(rules, summary)` | Carries on, or fails if the summary has other rules or contradicts itself. It can't spot a forgery, so use a summary that you trust. |
+
+A wrong event fails with `Rejected { index, reason }`, where `index` counts from 0. The reason is `:too_early(median)`, `:wrong_difficulty(expected)`, `:in_future(not_after)`, or `:history_full` after 2^63 - 1 events. Offer an event that's `:in_future` again later.
+
+## Rules
+
+| Field | Meaning | Default |
+|-|-|-|
+| `start` | When the wait for the first event began. With Unix times, that's your launch, and not 0. | |
+| `interval` | The target time between events. Choose a unit that makes it well above 1. | |
+| `initial` | The first event's difficulty. | |
+| `method` | `:window(size)` or `:schedule(half_life)`. | |
+| `median_span` | An event has to be later than the median of this many before it. | 11 |
+| `limits.max_step` | The most that one step may multiply or divide by, as in `Ratio { numerator: 5, denominator: 4 }`. | 2 |
+| `limits.lowest`, `limits.highest` | The difficulty's range. `max_step` has to be able to raise `lowest` by 1, so 5 to 4 needs a `lowest` of 4. | 1, 2^63 - 1 |
+
+Both methods tell the time by the latest that any event has claimed, beginning at `start`. So a backdated event takes no time, and no time passes twice.
+
+**`:window(size)`** wants `interval × Σ(weight × difficulty) / Σ(weight × time taken)` over the last `size` events, with weights 1, 2, 3… from the oldest. It forgets time that was lost before the window, which suits a world. With random waits it runs a little slow: under 2% at a size of 60, and under 1% at 144.
+
+**`:schedule(half_life)`** wants `initial × 2^(lead / half_life)`, where `lead` is `start + count × interval` less the time. Try a half-life of 30 to 300 intervals. It doesn't drift, because it makes up lost time, so an outage is followed by a rush of easy events.
+
+If one party could date most of the events, choose the schedule. A window with a very tight `max_step` lets such a party quicken the pace.
+
+`verify` takes about a second for ten million events, with a window of 60 or of 100,000 (bench/main.stet).
+
+## What's proved
+
+- A valid history gives the same difficulty whether it's processed at once or resumed from a summary at any point. A summary reads back from JSON or bytes unchanged, and restores the same tracker.
+- No step exceeds the ratio or leaves the range. Within those limits a step goes as far as the method wants, and rounding the ratio never keeps it from moving.
+- An event at or before the median of its recent predecessors is rejected, and a rejected event changes nothing.
+- `verify` accepts exactly the histories in which each event is after that median, has the difficulty that the events before it call for, and isn't after `not_after`. Otherwise it names the first entry that's wrong.
+- A window wants exactly what its formula gives, rounded to the nearest.
+- Giving an event an earlier time never makes the next one easier.
+- No history or summary makes the package panic.
+
+meaning.stet defines these terms, and proved.stet has the laws that span several calls.
+
+## What's only tested, or checked at run time
+
+- The schedule's power of 2 is tested to be within 0.013% of the true one. The proofs only say that it's exact when on schedule, and never falls as the lead grows.
+- The reason given for a rejection is tested against a plain model in big integers, as both methods are.
+- Keeping the pace is tested in simulated lotteries, with sudden changes of effort, outages and lying clocks.
+- The rules' own ranges are checked when they're built, where a mistake panics, or when they're read, where it's refused.
