@@ -39,16 +39,16 @@ proof fn middle_splits(recent: [Int], in_order: [Int], time: Int) {
 
   claim recent.size == 0 or follows_most(recent, time) == (time > in_order[recent.size / 2])
 
-  permutation_size(in_order, recent)
   if recent.size > 0 {
     middle = recent.size / 2
     cut = if time > in_order[middle] { middle + 1 } else { middle }
     prove recent.count(earlier => earlier < time) == in_order.count(earlier => earlier < time)
     prove in_order == in_order[..cut] + in_order[cut..]
-    count_join(in_order[..cut], in_order[cut..], earlier => earlier < time)
     if time > in_order[middle] {
+      // The middle time and all before it are earlier, which is more than half.
       prove in_order[..cut].count(earlier => earlier < time) == cut
     } else {
+      // None from the middle on is earlier, which leaves at most half.
       prove in_order[cut..].count(earlier => earlier < time) == 0
     }
   }

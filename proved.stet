@@ -13,7 +13,6 @@ pub fn resuming_changes_nothing(rules: Rules, history: [Event], cut: Size, not_a
   earlier = copy history[..cut]
   var resumed = Tracker.resume(rules, retarget.verify(rules, earlier, not_after).summary())
   prove resumed.is_after(earlier)
-  prove every i in 0..=history.size - cut { earlier + history[cut..][..i] == history[..cut + i] }
   resumed.add_all(history[cut..], not_after)
   prove resumed.is_after(history)
   resumed.next_difficulty == at_once.next_difficulty and resumed.summary() == at_once.summary()

@@ -38,7 +38,6 @@ pub fn verify(rules: Rules, history: [Event], not_after: Int) -> Tracker fails R
   claim if fails Rejected { index, .. } { is_first_wrong(rules, history, index, not_after) }
 
   var tracker = Tracker.new(rules)
-  prove tracker.is_after(List<Event>())
   tracker.add_all(history, not_after)
   tracker
 }
@@ -98,6 +97,7 @@ pub fn Tracker.add(edit self, event: Event, not_after: Int) fails Rejected {
     @rules.limits.max_step.allows(old @next_difficulty, @next_difficulty)
   }
 
+  // These say exactly what it does, which is what `add_all` and `verify` build on.
   claim succeeds == (old self).accepts(event, not_after)
   claim if succeeds { advances(old self, event, self) }
   claim if fails Rejected { index, .. } { index == @count }
@@ -140,13 +140,14 @@ pub fn Tracker.add_all(edit self, events: [Event], not_after: Int) fails Rejecte
 
   for at, event in events {
     invariant @rules == old @rules and @count == old @count + at
+
+    // Whatever history the tracker began after, it's now after that and the events so far.
     invariant every history: List<Event> {
       if (old self).is_after(history) { @has_added(history, events[..at], not_after) }
     }
 
     spec before = self
     @add(event, not_after)
-    prove events[..at + 1] == events[..at] + [event]
     prove every history: List<Event> {
       if (old self).is_after(history) { @has_added(history, events[..at + 1], not_after) }
     } by {

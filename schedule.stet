@@ -61,7 +61,5 @@ pub proof fn more_lead_is_no_easier(
 
   claim wanted(initial, less, half_life) <= wanted(initial, more, half_life)
 
-  prove exponent_of(less, half_life) <= exponent_of(more, half_life)
-
   scaled_rises(initial, exponent_of(less, half_life), exponent_of(more, half_life))
 }

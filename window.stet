@@ -23,11 +23,7 @@ pub fn Window.of(samples: [Sample]) -> Window {
   claim result.samples.items() == samples
 
   var window = Window { samples: Deque(), work: Sums {}, time: Sums {} }
-  for at, sample in samples {
-    invariant window.samples.items() == samples[..at]
-
-    window.add(sample)
-  }
+  for sample in samples { window.add(sample) }
 
   window
 }
@@ -49,7 +45,6 @@ fn Window.drop_oldest(edit self) {
 
   oldest = @samples.pop_front() else never
   proof sums_without_oldest(oldest, @samples.items())
-  proof sums_fit(@samples.items())
   @work.drop_oldest(oldest.difficulty)
   @time.drop_oldest(oldest.gap)
 }
@@ -71,7 +66,6 @@ fn Window.add(edit self, sample: Sample) {
 pub fn Window.wanted(self, interval: Positive) -> Int {
   claim result == estimate(@samples.items(), interval)
 
-  proof sums_fit(@samples.items())
   work_per_interval(@work.weighted, @time.weighted, interval)
 }
 

@@ -21,21 +21,12 @@ proof fn scaled_rises_by_one(difficulty: Difficulty, exponent: Exponent) {
   fraction = exponent.floor_mod(one)
   whole = exponent.floor_div(one)
   if fraction + 1 < one {
-    prove (exponent + 1).floor_mod(one) == fraction + 1 and (exponent + 1).floor_div(one) == whole
-    cubic_rises(fraction)
     doubled_rises(difficulty * two_to_the(fraction), difficulty * two_to_the(fraction + 1), whole)
   } else {
-    prove (exponent + 1).floor_mod(one) == 0 and (exponent + 1).floor_div(one) == whole + 1
     prove two_to_the(0) == one
     doubled_rises(difficulty * two_to_the(fraction), difficulty * 2 * one, whole)
     doubling_carries(difficulty * one, whole)
   }
-}
-
-proof fn cubic_rises(fraction: Int) {
-  require 0 <= fraction < one - 1
-
-  claim two_to_the(fraction) <= two_to_the(fraction + 1)
 }
 
 proof fn doubled_rises(less: i128, more: i128, times: Int) {

@@ -10,14 +10,9 @@ proof fn stays_in_step(before: Tracker, event: Event, after: Tracker, history: [
   longer = history + [event]
   gap = u64(max(event.time - before.latest_time, 0))
   sample = Sample { difficulty: before.next_difficulty, gap }
-  prove longer[..history.size] == history
-  prove after.latest_time == latest_time_of(rules, longer)
   prove samples_of(rules, longer) == samples_of(rules, history) + [sample]
   last_items_slide(samples_of(rules, history), sample, rules.method.samples_kept())
-  prove longer.map(each => each.time) == history.map(each => each.time) + [event.time]
   last_items_slide(history.map(each => each.time), event.time, rules.median_span)
-  prove after.recent_times == recent_times_of(rules, longer)
-  prove after.next_difficulty == difficulty_after(rules, longer)
 }
 
 proof fn one_more_added(
@@ -34,9 +29,6 @@ proof fn one_more_added(
   claim after.has_added(history, events + [event], not_after)
 
   stays_in_step(before, event, after, history + events)
-  prove history + events + [event] == history + (events + [event])
-  prove may_follow(after.rules, history + events, event, not_after)
-  prove every i in 0..=events.size { (events + [event])[..i] == events[..i] }
 }
 
 proof fn last_items_slide<T: Exact>(items: [T], newest: T, size: Int) {

@@ -6,7 +6,6 @@ proof fn sums_with_newest(samples: [Sample], newest: Sample) {
   claim adds(gaps(samples + [newest]), gaps(samples), newest.gap)
 
   prove difficulties(samples + [newest]) == difficulties(samples) + [Int(newest.difficulty)]
-  prove gaps(samples + [newest]) == gaps(samples) + [Int(newest.gap)]
 }
 
 spec fn adds(values: [Int], rest: [Int], newest: Int) -> Bool {
@@ -18,11 +17,11 @@ proof fn sums_without_oldest(oldest: Sample, rest: [Sample]) {
   claim drops(difficulties([oldest] + rest), oldest.difficulty, difficulties(rest))
   claim drops(gaps([oldest] + rest), oldest.gap, gaps(rest))
 
-  prove difficulties([oldest] + rest) == [Int(oldest.difficulty)] + difficulties(rest)
   prove gaps([oldest] + rest) == [Int(oldest.gap)] + gaps(rest)
 
-  weights_fall(oldest.difficulty, difficulties(rest))
+  // The same reason serves for both sums.
   weights_fall(oldest.gap, gaps(rest))
+  weights_fall(oldest.difficulty, difficulties(rest))
 }
 
 spec fn drops(values: [Int], oldest: Int, rest: [Int]) -> Bool {
@@ -32,10 +31,7 @@ spec fn drops(values: [Int], oldest: Int, rest: [Int]) -> Bool {
 proof fn weights_fall(oldest: Int, rest: [Int]) {
   claim drops([oldest] + rest, oldest, rest)
 
-  if rest.size > 0 {
-    prove ([oldest] + rest)[..rest.size] == [oldest] + rest[..rest.size - 1]
-    weights_fall(oldest, rest[..rest.size - 1])
-  }
+  if rest.size > 0 { weights_fall(oldest, rest[..rest.size - 1]) }
 }
 
 proof fn sums_fit(samples: [Sample]) {
