@@ -78,7 +78,7 @@ meaning.stet defines these terms, and proved.stet has the laws that span several
 
 ## What's only tested, or checked at run time
 
-- The schedule's power of 2 is tested to be within 0.013% of the true one. The proofs only say that it's exact when on schedule, and never falls as the lead grows.
+- The schedule's power of 2 is tested to be within 0.013% of the true one. The proofs only say that it's exact on schedule and one half-life to either side, and never falls as the lead grows.
 - The reason given for a rejection is tested against a plain model in big integers, as both methods are.
 - Keeping the pace is tested in simulated lotteries, with sudden changes of effort, outages and lying clocks.
 - The rules' own ranges are checked when they're built, where a mistake panics, or when they're read, where it's refused.

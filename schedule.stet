@@ -13,7 +13,11 @@ const fraction_bits = 16
 // `lead` is how far the events are ahead of the schedule.
 pub fn wanted(initial: Difficulty, lead: i128, half_life: Positive) -> i128 {
   claim if lead == 0 { result == initial }
+  claim if lead == half_life { result == 2 * initial }
+  claim if lead == -half_life { result == (initial + 1) / 2 }
 
+  // One half-life behind is exactly one halving.
+  prove if lead == -half_life { exponent_of(lead, half_life) == -one }
   scaled(initial, exponent_of(lead, half_life))
 }
 
