@@ -70,6 +70,7 @@ If one party could date most of the events, choose the schedule. A window with a
 - No step exceeds the ratio or leaves the range. Within those limits a step goes as far as the method wants, and rounding the ratio never keeps it from moving.
 - An event at or before the median of its recent predecessors is rejected, and a rejected event changes nothing.
 - `verify` accepts exactly the histories in which each event is after that median, has the difficulty that the events before it call for, and isn't after `not_after`. Otherwise it names the first entry that's wrong.
+- A rejection's reason is the first fault that the event has, and the median, difficulty or time in it is the right one.
 - A window wants exactly what its formula gives, rounded to the nearest.
 - Giving an event an earlier time never makes the next one easier.
 - No history or summary makes the package panic.
@@ -79,6 +80,6 @@ meaning.stet defines these terms, and proved.stet has the laws that span several
 ## What's only tested, or checked at run time
 
 - The schedule's power of 2 is tested to be within 0.013% of the true one. The proofs only say that it's exact on schedule and one half-life to either side, and never falls as the lead grows.
-- The reason given for a rejection is tested against a plain model in big integers, as both methods are.
+- The wording of a failure's message is only tested.
 - Keeping the pace is tested in simulated lotteries, with sudden changes of effort, outages and lying clocks.
 - The rules' own ranges are checked when they're built, where a mistake panics, or when they're read, where it's refused.

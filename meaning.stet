@@ -19,6 +19,44 @@ pub spec fn may_follow(rules: Rules, history: [Event], event: Event, not_after: 
     and history.size < Int.max_value()
 }
 
+// Whether `reason` is the first thing that's wrong with the event, and holds the right number.
+pub spec fn is_reason(
+  reason: Reason,
+  rules: Rules,
+  history: [Event],
+  event: Event,
+  not_after: Int,
+) -> Bool {
+  recent = recent_times_of(rules, history)
+  is_first_fault(reason, history.size, recent, difficulty_after(rules, history), event, not_after)
+}
+
+spec fn is_first_fault(
+  reason: Reason,
+  count: Int,
+  recent: [Int],
+  difficulty: Int,
+  event: Event,
+  not_after: Int,
+) -> Bool {
+  has_room = count < Int.max_value()
+  is_late_enough = median.follows_most(recent, event.time)
+  match reason {
+    :history_full => not has_room
+    :too_early(middle) => has_room and median.is_middle(recent, middle) and event.time <= middle
+    :wrong_difficulty(expected) => {
+      has_room and is_late_enough and expected == difficulty and event.difficulty != expected
+    }
+    :in_future(limit) => {
+      has_room
+        and is_late_enough
+        and event.difficulty == difficulty
+        and limit == not_after
+        and event.time > limit
+    }
+  }
+}
+
 pub spec fn difficulty_after(rules: Rules, history: [Event]) -> Int {
   last = history.last() else return rules.initial
 
@@ -78,6 +116,11 @@ spec fn Tracker.accepts(self, event: Event, not_after: Int) -> Bool {
     and event.difficulty == @next_difficulty
     and event.time <= not_after
     and @count < Int.max_value()
+}
+
+// The same as `is_reason`, in terms of what a tracker keeps.
+spec fn Tracker.rejects_for(self, reason: Reason, event: Event, not_after: Int) -> Bool {
+  is_first_fault(reason, @count, @recent_times, @next_difficulty, event, not_after)
 }
 
 // What accepting an event does to a tracker.

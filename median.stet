@@ -6,6 +6,12 @@ pub spec fn follows_most(recent: [Int], time: Int) -> Bool {
   recent.size == 0 or 2 * recent.count(earlier => earlier < time) > recent.size
 }
 
+// Whether `time` is the median: at most half of `recent` are earlier, and under half are later.
+pub spec fn is_middle(recent: [Int], time: Int) -> Bool {
+  2 * recent.count(other => other < time) <= recent.size
+    and 2 * recent.count(other => other > time) < recent.size
+}
+
 // Returns the middle time, or the later of the two in the middle.
 pub fn of(recent: [Int]) -> Int? {
   claim (result is none) == recent.is_empty()
@@ -13,7 +19,13 @@ pub fn of(recent: [Int]) -> Int? {
     every time: Int { follows_most(recent, time) == (time > median) }
   }
 
+  claim if result is some(median) { is_middle(recent, median) }
+
   in_order = recent.sorted()
+  proof if recent.size > 0 {
+    middle_splits(recent, in_order, in_order[recent.size / 2] + 1)
+  }
+
   prove every time: Int {
     recent.size == 0 or follows_most(recent, time) == (time > in_order[recent.size / 2])
   } by {
@@ -26,6 +38,7 @@ pub fn of(recent: [Int]) -> Int? {
 // Returns the median if `time` is at or before it.
 pub fn not_passed_by(recent: [Int], time: Int) -> Int? {
   claim (result is none) == follows_most(recent, time)
+  claim if result is some(median) { is_middle(recent, median) and time <= median }
 
   // Counting is cheaper than sorting, and settles it for every event that's accepted.
   if recent.count(earlier => earlier < time) > recent.size / 2 { none } else { of(recent) }

@@ -35,7 +35,10 @@ pub type Count = Int where it >= 0
 pub fn verify(rules: Rules, history: [Event], not_after: Int) -> Tracker fails Rejected {
   claim succeeds == is_valid(rules, history, not_after)
   claim if succeeds { result.rules == rules and result.is_after(history) }
-  claim if fails Rejected { index, .. } { is_first_wrong(rules, history, index, not_after) }
+  claim if fails Rejected { index, reason } {
+    is_first_wrong(rules, history, index, not_after)
+      and is_reason(reason, rules, history[..index], history[index], not_after)
+  }
 
   var tracker = Tracker.new(rules)
   tracker.add_all(history, not_after)
@@ -100,7 +103,9 @@ pub fn Tracker.add(edit self, event: Event, not_after: Int) fails Rejected {
   // These say exactly what it does, which is what `add_all` and `verify` build on.
   claim succeeds == (old self).accepts(event, not_after)
   claim if succeeds { advances(old self, event, self) }
-  claim if fails Rejected { index, .. } { index == @count }
+  claim if fails Rejected { index, reason } {
+    index == @count and @rejects_for(reason, event, not_after)
+  }
 
   if @objection(event, not_after) is some(reason) { fail Rejected { index: @count, reason } }
 
@@ -128,8 +133,10 @@ pub fn Tracker.add(edit self, event: Event, not_after: Int) fails Rejected {
 pub fn Tracker.add_all(edit self, events: [Event], not_after: Int) fails Rejected {
   claim @rules == old @rules and 0 <= @count - old @count <= events.size
   claim succeeds == (@count == old @count + events.size)
-  claim if fails Rejected { index, .. } {
-    index == @count and not @accepts(events[@count - old @count], not_after)
+  claim if fails Rejected { index, reason } {
+    index == @count
+      and not @accepts(events[@count - old @count], not_after)
+      and @rejects_for(reason, events[@count - old @count], not_after)
   }
 
   claim every history: List<Event> {

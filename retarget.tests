@@ -56,6 +56,14 @@ test "an event with any other difficulty is rejected, even if it's in the future
   ) fails Rejected { index: 0, reason: :wrong_difficulty(1000) }
 }
 
+test "an event with every fault is rejected as too early" {
+  var tracker = tracker_after(by_window, [60, 120, 180])
+  expect tracker.add(Event { time: 100, difficulty: 7 }, not_after: 99) fails Rejected {
+    index: 3,
+    reason: :too_early(120),
+  }
+}
+
 test "an event in the future is accepted once its time has come" {
   var tracker = Tracker.new(by_window)
   event = Event { time: 60, difficulty: 1000 }
@@ -88,6 +96,8 @@ test "a rejection says which event is wrong, and why" {
   expect "{Rejected { index: 4, reason: :wrong_difficulty(9) }}" == "event 4 must have difficulty 9"
   expect "{Rejected { index: 4, reason: :in_future(70) }}"
     == "event 4 is dated in the future, after 70"
+  expect "{Rejected { index: 4, reason: :history_full }}"
+    == "event 4 is one more than a history can count"
 }
 
 fn on_pace(count: Size) -> List<Event> {
