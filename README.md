@@ -71,6 +71,7 @@ If one party could date most of the events, choose the schedule. A window with a
 - An event at or before the median of its recent predecessors is rejected, and a rejected event changes nothing.
 - `verify` accepts exactly the histories in which each event is after that median, has the difficulty that the events before it call for, and isn't after `not_after`. Otherwise it names the first entry that's wrong.
 - A rejection's reason is the first fault that the event has, and the median, difficulty or time in it is the right one.
+- `next_event` dates its event `now`, or exactly one after the median if `now` is too early, and fails only if the median is the last time that there is. After a valid history its event is accepted, if `not_after` is at least `now` and later than every event so far.
 - A window wants exactly what its formula gives, rounded to the nearest.
 - Giving an event an earlier time never makes the next one easier.
 - No history or summary makes the package panic.

@@ -36,6 +36,26 @@ pub proof fn no_step_exceeds_the_ratio(rules: Rules, history: [Event], not_after
   claim rules.limits.max_step.allows(history[at - 1].difficulty, history[at].difficulty)
 }
 
+// An honest caller is never locked out by a slow clock, or by anyone else's false times. Its event
+// is accepted as long as it believes a later time than any that it has accepted before.
+pub fn honest_events_are_accepted(
+  rules: Rules,
+  history: [Event],
+  now: Int,
+  not_after: Int,
+) -> Bool {
+  require now <= not_after, Int.min_value() < not_after
+
+  claim if retarget.is_valid(rules, history, not_after - 1) { succeeds and result }
+
+  var tracker = retarget.verify(rules, history, not_after - 1)
+  proof retarget.no_median_is_ahead(tracker, history, not_after - 1)
+  event = tracker.next_event(now)
+  prove event.time <= not_after
+  tracker.add(event, not_after)
+  tracker.count == history.size + 1
+}
+
 // Of two times that an event could claim, the earlier never makes the next event easier.
 pub fn backdating_never_helps(tracker: Tracker, earlier: Int, later: Int, not_after: Int) -> Bool {
   require earlier <= later

@@ -82,6 +82,15 @@ pub fn Tracker.next_event(self, now: Int) -> Event fails Rejected {
   }
 
   claim if median.follows_most(@recent_times, now) { succeeds and result.time == now }
+  claim if succeeds and result.time != now {
+    now < result.time and median.is_middle(@recent_times, result.time - 1)
+  }
+
+  // It fails only if the median is the last time that there is.
+  claim fails == median.is_middle(@recent_times, Int.max_value())
+  claim if fails Rejected { index, reason } {
+    index == @count and reason == :too_early(Int.max_value())
+  }
 
   difficulty = @next_difficulty
   middle = median.not_passed_by(@recent_times, now) else return Event { time: now, difficulty }

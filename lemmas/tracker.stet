@@ -40,6 +40,22 @@ proof fn last_items_slide<T: Exact>(items: [T], newest: T, size: Int) {
   )
 }
 
+internal proof fn no_median_is_ahead(tracker: Tracker, history: [Event], not_after: Int) {
+  require tracker.is_after(history), is_valid(tracker.rules, history, not_after)
+
+  claim every time: Int {
+    if median.is_middle(tracker.recent_times, time) { time <= not_after }
+  }
+
+  prove every event in history { event.time <= not_after }
+  prove every time in tracker.recent_times { time <= not_after }
+  prove every time: Int {
+    if time > not_after {
+      tracker.recent_times.count(other => other < time) == tracker.recent_times.size
+    }
+  }
+}
+
 internal proof fn earlier_is_no_easier(
   before: Tracker,
   earlier: Int,
