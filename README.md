@@ -72,7 +72,7 @@ If one party could date most of the events, choose the schedule. A window with a
 - `verify` accepts exactly the histories in which each event is after that median, has the difficulty that the events before it call for, and isn't after `not_after`. Otherwise it names the first entry that's wrong.
 - A rejection's reason is the first fault that the event has, and the median, difficulty or time in it is the right one.
 - `next_event` dates its event `now`, or exactly one after the median if `now` is too early, and fails only if the median is the last time that there is. After a valid history its event is accepted, if `not_after` is at least `now` and later than every event so far.
-- A window wants exactly what its formula gives, rounded to the nearest.
+- A window wants exactly what its formula gives, rounded to the nearest. So does a schedule at every lead, where the power of 2 is the fixed-point one that NOTES.md gives, with each of its roundings.
 - Giving an event an earlier time never makes the next one easier.
 - No history or summary makes the package panic.
 
@@ -80,7 +80,7 @@ meaning.stet defines these terms, and proved.stet has the laws that span several
 
 ## What's only tested, or checked at run time
 
-- The schedule's power of 2 is tested to be within 0.013% of the true one. The proofs only say that it's exact on schedule and one half-life to either side, and never falls as the lead grows.
+- The schedule's power of 2 is tested to be within 0.013% of the true one. Of that, the proofs only say that it's exact on schedule and one half-life to either side, and never falls as the lead grows.
 - The wording of a failure's message is only tested.
 - Keeping the pace is tested in simulated lotteries, with sudden changes of effort, outages and lying clocks.
 - The rules' own ranges are checked when they're built, where a mistake panics, or when they're read, where it's refused.

@@ -70,7 +70,7 @@ pub spec fn difficulty_after(rules: Rules, history: [Event]) -> Int {
     }
     :schedule(half_life) => {
       lead = rules.start + history.size * rules.interval - latest_time_of(rules, history)
-      rules.limits.step(last.difficulty, schedule.wanted(rules.initial, lead, half_life))
+      rules.limits.step(last.difficulty, schedule.target(rules.initial, lead, half_life))
     }
   }
 }
@@ -132,7 +132,7 @@ spec fn advances(before: Tracker, event: Event, after: Tracker) -> Bool {
     :window(_) => window.estimate(after.window.samples.items(), rules.interval)
     :schedule(half_life) => {
       lead = rules.start + after.count * rules.interval - after.latest_time
-      schedule.wanted(rules.initial, lead, half_life)
+      schedule.target(rules.initial, lead, half_life)
     }
   }
 

@@ -12,13 +12,47 @@ const fraction_bits = 16
 // Returns `initial * 2^(lead / half_life)`, to the nearest whole number that the fixed point gives.
 // `lead` is how far the events are ahead of the schedule.
 pub fn wanted(initial: Difficulty, lead: i128, half_life: Positive) -> i128 {
+  claim min(result, Int.max_value()) == target(initial, lead, half_life)
   claim if lead == 0 { result == initial }
   claim if lead == half_life { result == 2 * initial }
   claim if lead == -half_life { result == (initial + 1) / 2 }
 
   // One half-life behind is exactly one halving.
   prove if lead == -half_life { exponent_of(lead, half_life) == -one }
+  proof code_hits_target(initial, lead, half_life)
   scaled(initial, exponent_of(lead, half_life))
+}
+
+// What's wanted at any lead, up to the largest difficulty. Changing any rounding here would make
+// existing histories invalid, so it shares no helper or constant with the code.
+pub spec fn target(initial: Difficulty, lead: Int, half_life: Positive) -> Int {
+  opaque
+
+  claim 0 <= result <= Int.max_value()
+
+  min(times_power(initial, (lead * 65_536).floor_div(half_life)), Int.max_value())
+}
+
+// `number * 2^(exponent / 65_536)`, by aserti3-2d's cubic.
+spec fn times_power(number: Difficulty, exponent: Int) -> Int {
+  claim result >= 0
+
+  doublings = exponent.floor_div(65_536)
+  product = number * cubic_power(exponent.floor_mod(65_536))
+  if doublings >= 0 {
+    nearest(product << doublings, 65_536)
+  } else {
+    nearest(product, 65_536 << -doublings)
+  }
+}
+
+spec fn cubic_power(x: Int) -> Int {
+  65_536 + nearest(195_766_423_245_049 * x + 971_821_376 * x * x + 5127 * x * x * x, 1 << 48)
+}
+
+// The whole number that's nearest to a quotient, with halves going up.
+spec fn nearest(dividend: Int, divisor: Int) -> Int {
+  if divisor <= 0 { 0 } else { (2 * dividend + divisor) / (2 * divisor) }
 }
 
 // 64 halvings take any difficulty below 1, and 63 doublings take it above the largest, so a wider
@@ -47,7 +81,7 @@ fn doubled(fixed: i128, times: Int) -> i128 {
 fn two_to_the(fraction: Int) -> Int {
   require 0 <= fraction < one
 
-  claim one <= result < 2 * one
+  claim one <= result < 2 * one and result == cubic_power(fraction)
 
   x = i128(fraction)
   cubic = 195_766_423_245_049 * x + 971_821_376 * x * x + 5127 * x * x * x
@@ -57,13 +91,18 @@ fn two_to_the(fraction: Int) -> Int {
 // An earlier timestamp means a greater lead, so backdating can't lower the difficulty.
 pub proof fn more_lead_is_no_easier(
   initial: Difficulty,
-  less: i128,
-  more: i128,
+  less: Int,
+  more: Int,
   half_life: Positive,
 ) {
   require less <= more
 
-  claim wanted(initial, less, half_life) <= wanted(initial, more, half_life)
+  claim target(initial, less, half_life) <= target(initial, more, half_life)
 
-  scaled_rises(initial, exponent_of(less, half_life), exponent_of(more, half_life))
+  low = (less * one).floor_div(half_life)
+  high = (more * one).floor_div(half_life)
+  prove low <= high
+  clamping_changes_nothing(initial, low)
+  clamping_changes_nothing(initial, high)
+  scaled_rises(initial, clamped(low), clamped(high))
 }

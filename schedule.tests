@@ -15,6 +15,16 @@ test "a small difficulty is rounded to the nearest, so a moment's lag doesn't lo
   expect wanted(3, -3600, 3600) == 2
 }
 
+// These were worked out apart from this package, in exact fractions. Histories depend on them.
+test wanted {
+  1_000_000_000_000, 1, 3600       => 1_000_198_364_258
+  1_000_000_000_000, -1, 3600      => 999_801_635_742
+  1_000_000_000_000, 12_345, 3600  => 10_770_629_882_813
+  1_000_000_000_000, -98_765, 3600 => 5512
+  1, 440, 7                        => 8_354_669_889_981_513_728
+  Int.max_value(), -447, 7         => 1
+}
+
 test "the most extreme leads are beyond every difficulty" {
   half_life = each(1, Int.max_value())
   expect wanted(each(1, Int.max_value()), i128.max_value(), half_life) > Int.max_value()

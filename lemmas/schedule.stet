@@ -1,5 +1,85 @@
-// Why the fixed-point power never falls as its exponent rises, even from one doubling to the next.
+// Why the fixed-point power is exactly the target, and never falls as its exponent rises, even from
+// one doubling to the next.
 part of schedule
+
+proof fn code_hits_target(initial: Difficulty, lead: i128, half_life: Positive) {
+  claim min(scaled(initial, exponent_of(lead, half_life)), Int.max_value())
+    == target(initial, lead, half_life)
+
+  exponent = (Int(lead) * one).floor_div(half_life)
+  prove exponent_of(lead, half_life) == clamped(exponent)
+  clamping_changes_nothing(initial, exponent)
+}
+
+spec fn clamped(exponent: Int) -> Int { max(-64 * one, min(exponent, 63 * one)) }
+
+proof fn clamping_changes_nothing(initial: Difficulty, exponent: Int) {
+  claim min(scaled(initial, clamped(exponent)), Int.max_value())
+    == min(times_power(initial, exponent), Int.max_value())
+
+  scaled_is_exact(initial, clamped(exponent))
+  if exponent >= 63 * one {
+    far_ahead_is_too_hard(initial, exponent)
+    far_ahead_is_too_hard(initial, 63 * one)
+  } else if exponent <= -64 * one {
+    far_behind_is_nothing(initial, exponent)
+    far_behind_is_nothing(initial, -64 * one)
+  }
+}
+
+proof fn scaled_is_exact(initial: Difficulty, exponent: Exponent) {
+  claim scaled(initial, exponent) == times_power(initial, exponent)
+
+  doubled_is_exact(initial * two_to_the(exponent.floor_mod(one)), exponent.floor_div(one))
+}
+
+proof fn doubled_is_exact(fixed: i128, times: Int) {
+  require 0 <= fixed < 1 << 80, -64 <= times <= 63
+
+  claim doubled(fixed, times)
+      == if times >= 0 {
+        nearest(fixed << times, 65_536)
+      } else {
+        nearest(fixed, 65_536 << -times)
+      } by {
+    cases times
+  }
+}
+
+proof fn far_ahead_is_too_hard(initial: Difficulty, exponent: Int) {
+  require exponent >= 63 * one
+
+  claim times_power(initial, exponent) > Int.max_value()
+
+  product = initial * two_to_the(exponent.floor_mod(one))
+  prove product >= one
+  prove (1 << exponent.floor_div(one)) >= 1 << 63
+  prove (product << exponent.floor_div(one)) >= one << 63
+}
+
+proof fn far_behind_is_nothing(initial: Difficulty, exponent: Int) {
+  require exponent <= -64 * one
+
+  claim times_power(initial, exponent) == 0
+
+  product = initial * two_to_the(exponent.floor_mod(one))
+  if exponent < -64 * one {
+    prove product < 1 << 80
+    many_halvings(-exponent.floor_div(one))
+    prove (65_536 << -exponent.floor_div(one)) == 65_536 * (1 << -exponent.floor_div(one))
+  } else {
+    prove two_to_the(0) == one
+  }
+}
+
+proof fn many_halvings(times: Int) {
+  require times >= 65
+  decreases times
+
+  claim (1 << times) >= 1 << 65
+
+  if times > 65 { many_halvings(times - 1) }
+}
 
 proof fn scaled_rises(difficulty: Difficulty, less: Exponent, more: Exponent) {
   require less <= more

@@ -91,8 +91,8 @@ internal proof fn earlier_is_no_easier(
         due - backdated.latest_time,
         half_life,
       )
-      less = schedule.wanted(rules.initial, due - honest.latest_time, half_life)
-      more = schedule.wanted(rules.initial, due - backdated.latest_time, half_life)
+      less = schedule.target(rules.initial, due - honest.latest_time, half_life)
+      more = schedule.target(rules.initial, due - backdated.latest_time, half_life)
       limits.step_rises(rules.limits, difficulty, less, more)
     }
   }
