@@ -73,6 +73,7 @@ If one party could date most of the events, choose the schedule. A window with a
 - A rejection's reason is the first fault that the event has, and the median, difficulty or time in it is the right one.
 - `next_event` dates its event `now`, or exactly one after the median if `now` is too early, and fails only if the median is the last time that there is. After a valid history its event is accepted, if `not_after` is at least `now` and later than every event so far.
 - A window wants exactly what its formula gives, rounded to the nearest. So does a schedule at every lead, where the power of 2 is the fixed-point one that NOTES.md gives, with each of its roundings.
+- No stretch of time is counted twice. However they're dated, any events in a row take exactly the time by which they move the latest date on.
 - Giving an event an earlier time never makes the next one easier.
 - No history or summary makes the package panic.
 

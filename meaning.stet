@@ -96,14 +96,25 @@ spec fn recent_times_of(rules: Rules, history: [Event]) -> [Int] {
   history.map(event => event.time).last_items(rules.median_span)
 }
 
-spec fn latest_time_of(rules: Rules, history: [Event]) -> Int {
+pub spec fn latest_time_of(rules: Rules, history: [Event]) -> Int {
   claim rules.start <= result <= Int.max_value()
+  claim every event in history { event.time <= result }
+  claim result == rules.start or any event in history { event.time == result }
 
   last = history.last() else return rules.start
   max(latest_time_of(rules, history[..history.size - 1]), last.time)
 }
 
+// The time that a window counts for the events in `from..to`.
+pub spec fn time_taken(rules: Rules, history: [Event], from: Int, to: Int) -> Int {
+  require 0 <= from <= to <= history.size
+
+  samples_of(rules, history)[from..to].sum(sample => Int(sample.gap))
+}
+
 spec fn samples_of(rules: Rules, history: [Event]) -> [Sample] {
+  claim result.size == history.size
+
   last = history.last() else return []
   earlier = history[..history.size - 1]
   gap = max(last.time - latest_time_of(rules, earlier), 0)

@@ -56,6 +56,27 @@ pub fn honest_events_are_accepted(
   tracker.count == history.size + 1
 }
 
+// However they're dated, any events in a row take just the time by which they move the latest date
+// on. A schedule only reads that date, so it has nothing to count twice.
+pub proof fn no_time_is_counted_twice(rules: Rules, history: [Event], from: Int, to: Int) {
+  require 0 <= from <= to <= history.size
+
+  spec taken = retarget.time_taken(rules, history, from, to)
+  claim taken
+    == retarget.latest_time_of(rules, history[..to])
+      - retarget.latest_time_of(rules, history[..from])
+
+  // They get no time that an earlier event had already reached, and none beyond their own dates.
+  claim every limit: Int {
+    if every event in history[from..to] { event.time <= limit } {
+      taken <= max(limit - rules.start, 0)
+        and every earlier in history[..from] { taken <= max(limit - earlier.time, 0) }
+    }
+  }
+
+  retarget.gaps_add_up(rules, history, from, to)
+}
+
 // Of two times that an event could claim, the earlier never makes the next event easier.
 pub fn backdating_never_helps(tracker: Tracker, earlier: Int, later: Int, not_after: Int) -> Bool {
   require earlier <= later

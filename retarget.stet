@@ -14,7 +14,7 @@ import ./terms
 import ./schedule
 import ./window { Window }
 
-part summary, meaning, lemmas/tracker
+part summary, meaning, lemmas/tracker, lemmas/history
 
 pub type Difficulty = limits.Difficulty
 pub type Limits = limits.Limits
