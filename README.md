@@ -74,7 +74,8 @@ If one party could date most of the events, choose the schedule. A window with a
 - `next_event` dates its event `now`, or exactly one after the median if `now` is too early, and fails only if the median is the last time that there is. After a valid history its event is accepted, if `not_after` is at least `now` and later than every event so far.
 - A window wants exactly what its formula gives, rounded to the nearest. So does a schedule at every lead, where the power of 2 is the fixed-point one that NOTES.md gives, with each of its roundings.
 - No stretch of time is counted twice. However they're dated, any events in a row take exactly the time by which they move the latest date on.
-- Giving an event an earlier time never makes the next one easier.
+- Giving an event an earlier time never makes the next one easier. Under a schedule, backdating any number of events never makes any later one easier. Under a window it can, since the time goes to a newer event, which weighs more.
+- Once an event is dated no later than the latest before it, backdating it further changes no later difficulty.
 - No history or summary makes the package panic.
 
 meaning.stet defines these terms, and proved.stet has the laws that span several calls.

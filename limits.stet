@@ -58,8 +58,20 @@ pub fn Limits.step(self, previous: Difficulty, wanted: i128) -> Difficulty {
   Int(wanted.clamp(max(easiest, @lowest), min(hardest, @highest)))
 }
 
-pub proof fn step_rises(limits: Limits, previous: Difficulty, less: i128, more: i128) {
-  require limits.contains(previous), less <= more
+// A step ends no lower if it starts higher, or if more is wanted.
+pub proof fn steps_keep_order(
+  limits: Limits,
+  low: Difficulty,
+  high: Difficulty,
+  less: i128,
+  more: i128,
+) {
+  require limits.contains(low), limits.contains(high), low <= high, less <= more
 
-  claim limits.step(previous, less) <= limits.step(previous, more)
+  claim limits.step(low, less) <= limits.step(high, more)
+
+  Ratio { numerator, denominator } = limits.max_step
+  prove low * numerator / denominator <= high * numerator / denominator
+  prove (low * denominator + numerator - 1) / numerator
+    <= (high * denominator + numerator - 1) / numerator
 }

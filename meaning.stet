@@ -69,8 +69,8 @@ pub spec fn difficulty_after(rules: Rules, history: [Event]) -> Int {
       rules.limits.step(last.difficulty, window.estimate(samples, rules.interval))
     }
     :schedule(half_life) => {
-      lead = rules.start + history.size * rules.interval - latest_time_of(rules, history)
-      rules.limits.step(last.difficulty, schedule.target(rules.initial, lead, half_life))
+      wanted = schedule.target(rules.initial, lead_of(rules, history), half_life)
+      rules.limits.step(last.difficulty, wanted)
     }
   }
 }
@@ -103,6 +103,11 @@ pub spec fn latest_time_of(rules: Rules, history: [Event]) -> Int {
 
   last = history.last() else return rules.start
   max(latest_time_of(rules, history[..history.size - 1]), last.time)
+}
+
+// How far the events are ahead of the schedule.
+pub spec fn lead_of(rules: Rules, history: [Event]) -> Int {
+  rules.start + history.size * rules.interval - latest_time_of(rules, history)
 }
 
 // The time that a window counts for the events in `from..to`.

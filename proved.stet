@@ -89,3 +89,41 @@ pub fn backdating_never_helps(tracker: Tracker, earlier: Int, later: Int, not_af
   proof retarget.earlier_is_no_easier(tracker, earlier, backdated, later, honest)
   backdated.next_difficulty >= honest.next_difficulty
 }
+
+// Under a schedule, backdating any number of events never makes any later one easier. That isn't
+// true of a window, as a test in retarget.tests shows.
+pub proof fn backdating_never_helps_a_schedule(
+  rules: Rules,
+  backdated: [Event],
+  honest: [Event],
+  not_after: Int,
+) {
+  require rules.method is :schedule(_), backdated.size == honest.size
+  require retarget.is_valid(rules, backdated, not_after),
+    retarget.is_valid(rules, honest, not_after)
+  require every i in 0..honest.size { backdated[i].time <= honest[i].time }
+
+  claim retarget.difficulty_after(rules, backdated) >= retarget.difficulty_after(rules, honest)
+
+  retarget.earlier_dates_are_no_easier(rules, backdated, honest, not_after)
+}
+
+// Under either method, once events are dated no later than the latest before them, it makes no
+// difference to any later difficulty how much earlier they are.
+pub proof fn backdating_further_changes_nothing(
+  rules: Rules,
+  backdated: [Event],
+  other: [Event],
+  not_after: Int,
+) {
+  require backdated.size == other.size
+  require retarget.is_valid(rules, backdated, not_after), retarget.is_valid(rules, other, not_after)
+  require every i in 0..other.size {
+    backdated[i].time == other[i].time
+      or max(backdated[i].time, other[i].time) <= retarget.latest_time_of(rules, other[..i])
+  }
+
+  claim retarget.difficulty_after(rules, backdated) == retarget.difficulty_after(rules, other)
+
+  retarget.only_the_latest_date_counts(rules, backdated, other, not_after)
+}

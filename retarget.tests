@@ -77,6 +77,14 @@ test "going back in time and forward again doesn't count that time twice" {
     == tracker_after(rules, [60, 120, 180, 180, 240]).next_difficulty
 }
 
+// The time that's taken from one event goes to the next, which a window weighs more.
+test "backdating can make a later event easier under a window, though not the next one" {
+  expect tracker_after(by_window, [180]).next_difficulty == 500
+  expect tracker_after(by_window, [120]).next_difficulty == 500
+  expect tracker_after(by_window, [180, 210]).next_difficulty == 500
+  expect tracker_after(by_window, [120, 210]).next_difficulty == 400
+}
+
 test "a slow clock's event is dated just after the median" {
   tracker = tracker_after(by_window, [60, 120, 180])
   expect tracker.next_event(now: 200) == Event { time: 200, difficulty: 1000 }

@@ -24,3 +24,84 @@ internal proof fn gaps_add_up(rules: Rules, history: [Event], from: Int, to: Int
     sample_at(rules, history, to - 1)
   }
 }
+
+proof fn valid_without_last(rules: Rules, history: [Event], not_after: Int) {
+  require is_valid(rules, history, not_after), history.size > 0
+
+  spec earlier = history[..history.size - 1]
+  claim is_valid(rules, earlier, not_after) and history.size <= Int.max_value()
+  claim history[history.size - 1].difficulty == difficulty_after(rules, earlier)
+}
+
+proof fn valid_is_in_range(rules: Rules, history: [Event], not_after: Int) {
+  require is_valid(rules, history, not_after)
+  decreases history.size
+
+  claim rules.limits.contains(difficulty_after(rules, history))
+
+  if history.size > 0 {
+    valid_without_last(rules, history, not_after)
+    valid_is_in_range(rules, history[..history.size - 1], not_after)
+  }
+}
+
+internal proof fn earlier_dates_are_no_easier(
+  rules: Rules,
+  backdated: [Event],
+  honest: [Event],
+  not_after: Int,
+) {
+  require rules.method is :schedule(_), backdated.size == honest.size
+  require is_valid(rules, backdated, not_after), is_valid(rules, honest, not_after)
+  require every i in 0..honest.size { backdated[i].time <= honest[i].time }
+  decreases honest.size
+
+  claim latest_time_of(rules, backdated) <= latest_time_of(rules, honest)
+  claim difficulty_after(rules, backdated) >= difficulty_after(rules, honest)
+
+  if honest.size > 0 and rules.method is :schedule(half_life) {
+    last = honest.size - 1
+    valid_without_last(rules, backdated, not_after)
+    valid_without_last(rules, honest, not_after)
+    valid_is_in_range(rules, backdated[..last], not_after)
+    valid_is_in_range(rules, honest[..last], not_after)
+    earlier_dates_are_no_easier(rules, backdated[..last], honest[..last], not_after)
+    less = lead_of(rules, honest)
+    more = lead_of(rules, backdated)
+    schedule.more_lead_is_no_easier(rules.initial, less, more, half_life)
+    limits.steps_keep_order(
+      rules.limits,
+      honest[last].difficulty,
+      backdated[last].difficulty,
+      schedule.target(rules.initial, less, half_life),
+      schedule.target(rules.initial, more, half_life),
+    )
+  }
+}
+
+internal proof fn only_the_latest_date_counts(
+  rules: Rules,
+  backdated: [Event],
+  other: [Event],
+  not_after: Int,
+) {
+  require backdated.size == other.size
+  require is_valid(rules, backdated, not_after), is_valid(rules, other, not_after)
+  require every i in 0..other.size {
+    backdated[i].time == other[i].time
+      or max(backdated[i].time, other[i].time) <= latest_time_of(rules, other[..i])
+  }
+
+  decreases other.size
+
+  claim latest_time_of(rules, backdated) == latest_time_of(rules, other)
+  claim samples_of(rules, backdated) == samples_of(rules, other)
+  claim difficulty_after(rules, backdated) == difficulty_after(rules, other)
+
+  if other.size > 0 {
+    last = other.size - 1
+    valid_without_last(rules, backdated, not_after)
+    valid_without_last(rules, other, not_after)
+    only_the_latest_date_counts(rules, backdated[..last], other[..last], not_after)
+  }
+}

@@ -81,7 +81,7 @@ internal proof fn earlier_is_no_easier(
       window.shorter_gap_is_no_easier(kept, short, long, rules.interval)
       less = window.estimate(kept + [long], rules.interval)
       more = window.estimate(kept + [short], rules.interval)
-      limits.step_rises(rules.limits, difficulty, less, more)
+      limits.steps_keep_order(rules.limits, difficulty, difficulty, less, more)
     }
     :schedule(half_life) => {
       due = rules.start + honest.count * rules.interval
@@ -93,7 +93,7 @@ internal proof fn earlier_is_no_easier(
       )
       less = schedule.target(rules.initial, due - honest.latest_time, half_life)
       more = schedule.target(rules.initial, due - backdated.latest_time, half_life)
-      limits.step_rises(rules.limits, difficulty, less, more)
+      limits.steps_keep_order(rules.limits, difficulty, difficulty, less, more)
     }
   }
 }
