@@ -22,5 +22,6 @@
 - If the window's events took no time at all, the difficulty rises as far as the limits allow.
 - A window holds at most 2^31 events, so that its sums fit in 128 bits.
 - A wanted difficulty is rounded to the nearest, with halves going up. The ratio's bounds are rounded toward the previous difficulty.
+- So a window ignores events that are early or late by less than about half of 1 in the difficulty. At a difficulty of 1, they can be nearly a third early.
 - The schedule's exponent is rounded down to 1/65,536 of a half-life, and its power of 2 is the cubic of aserti3-2d. Changing any rounding would make existing histories invalid.
 - An event with several faults is rejected for the first of: a full history, too early, the wrong difficulty, in the future.

@@ -110,6 +110,27 @@ pub spec fn lead_of(rules: Rules, history: [Event]) -> Int {
   rules.start + history.size * rules.interval - latest_time_of(rules, history)
 }
 
+// The time by which an event moves the latest date on.
+pub spec fn gap_at(rules: Rules, history: [Event], at: Int) -> Int {
+  require 0 <= at < history.size
+
+  max(history[at].time - latest_time_of(rules, history[..at]), 0)
+}
+
+// Whether the effort that one event shows would keep the pace at a difficulty that rounds above
+// `level`. For an event at that level, that means that it was early by 1 part in 2 * level + 1.
+pub spec fn calls_for_more(rules: Rules, history: [Event], at: Int, level: Int) -> Bool {
+  require 0 <= at < history.size
+
+  2 * history[at].difficulty * rules.interval >= (2 * level + 1) * gap_at(rules, history, at)
+}
+
+pub spec fn calls_for_less(rules: Rules, history: [Event], at: Int, level: Int) -> Bool {
+  require 0 <= at < history.size
+
+  not calls_for_more(rules, history, at, level - 1)
+}
+
 // The time that a window counts for the events in `from..to`.
 pub spec fn time_taken(rules: Rules, history: [Event], from: Int, to: Int) -> Int {
   require 0 <= from <= to <= history.size

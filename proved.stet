@@ -127,3 +127,29 @@ pub proof fn backdating_further_changes_nothing(
 
   retarget.only_the_latest_date_counts(rules, backdated, other, not_after)
 }
+
+// While every event in a window calls for more than some level, each step rises until it's above
+// that level, and then stays above it. The same goes for less.
+pub proof fn a_window_never_sticks(
+  rules: Rules,
+  history: [Event],
+  not_after: Int,
+  size: retarget.WindowSize,
+  level: retarget.Difficulty,
+) {
+  require rules.method == :window(size), rules.limits.contains(level)
+  require retarget.is_valid(rules, history, not_after), history.size > 0
+
+  spec first = max(history.size - size, 0)
+  spec last = history[history.size - 1].difficulty
+  spec next = retarget.difficulty_after(rules, history)
+  claim if every i in first..history.size { retarget.calls_for_more(rules, history, i, level) } {
+    next > min(last, level) or level == rules.limits.highest
+  }
+
+  claim if every i in first..history.size { retarget.calls_for_less(rules, history, i, level) } {
+    next < max(last, level) or level == rules.limits.lowest
+  }
+
+  retarget.window_follows(rules, history, not_after, size, level)
+}

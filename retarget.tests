@@ -32,6 +32,13 @@ test "fast events raise the difficulty, and slow ones lower it" {
   expect tracker_after(by_schedule, [360]).next_difficulty == 707      // 2^-0.5
 }
 
+// At a difficulty of 2 these events would take 82, which is further from 60.
+test "a window stays at the nearest whole difficulty, and leaves it when another is as near" {
+  rules = Rules { ..by_window, initial: 1 }
+  expect tracker_after(rules, List.filled_by(50, i => 41 * (i + 1))).next_difficulty == 1
+  expect tracker_after(rules, [40]).next_difficulty == 2
+}
+
 test "a wild time moves the difficulty by no more than the ratio" {
   expect tracker_after(each(by_window, by_schedule), [any_time]).next_difficulty == 500
   expect tracker_after(by_window, [Int.min_value()]).next_difficulty == 2000

@@ -105,3 +105,57 @@ internal proof fn only_the_latest_date_counts(
     only_the_latest_date_counts(rules, backdated[..last], other[..last], not_after)
   }
 }
+
+// What a valid history leaves in a window.
+proof fn window_holds(rules: Rules, history: [Event], not_after: Int, size: Int) {
+  require is_valid(rules, history, not_after), size >= 1
+
+  spec first = max(history.size - size, 0)
+  spec samples = samples_of(rules, history).last_items(size)
+  claim samples.size == history.size - first
+  claim every i in 0..samples.size {
+    samples[i].difficulty == history[first + i].difficulty
+      and samples[i].gap == gap_at(rules, history, first + i)
+  } by {
+    sample_at(rules, history, first + i)
+    prove is_valid(rules, history[..first + i], not_after)
+    valid_is_in_range(rules, history[..first + i], not_after)
+  }
+}
+
+internal proof fn window_follows(
+  rules: Rules,
+  history: [Event],
+  not_after: Int,
+  size: WindowSize,
+  level: Difficulty,
+) {
+  require rules.method == :window(size), is_valid(rules, history, not_after), history.size > 0
+
+  spec first = max(history.size - size, 0)
+  spec last = history[history.size - 1].difficulty
+  claim if level < rules.limits.highest
+      and every i in first..history.size { calls_for_more(rules, history, i, level) } {
+    difficulty_after(rules, history) > min(last, level)
+  }
+
+  claim if level > rules.limits.lowest
+      and every i in first..history.size { calls_for_less(rules, history, i, level) } {
+    difficulty_after(rules, history) < max(last, level)
+  }
+
+  valid_without_last(rules, history, not_after)
+  valid_is_in_range(rules, history[..history.size - 1], not_after)
+  window_holds(rules, history, not_after, size)
+  samples = samples_of(rules, history).last_items(size)
+  if level < rules.limits.highest
+      and every i in first..history.size { calls_for_more(rules, history, i, level) } {
+    prove every i in 0..samples.size { calls_for_more(rules, history, first + i, level) }
+    window.all_early_want_more(samples, rules.interval, level)
+  }
+
+  if every i in first..history.size { calls_for_less(rules, history, i, level) } {
+    prove every i in 0..samples.size { calls_for_less(rules, history, first + i, level) }
+    window.all_late_want_less(samples, rules.interval, level)
+  }
+}

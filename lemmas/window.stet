@@ -80,3 +80,66 @@ proof fn quotient_falls(dividend: Int, less: Int, more: Int) {
 
   claim rounded_quotient(dividend, more) <= rounded_quotient(dividend, less)
 }
+
+// The estimate is a mean, so it's above any difficulty that each sample by itself rounds above.
+pub proof fn all_early_want_more(samples: [Sample], interval: Positive, level: Difficulty) {
+  require level < Int.max_value()
+  require every sample in samples {
+    2 * sample.difficulty * interval >= (2 * level + 1) * sample.gap
+  }
+
+  claim estimate(samples, interval) > level
+
+  sums_keep_order(gaps(samples), 2 * level + 1, difficulties(samples), 2 * interval)
+  quotient_is_above(
+    weighted_sum(difficulties(samples)) * interval,
+    weighted_sum(gaps(samples)),
+    level,
+  )
+}
+
+pub proof fn all_late_want_less(samples: [Sample], interval: Positive, level: Difficulty) {
+  require samples.size > 0
+  require every sample in samples {
+    2 * sample.difficulty * interval < (2 * level - 1) * sample.gap
+  }
+
+  claim estimate(samples, interval) < level
+
+  sums_keep_order(difficulties(samples), 2 * interval, gaps(samples), 2 * level - 1)
+  quotient_is_below(
+    weighted_sum(difficulties(samples)) * interval,
+    weighted_sum(gaps(samples)),
+    level,
+  )
+}
+
+proof fn sums_keep_order(less: [Int], less_scale: Int, more: [Int], more_scale: Int) {
+  require less.size == more.size
+  require every i in 0..less.size { less_scale * less[i] <= more_scale * more[i] }
+  decreases less.size
+
+  claim less_scale * weighted_sum(less) <= more_scale * weighted_sum(more)
+  claim if less.size > 0 and less_scale * less[less.size - 1] < more_scale * more[less.size - 1] {
+    less_scale * weighted_sum(less) < more_scale * weighted_sum(more)
+  }
+
+  if less.size > 0 {
+    last = less.size - 1
+    sums_keep_order(less[..last], less_scale, more[..last], more_scale)
+    prove less_scale * less[last] <= more_scale * more[last]
+    prove less.size * (less_scale * less[last]) <= less.size * (more_scale * more[last])
+  }
+}
+
+proof fn quotient_is_above(dividend: Int, divisor: Int, level: Int) {
+  require 0 <= level < Int.max_value(), 2 * dividend >= (2 * level + 1) * divisor
+
+  claim rounded_quotient(dividend, divisor) > level
+}
+
+proof fn quotient_is_below(dividend: Int, divisor: Int, level: Int) {
+  require level >= 1, 0 <= 2 * dividend < (2 * level - 1) * divisor
+
+  claim rounded_quotient(dividend, divisor) < level
+}
