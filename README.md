@@ -74,6 +74,7 @@ If one party could date most of the events, choose the schedule. A window with a
 - `next_event` dates its event `now`, or exactly one after the median if `now` is too early, and fails only if the median is the last time that there is. After a valid history its event is accepted, if `not_after` is at least `now` and later than every event so far.
 - A window wants exactly what its formula gives, rounded to the nearest. So does a schedule at every lead, where the power of 2 is the fixed-point one that NOTES.md gives, with each of its roundings.
 - A window never gets stuck. While each event in it calls for more than some difficulty in the range, every step rises until it's above that one or at the highest, and likewise for less. An event calls for `difficulty × interval / time taken`, to the nearest whole number.
+- Nor does a schedule. Events that keep coming early, by however little, add up to a lead. Once that's n half-lives, every step rises until it reaches `initial × 2^n` or the highest. After late ones, it falls to within 1 of `initial / 2^n`, or to the lowest.
 - No stretch of time is counted twice. However they're dated, any events in a row take exactly the time by which they move the latest date on.
 - Giving an event an earlier time never makes the next one easier. Under a schedule, backdating any number of events never makes any later one easier. Under a window it can, since the time goes to a newer event, which weighs more.
 - Once an event is dated no later than the latest before it, backdating it further changes no later difficulty.

@@ -153,3 +153,37 @@ pub proof fn a_window_never_sticks(
 
   retarget.window_follows(rules, history, not_after, size, level)
 }
+
+// Say that every event since `from` was early by `margin`. Once that adds up to a lead of so many
+// half-lives, each step rises until `initial` has doubled that many times. The same goes for late.
+pub proof fn a_schedule_never_sticks(
+  rules: Rules,
+  history: [Event],
+  not_after: Int,
+  half_life: retarget.Positive,
+  from: Int,
+  margin: Int,
+  times: Int,
+) {
+  require rules.method == :schedule(half_life), times >= 0
+  require retarget.is_valid(rules, history, not_after), 0 <= from < history.size
+
+  spec lead = retarget.lead_of(rules, history[..from])
+  spec drift = (history.size - from) * margin
+  spec last = history[history.size - 1].difficulty
+  spec next = retarget.difficulty_after(rules, history)
+  claim if lead + drift >= times * half_life and every i in from..history.size {
+    retarget.gap_at(rules, history, i) <= rules.interval - margin
+  } {
+    next > last or next >= min(rules.initial << times, rules.limits.highest)
+  }
+
+  claim if lead - drift <= -times * half_life and every i in from..history.size {
+    retarget.gap_at(rules, history, i) >= rules.interval + margin
+  } {
+    next < last or next <= max(rules.initial / (1 << times) + 1, rules.limits.lowest)
+  }
+
+  retarget.lead_adds_up(rules, history, from, margin)
+  retarget.schedule_follows(rules, history, not_after, half_life, times)
+}

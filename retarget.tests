@@ -32,6 +32,24 @@ test "fast events raise the difficulty, and slow ones lower it" {
   expect tracker_after(by_schedule, [360]).next_difficulty == 707      // 2^-0.5
 }
 
+test "events that keep coming early or late take the difficulty to each end, and back" {
+  limits = Limits {
+    max_step: each(Ratio { numerator: 2 }, Ratio { numerator: 5, denominator: 4 }),
+    lowest: 4,
+    highest: 5000,
+  }
+
+  var tracker = Tracker.new(Rules { ..each(by_window, by_schedule), limits }), now = 0
+  for (gap, count, end) in [(50, 200, 5000), (70, 800, 4), (50, 800, 5000)] {
+    for _ in 0..count {
+      now += gap
+      tracker.add(tracker.next_event(now), any_time)
+    }
+
+    expect tracker.next_difficulty == end
+  }
+}
+
 // At a difficulty of 2 these events would take 82, which is further from 60.
 test "a window stays at the nearest whole difficulty, and leaves it when another is as near" {
   rules = Rules { ..by_window, initial: 1 }

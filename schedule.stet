@@ -106,3 +106,28 @@ pub proof fn more_lead_is_no_easier(
   clamping_changes_nothing(initial, high)
   scaled_rises(initial, clamped(low), clamped(high))
 }
+
+// Each whole half-life is a doubling or a halving, to the nearest whole number.
+pub proof fn half_lives_count(initial: Difficulty, lead: Int, half_life: Positive, times: Int) {
+  require times >= 0
+
+  claim if lead >= times * half_life {
+    target(initial, lead, half_life) >= min(initial << times, Int.max_value())
+  }
+
+  claim if lead <= -times * half_life {
+    target(initial, lead, half_life) <= initial / (1 << times) + 1
+  }
+
+  if lead >= times * half_life {
+    more_lead_is_no_easier(initial, times * half_life, lead, half_life)
+    whole_exponent(initial, half_life, times)
+    prove times_power(initial, times * one) == initial << times
+  }
+
+  if lead <= -times * half_life {
+    more_lead_is_no_easier(initial, lead, -times * half_life, half_life)
+    whole_exponent(initial, half_life, -times)
+    halvings_round(initial, times)
+  }
+}

@@ -159,3 +159,51 @@ internal proof fn window_follows(
     window.all_late_want_less(samples, rules.interval, level)
   }
 }
+
+// Each event moves the lead by just as much as it's early or late.
+internal proof fn lead_adds_up(rules: Rules, history: [Event], from: Int, margin: Int) {
+  require 0 <= from <= history.size
+  decreases history.size
+
+  spec gained = lead_of(rules, history) - lead_of(rules, history[..from])
+  claim if every i in from..history.size { gap_at(rules, history, i) <= rules.interval - margin } {
+    gained >= (history.size - from) * margin
+  }
+
+  claim if every i in from..history.size { gap_at(rules, history, i) >= rules.interval + margin } {
+    gained <= -(history.size - from) * margin
+  }
+
+  if from < history.size {
+    earlier = history[..history.size - 1]
+    lead_adds_up(rules, earlier, from, margin)
+    prove every i in from..earlier.size { gap_at(rules, earlier, i) == gap_at(rules, history, i) }
+    prove lead_of(rules, history)
+      == lead_of(rules, earlier) + rules.interval - gap_at(rules, history, earlier.size)
+  }
+}
+
+internal proof fn schedule_follows(
+  rules: Rules,
+  history: [Event],
+  not_after: Int,
+  half_life: Positive,
+  times: Int,
+) {
+  require rules.method == :schedule(half_life), times >= 0
+  require is_valid(rules, history, not_after), history.size > 0
+
+  spec last = history[history.size - 1].difficulty
+  spec next = difficulty_after(rules, history)
+  claim if lead_of(rules, history) >= times * half_life {
+    next > last or next >= min(rules.initial << times, rules.limits.highest)
+  }
+
+  claim if lead_of(rules, history) <= -times * half_life {
+    next < last or next <= max(rules.initial / (1 << times) + 1, rules.limits.lowest)
+  }
+
+  valid_without_last(rules, history, not_after)
+  valid_is_in_range(rules, history[..history.size - 1], not_after)
+  schedule.half_lives_count(rules.initial, lead_of(rules, history), half_life, times)
+}

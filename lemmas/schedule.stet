@@ -81,6 +81,24 @@ proof fn many_halvings(times: Int) {
   if times > 65 { many_halvings(times - 1) }
 }
 
+proof fn whole_exponent(initial: Difficulty, half_life: Positive, times: Int) {
+  claim target(initial, times * half_life, half_life)
+    == min(times_power(initial, times * one), Int.max_value())
+
+  prove (times * half_life * 65_536).floor_div(half_life) == times * one
+}
+
+proof fn halvings_round(initial: Difficulty, times: Int) {
+  require times >= 0
+
+  claim times_power(initial, -times * one) <= initial / (1 << times) + 1
+
+  prove cubic_power(0) == one
+  prove times_power(initial, -times * one) == nearest(initial * one, one << times)
+  prove (one << times) == one * (1 << times)
+  prove initial < (initial / (1 << times) + 1) * (1 << times)
+}
+
 proof fn scaled_rises(difficulty: Difficulty, less: Exponent, more: Exponent) {
   require less <= more
   decreases more - less
