@@ -31,6 +31,12 @@ pub spec fn Ratio.allows(self, from: Int, to: Int) -> Bool {
 
 pub fn Limits.contains(self, difficulty: Int) -> Bool { @lowest <= difficulty <= @highest }
 
+pub fn Limits.may_step(self, from: Difficulty, to: Difficulty) -> Bool {
+  claim result == @max_step.allows(from, to)
+
+  i128(max(from, to)) * @max_step.denominator <= i128(min(from, to)) * @max_step.numerator
+}
+
 // Returns the difficulty nearest to `wanted` that may follow `previous`.
 pub fn Limits.step(self, previous: Difficulty, wanted: i128) -> Difficulty {
   require @contains(previous)

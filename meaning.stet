@@ -76,13 +76,25 @@ pub spec fn difficulty_after(rules: Rules, history: [Event]) -> Int {
 }
 
 // Whether the tracker is where this history would leave it, however it got there.
-pub spec fn Tracker.is_after(self, history: [Event]) -> Bool {
+pub spec fn Tracker.is_after(self, history: [Event]) -> Bool { @state().is_after(history) }
+
+pub spec fn Summary.is_after(self, history: [Event]) -> Bool {
   @count == history.size
     and @next_difficulty == difficulty_after(@rules, history)
     and @latest_time == latest_time_of(@rules, history)
     and @recent_times == recent_times_of(@rules, history)
-    and @window.samples.items()
-      == samples_of(@rules, history).last_items(@rules.method.samples_kept())
+    and @samples == samples_of(@rules, history).last_items(@rules.method.samples_kept())
+}
+
+spec fn Tracker.state(self) -> Summary {
+  Summary {
+    rules: @rules,
+    count: @count,
+    next_difficulty: @next_difficulty,
+    latest_time: @latest_time,
+    recent_times: @recent_times,
+    samples: @window.samples.items(),
+  }
 }
 
 // Whether it's after `history` and then `events`, each of which had the right to follow.
@@ -161,12 +173,12 @@ spec fn Tracker.rejects_for(self, reason: Reason, event: Event, not_after: Int) 
 }
 
 // What accepting an event does to a tracker.
-spec fn advances(before: Tracker, event: Event, after: Tracker) -> Bool {
+spec fn advances(before: Summary, event: Event, after: Summary) -> Bool {
   rules = before.rules
   gap = u64(max(event.time - before.latest_time, 0))
-  samples = before.window.samples.items() + [Sample { difficulty: before.next_difficulty, gap }]
+  samples = before.samples + [Sample { difficulty: before.next_difficulty, gap }]
   wanted = match rules.method {
-    :window(_) => window.estimate(after.window.samples.items(), rules.interval)
+    :window(_) => window.estimate(after.samples, rules.interval)
     :schedule(half_life) => {
       lead = rules.start + after.count * rules.interval - after.latest_time
       schedule.target(rules.initial, lead, half_life)
@@ -178,6 +190,6 @@ spec fn advances(before: Tracker, event: Event, after: Tracker) -> Bool {
     and after.count == before.count + 1
     and after.latest_time == max(before.latest_time, event.time)
     and after.recent_times == (before.recent_times + [event.time]).last_items(rules.median_span)
-    and after.window.samples.items() == samples.last_items(rules.method.samples_kept())
+    and after.samples == samples.last_items(rules.method.samples_kept())
     and after.next_difficulty == rules.limits.step(before.next_difficulty, wanted)
 }

@@ -14,7 +14,7 @@ import ./terms
 import ./schedule
 import ./window { Window }
 
-part summary, meaning, lemmas/tracker, lemmas/history
+part summary, consistency, meaning, lemmas/tracker, lemmas/history, lemmas/summary
 
 pub type Difficulty = limits.Difficulty
 pub type Limits = limits.Limits
@@ -60,6 +60,7 @@ pub type Tracker {
   claim @recent_times.size == min(@count, @rules.median_span)
   claim @window.samples.size == min(@count, @rules.method.samples_kept())
   claim @rules.start <= @latest_time and every time in @recent_times { time <= @latest_time }
+  claim @state().holds_together()
 
 pub fn Tracker.new(rules: Rules) -> Tracker {
   claim result.rules == rules and result.is_after([])
@@ -111,7 +112,7 @@ pub fn Tracker.add(edit self, event: Event, not_after: Int) fails Rejected {
 
   // These say exactly what it does, which is what `add_all` and `verify` build on.
   claim succeeds == (old self).accepts(event, not_after)
-  claim if succeeds { advances(old self, event, self) }
+  claim if succeeds { advances((old self).state(), event, @state()) }
   claim if fails Rejected { index, reason } {
     index == @count and @rejects_for(reason, event, not_after)
   }
@@ -136,6 +137,7 @@ pub fn Tracker.add(edit self, event: Event, not_after: Int) fails Rejected {
   }
 
   @next_difficulty = @rules.limits.step(@next_difficulty, wanted)
+  proof stays_together((old self).state(), event, @state())
 }
 
 // Adds events in order, and fails at the first that's wrong. Those before it stay added.

@@ -24,7 +24,7 @@ BadSummary is Shown {
 }
 
 pub fn Tracker.summary(self) -> Summary {
-  claim result.is_of(self) and result.is_consistent()
+  claim result == @state() and result.holds_together()
 
   Summary {
     rules: @rules,
@@ -39,8 +39,15 @@ pub fn Tracker.summary(self) -> Summary {
 // Returns the tracker that the summary was made from. It takes the rules that you mean to follow,
 // so that an old summary can't silently bring back old rules.
 pub fn Tracker.resume(rules: Rules, summary: Summary) -> Tracker fails BadSummary {
-  claim succeeds == (summary.rules == rules and summary.is_consistent())
-  claim if succeeds { summary.is_of(result) }
+  claim succeeds == (summary.rules == rules and summary.holds_together())
+  claim if succeeds { result.state() == summary }
+  claim if fails BadSummary.other_rules { summary.rules != rules }
+  claim if fails BadSummary.inconsistent { summary.rules == rules }
+
+  // Resuming can't hide a step that exceeds the ratio.
+  claim if succeeds and summary.samples.last() is some(last) {
+    rules.limits.max_step.allows(last.difficulty, result.next_difficulty)
+  }
 
   if summary.rules != rules { fail :other_rules }
   if not summary.is_consistent() { fail :inconsistent }
@@ -53,21 +60,4 @@ pub fn Tracker.resume(rules: Rules, summary: Summary) -> Tracker fails BadSummar
     recent_times: summary.recent_times,
     window: Window.of(summary.samples),
   }
-}
-
-fn Summary.is_consistent(self) -> Bool {
-  @rules.limits.contains(@next_difficulty)
-    and @recent_times.size == min(@count, @rules.median_span)
-    and @samples.size == min(@count, @rules.method.samples_kept())
-    and @rules.start <= @latest_time
-    and @recent_times.all(time => time <= @latest_time)
-}
-
-spec fn Summary.is_of(self, tracker: Tracker) -> Bool {
-  @rules == tracker.rules
-    and @count == tracker.count
-    and @next_difficulty == tracker.next_difficulty
-    and @latest_time == tracker.latest_time
-    and @recent_times == tracker.recent_times
-    and @samples == tracker.window.samples.items()
 }

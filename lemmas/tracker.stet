@@ -1,7 +1,7 @@
 // Why a tracker stays in step with the whole history, and why backdating never helps.
 part of retarget
 
-proof fn stays_in_step(before: Tracker, event: Event, after: Tracker, history: [Event]) {
+proof fn stays_in_step(before: Summary, event: Event, after: Summary, history: [Event]) {
   require before.is_after(history), advances(before, event, after)
 
   claim after.is_after(history + [event])
@@ -24,11 +24,11 @@ proof fn one_more_added(
   not_after: Int,
 ) {
   require before.has_added(history, events, not_after)
-  require before.accepts(event, not_after), advances(before, event, after)
+  require before.accepts(event, not_after), advances(before.state(), event, after.state())
 
   claim after.has_added(history, events + [event], not_after)
 
-  stays_in_step(before, event, after, history + events)
+  stays_in_step(before.state(), event, after.state(), history + events)
 }
 
 proof fn last_items_slide<T: Exact>(items: [T], newest: T, size: Int) {
@@ -64,8 +64,16 @@ internal proof fn earlier_is_no_easier(
   honest: Tracker,
 ) {
   require Int.min_value() <= earlier <= later <= Int.max_value()
-  require advances(before, Event { time: earlier, difficulty: before.next_difficulty }, backdated)
-  require advances(before, Event { time: later, difficulty: before.next_difficulty }, honest)
+  require advances(
+    before.state(),
+    Event { time: earlier, difficulty: before.next_difficulty },
+    backdated.state(),
+  )
+  require advances(
+    before.state(),
+    Event { time: later, difficulty: before.next_difficulty },
+    honest.state(),
+  )
 
   claim backdated.next_difficulty >= honest.next_difficulty
 

@@ -1,6 +1,6 @@
 import bytes
 import json
-import retarget { Event, Limits, Rejected, Rules, Summary, Tracker }
+import retarget { Event, Limits, Rejected, Rules, Sample, Summary, Tracker }
 
 const rules = Rules {
   start: 0,
@@ -54,6 +54,23 @@ test "a summary that contradicts itself is refused" {
   )
 
   expect Tracker.resume(rules, damaged) fails :inconsistent
+}
+
+test "a next difficulty that the window doesn't call for is refused" {
+  damaged = Summary { ..saved(), next_difficulty: each(1, 999, 1001) }
+  expect Tracker.resume(rules, damaged) fails :inconsistent
+}
+
+// In each, the next difficulty is the right one for those samples.
+test "a window whose own difficulties break the limits is refused" {
+  (older, newer, next_difficulty) = each((499, 1000, 833), (2001, 1000, 1334), (5001, 4000, 4334))
+  samples = [older, newer].map(difficulty => Sample { difficulty, gap: 60 })
+  expect Tracker.resume(rules, Summary { ..saved(), samples, next_difficulty }) fails :inconsistent
+}
+
+test "a refusal says why" {
+  expect "{retarget.BadSummary.other_rules}" == "the summary was made under other rules"
+  expect "{retarget.BadSummary.inconsistent}" == "the summary's parts contradict each other"
 }
 
 test "numbers out of range are refused as they're read" {
