@@ -5,13 +5,13 @@ part of retarget
 pub spec fn Summary.holds_together(self) -> Bool {
   opaque
 
-  @is_well_formed() and @window_agrees()
+  @is_well_formed() and @window_agrees() and @gaps_agree()
 }
 
 fn Summary.is_consistent(self) -> Bool {
   claim result == @holds_together()
 
-  @has_right_shape() and @check_window()
+  @has_right_shape() and @check_window() and @check_gaps()
 }
 
 spec fn Summary.is_well_formed(self) -> Bool {
@@ -56,4 +56,48 @@ fn Summary.check_window(self) -> Bool {
     })
     and @next_difficulty
       == limits.step(last.difficulty, Window.of(@samples).wanted(@rules.interval))
+}
+
+// The window's gaps fit in the time since the start, and fill it if no event has left the window.
+// Each is what its event's date gives, where the summary still has that date.
+spec fn Summary.gaps_agree(self) -> Bool {
+  began = @time_before(@samples.size)
+  (if @count == @samples.size { began == @rules.start } else { began >= @rules.start })
+    and every back in 1..@samples.size + 1 { @gap_agrees(back) }
+}
+
+// `back` is 1 for the newest event.
+spec fn Summary.gap_agrees(self, back: Int) -> Bool {
+  time = @recent_times.get(@recent_times.size - back) else return true
+  sample = @samples.get(@samples.size - back) else return true
+  sample.gap == max(time - @time_before(back), 0)
+}
+
+// What the latest time was before the last `back` events.
+spec fn Summary.time_before(self, back: Int) -> Int {
+  claim result <= @latest_time
+
+  if back <= 0 { return @latest_time }
+  sample = @samples.get(@samples.size - back) else return @latest_time
+  @time_before(back - 1) - sample.gap
+}
+
+fn Summary.check_gaps(self) -> Bool {
+  claim result == @gaps_agree()
+
+  var began = i128(@latest_time)
+  for done in 0..@samples.size {
+    invariant began == @time_before(done) and began >= @latest_time - (done << 64)
+    invariant every back in 1..done + 1 { @gap_agrees(back) }
+
+    gap = @samples[@samples.size - 1 - done].gap
+    began -= gap
+    if @recent_times.get(@recent_times.size - 1 - done) is some(time)
+        and gap != max(time - began, 0) {
+      prove not @gap_agrees(done + 1)
+      return false
+    }
+  }
+
+  if @count == @samples.size { began == @rules.start } else { began >= @rules.start }
 }

@@ -68,6 +68,31 @@ test "a window whose own difficulties break the limits is refused" {
   expect Tracker.resume(rules, Summary { ..saved(), samples, next_difficulty }) fails :inconsistent
 }
 
+test "a window's gaps have to be those of its dates" {
+  damaged = each(
+    Summary { ..saved(), latest_time: each(241, Int.max_value()) },
+    Summary { ..saved(), recent_times: [120, 181, 240] },
+    Summary {
+      ..saved(),
+      samples: [Sample { difficulty: 1000, gap: 30 }; 2],
+      next_difficulty: 2000,
+    },
+  )
+
+  expect Tracker.resume(rules, damaged) fails :inconsistent
+}
+
+test "a window's gaps can't begin before the start" {
+  late = Rules { ..rules, start: 121 }
+  expect Tracker.resume(late, Summary { ..saved(), rules: late }) fails :inconsistent
+}
+
+test "no time has passed in a summary of no events" {
+  chosen = Rules { ..rules, method: each(:window(2), :schedule(600)) }
+  damaged = Summary { ..Tracker.new(chosen).summary(), latest_time: 1 }
+  expect Tracker.resume(chosen, damaged) fails :inconsistent
+}
+
 test "a refusal says why" {
   expect "{retarget.BadSummary.other_rules}" == "the summary was made under other rules"
   expect "{retarget.BadSummary.inconsistent}" == "the summary's parts contradict each other"
