@@ -5,13 +5,13 @@ part of retarget
 pub spec fn Summary.holds_together(self) -> Bool {
   opaque
 
-  @is_well_formed() and @window_agrees() and @gaps_agree()
+  @is_well_formed() and @window_agrees() and @gaps_agree() and @is_within_reach()
 }
 
 fn Summary.is_consistent(self) -> Bool {
   claim result == @holds_together()
 
-  @has_right_shape() and @check_window() and @check_gaps()
+  @has_right_shape() and @check_window() and @check_gaps() and @check_reach()
 }
 
 spec fn Summary.is_well_formed(self) -> Bool {
@@ -100,4 +100,75 @@ fn Summary.check_gaps(self) -> Bool {
   }
 
   if @count == @samples.size { began == @rules.start } else { began >= @rules.start }
+}
+
+// How many steps are retraced, so that resuming costs the same at any count. It's enough for a
+// ratio of 2 to cross every difficulty.
+const steps_retraced = 64
+
+// A summary doesn't say what the older difficulties were, but it does limit them. They're lowest if
+// all the time had passed by the first event, and highest if it passed as late as it could have.
+spec fn Summary.is_within_reach(self) -> Bool {
+  @easiest_after(@count) <= @next_difficulty <= @hardest_after(@count)
+}
+
+spec fn Summary.easiest_after(self, events: Int) -> Int {
+  claim @rules.limits.lowest <= result <= @rules.limits.highest
+
+  if events <= 0 { return @rules.initial }
+  if events <= @count - steps_retraced { return @rules.limits.lowest }
+  @rules.limits.step(@easiest_after(events - 1), scheduled(@rules, events, @latest_time) else 0)
+}
+
+spec fn Summary.hardest_after(self, events: Int) -> Int {
+  claim @rules.limits.lowest <= result <= @rules.limits.highest
+
+  if events <= 0 { return @rules.initial }
+  if events <= @count - steps_retraced { return @rules.limits.highest }
+  wanted = scheduled(@rules, events, @least_time_after(events)) else Int.max_value()
+  @rules.limits.step(@hardest_after(events - 1), wanted)
+}
+
+spec fn Summary.least_time_after(self, events: Int) -> Int {
+  if events >= @count { return @latest_time }
+  max(@recent_times.get(@recent_times.size - 1 - (@count - events)) else @rules.start, @rules.start)
+}
+
+// What a schedule wants after so many events. The time alone doesn't settle what a window wants.
+spec fn scheduled(rules: Rules, events: Int, time: Int) -> Int? {
+  :schedule(half_life) = rules.method else return none
+  schedule.target(rules.initial, rules.start + events * rules.interval - time, half_life)
+}
+
+fn Summary.check_reach(self) -> Bool {
+  claim result == @is_within_reach()
+
+  Rules { start, interval, initial, method, limits, .. } = @rules
+  first = max(@count - steps_retraced, 0)
+  var easiest = if first == 0 { initial } else { limits.lowest }
+  var hardest = if first == 0 { initial } else { limits.highest }
+  for done in first..@count {
+    invariant easiest == @easiest_after(done) and hardest == @hardest_after(done)
+
+    var least: i128 = 0, most: i128 = Int.max_value()
+    if method is :schedule(half_life) {
+      due = i128(done + 1) * interval + start
+      least = schedule.wanted(initial, due - @latest_time, half_life)
+      most = schedule.wanted(initial, due - @known_time(done + 1), half_life)
+    }
+
+    easiest = limits.step(easiest, least)
+    hardest = limits.step(hardest, most)
+  }
+
+  easiest <= @next_difficulty <= hardest
+}
+
+// The latest time after so many events was at least this.
+fn Summary.known_time(self, events: Count) -> Int {
+  claim result == @least_time_after(events)
+
+  if events >= @count { return @latest_time }
+  time = @recent_times.get(@recent_times.size - 1 - (@count - events)) else return @rules.start
+  max(time, @rules.start)
 }

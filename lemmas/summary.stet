@@ -10,6 +10,7 @@ proof fn stays_together(before: Summary, event: Event, after: Summary) {
 
   window_stays(before, event, after)
   gaps_stay(before, event, after)
+  reach_stays(before, event, after)
 }
 
 proof fn window_stays(before: Summary, event: Event, after: Summary) {
@@ -41,4 +42,72 @@ proof fn times_before_stay(before: Summary, event: Event, after: Summary, back: 
   claim after.time_before(back) == before.time_before(back - 1)
 
   if back > 1 { times_before_stay(before, event, after, back - 1) }
+}
+
+proof fn reach_stays(before: Summary, event: Event, after: Summary) {
+  require before.is_well_formed(), before.is_within_reach(), advances(before, event, after)
+
+  claim after.is_within_reach()
+
+  reach_widens(before, event, after, before.count)
+  rules = before.rules
+  known = scheduled(rules, after.count, after.latest_time)
+  wanted = known else window.estimate(after.samples, rules.interval)
+  prove after.next_difficulty == rules.limits.step(before.next_difficulty, wanted)
+  limits.steps_keep_order(
+    rules.limits,
+    after.easiest_after(before.count),
+    before.next_difficulty,
+    known else 0,
+    wanted,
+  )
+  limits.steps_keep_order(
+    rules.limits,
+    before.next_difficulty,
+    after.hardest_after(before.count),
+    wanted,
+    known else Int.max_value(),
+  )
+}
+
+// The next summary knows no more about the earlier events than this one did.
+proof fn reach_widens(before: Summary, event: Event, after: Summary, events: Int) {
+  require before.is_well_formed(), advances(before, event, after), 0 <= events <= before.count
+  decreases events
+
+  claim after.easiest_after(events) <= before.easiest_after(events)
+  claim after.hardest_after(events) >= before.hardest_after(events)
+
+  if events > max(after.count - steps_retraced, 0) {
+    rules = before.rules
+    reach_widens(before, event, after, events - 1)
+    later_wants_less(rules, events, before.latest_time, after.latest_time)
+    limits.steps_keep_order(
+      rules.limits,
+      after.easiest_after(events - 1),
+      before.easiest_after(events - 1),
+      scheduled(rules, events, after.latest_time) else 0,
+      scheduled(rules, events, before.latest_time) else 0,
+    )
+
+    later_wants_less(rules, events, after.least_time_after(events), before.least_time_after(events))
+    limits.steps_keep_order(
+      rules.limits,
+      before.hardest_after(events - 1),
+      after.hardest_after(events - 1),
+      scheduled(rules, events, before.least_time_after(events)) else Int.max_value(),
+      scheduled(rules, events, after.least_time_after(events)) else Int.max_value(),
+    )
+  }
+}
+
+proof fn later_wants_less(rules: Rules, events: Int, earlier: Int, later: Int) {
+  require earlier <= later
+
+  claim (scheduled(rules, events, later) else 0) <= (scheduled(rules, events, earlier) else 0)
+
+  if rules.method is :schedule(half_life) {
+    due = rules.start + events * rules.interval
+    schedule.more_lead_is_no_easier(rules.initial, due - later, due - earlier, half_life)
+  }
 }

@@ -93,6 +93,45 @@ test "no time has passed in a summary of no events" {
   expect Tracker.resume(chosen, damaged) fails :inconsistent
 }
 
+fn on_pace(chosen: Rules, count: Size) -> Summary {
+  history = List.filled_by(count, i => Event { time: 60 * (i + 1), difficulty: chosen.initial })
+  retarget.verify(chosen, history, not_after: Int.max_value()).summary()
+}
+
+const hard = Rules { start: 0, interval: 60, initial: 600_000, method: :schedule(3600) }
+
+test "events on pace can't have changed the difficulty" {
+  chosen = Rules {
+    ..hard,
+    method: each(:window(2), :window(60), :schedule(3600)),
+    median_span: each(3, 11),
+  }
+
+  summary = on_pace(chosen, each(0, 1, 5, 64, 65, 200))
+  expect Tracker.resume(chosen, summary).next_difficulty == 600_000
+
+  damaged = Summary { ..summary, next_difficulty: each(1, 2, 599_999, Int.max_value()) }
+  expect Tracker.resume(chosen, damaged) fails :inconsistent
+}
+
+test "a window can't be further from the initial difficulty than its count allows" {
+  chosen = Rules { ..hard, method: :window(2), median_span: 3 }
+  difficulty = each(1, 18_749, 19_200_001)
+  damaged = Summary {
+    ..on_pace(chosen, 5),
+    samples: [Sample { difficulty, gap: 60 }; 2],
+    next_difficulty: difficulty,
+  }
+
+  expect Tracker.resume(chosen, damaged) fails :inconsistent
+}
+
+test "a schedule's count and latest time have to fit its difficulty" {
+  summary = on_pace(hard, 200)
+  damaged = each(Summary { ..summary, count: 201 }, Summary { ..summary, latest_time: 12_060 })
+  expect Tracker.resume(hard, damaged) fails :inconsistent
+}
+
 test "a refusal says why" {
   expect "{retarget.BadSummary.other_rules}" == "the summary was made under other rules"
   expect "{retarget.BadSummary.inconsistent}" == "the summary's parts contradict each other"
