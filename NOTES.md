@@ -8,7 +8,7 @@
 - **How large can a difficulty be?** We take 1 to 2^63 - 1. A ledger with more work than that for each event has to count it in larger units.
 
 ## Rules that must always hold
-1. The same history always gives exactly the same difficulty, whether it's processed at once or resumed from a summary.
+1. The same history always gives exactly the same difficulty, whether it's processed at once or resumed from a summary. So `resume` never refuses a summary that a tracker made under the same rules.
 2. No step exceeds the allowed ratio, up or down.
 3. An event dated at or before the median of its recent predecessors is rejected.
 4. Verifying a history names its first wrong entry, and never refuses a history that has none.

@@ -38,9 +38,18 @@ The lottery itself is yours: give each try a chance of 1 in the difficulty, and 
 | `tracker.add(event, not_after)` | Checks an event and adds it. One that's rejected changes nothing. |
 | `tracker.add_all(events, not_after)` | Adds events up to the first wrong one, and fails there. |
 | `tracker.summary()` | What's needed to carry on, which you can write as JSON or bytes. |
-| `Tracker.resume(rules, summary)` | Carries on, or fails if the summary has other rules or contradicts itself. It can't spot a forgery, so use a summary that you trust. |
+| `Tracker.resume(rules, summary)` | Carries on, or fails if the summary has other rules or fails one of the checks below. It can't spot a careful forgery, so use a summary that you trust. |
 
 A wrong event fails with `Rejected { index, reason }`, where `index` counts from 0. The reason is `:too_early(median)`, `:wrong_difficulty(expected)`, `:in_future(not_after)`, or `:history_full` after 2^63 - 1 events. Offer an event that's `:in_future` again later.
+
+`resume` fails with `:inconsistent` unless all of these hold:
+
+- The summary's lists have the sizes that its count and rules give, its difficulties are in range, and neither `start` nor any recent date is after its latest time.
+- If it has no more than `median_span` events, and so still has every date, it's exactly the summary of a valid history.
+- Under a window, each step that it holds is within the ratio, and the next difficulty is exactly what the window calls for. The time that each event took fits its date, and together they fit in the time since `start`.
+- The next difficulty can be reached from `initial`, or after more than 64 events, in the last 64 steps from somewhere in the range. Under a schedule those steps have to follow it, as far as the summary's dates show.
+
+A longer summary doesn't hold the whole history, so one may pass that no history leads to.
 
 ## Rules
 
@@ -67,6 +76,7 @@ If one party could date most of the events, choose the schedule. A window with a
 ## What's proved
 
 - A valid history gives the same difficulty whether it's processed at once or resumed from a summary at any point. A summary reads back from JSON or bytes unchanged, and restores the same tracker.
+- `resume` accepts exactly the summaries that have your rules and pass the checks above, and every tracker's summary passes them.
 - No step exceeds the ratio or leaves the range. Within those limits a step goes as far as the method wants, and rounding the ratio never keeps it from moving.
 - An event at or before the median of its recent predecessors is rejected, and a rejected event changes nothing.
 - `verify` accepts exactly the histories in which each event is after that median, has the difficulty that the events before it call for, and isn't after `not_after`. Otherwise it names the first entry that's wrong.
@@ -80,7 +90,7 @@ If one party could date most of the events, choose the schedule. A window with a
 - Once an event is dated no later than the latest before it, backdating it further changes no later difficulty.
 - No history or summary makes the package panic.
 
-meaning.stet defines these terms, and proved.stet has the laws that span several calls.
+meaning.stet and consistency.stet define these terms, and proved.stet has the laws that span several calls.
 
 ## What's only tested, or checked at run time
 

@@ -5,13 +5,13 @@ part of retarget
 pub spec fn Summary.holds_together(self) -> Bool {
   opaque
 
-  @is_well_formed() and @window_agrees() and @gaps_agree() and @is_within_reach()
+  @is_well_formed() and @window_agrees() and @gaps_agree() and @is_within_reach() and @replays()
 }
 
 fn Summary.is_consistent(self) -> Bool {
   claim result == @holds_together()
 
-  @has_right_shape() and @check_window() and @check_gaps() and @check_reach()
+  @has_right_shape() and @check_window() and @check_gaps() and @check_reach() and @check_replay()
 }
 
 spec fn Summary.is_well_formed(self) -> Bool {
@@ -171,4 +171,39 @@ fn Summary.known_time(self, events: Count) -> Int {
   if events >= @count { return @latest_time }
   time = @recent_times.get(@recent_times.size - 1 - (@count - events)) else return @rules.start
   max(time, @rules.start)
+}
+
+// Until the first date leaves the median's span, a summary gives the whole history.
+spec fn Summary.replays(self) -> Bool {
+  history = history_dated(@rules, @recent_times)
+  @count > @rules.median_span or (is_valid(@rules, history, Int.max_value()) and @is_after(history))
+}
+
+fn Summary.check_replay(self) -> Bool {
+  claim result == @replays()
+
+  if @count > @rules.median_span { return true }
+
+  var tracker = Tracker.new(@rules)
+  for at, time in @recent_times {
+    invariant tracker.rules == @rules
+    invariant tracker.is_after(history_dated(@rules, @recent_times[..at]))
+    invariant is_valid(@rules, history_dated(@rules, @recent_times[..at]), Int.max_value())
+
+    spec before = tracker
+    spec history = history_dated(@rules, @recent_times[..at])
+    event = Event { time, difficulty: tracker.next_difficulty }
+    proof dated_begins_with(@rules, @recent_times, at)
+    proof dated_begins_with(@rules, @recent_times, at + 1)
+    prove history_dated(@rules, @recent_times[..at + 1]) == history + [event]
+    tracker.add(event, not_after: Int.max_value()) catch _ {
+      prove not may_follow(@rules, history, event, Int.max_value())
+      prove history_dated(@rules, @recent_times)[at] == event
+      return false
+    }
+
+    proof stays_in_step(before.state(), event, tracker.state(), history)
+  }
+
+  tracker.summary() == self
 }

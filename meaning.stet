@@ -75,6 +75,15 @@ pub spec fn difficulty_after(rules: Rules, history: [Event]) -> Int {
   }
 }
 
+// The events at these times, each with the difficulty that it should have.
+pub spec fn history_dated(rules: Rules, times: [Int]) -> [Event] {
+  claim result.map(event => event.time) == times
+
+  time = times.last() else return []
+  earlier = history_dated(rules, times[..times.size - 1])
+  earlier + [Event { time, difficulty: difficulty_after(rules, earlier) }]
+}
+
 // Whether the tracker is where this history would leave it, however it got there.
 pub spec fn Tracker.is_after(self, history: [Event]) -> Bool { @state().is_after(history) }
 

@@ -44,6 +44,12 @@ pub fn Tracker.resume(rules: Rules, summary: Summary) -> Tracker fails BadSummar
   claim if fails BadSummary.other_rules { summary.rules != rules }
   claim if fails BadSummary.inconsistent { summary.rules == rules }
 
+  // While a summary has every event's date, it's accepted only if a valid history leads to it.
+  claim if succeeds and summary.count <= rules.median_span {
+    history = history_dated(rules, summary.recent_times)
+    is_valid(rules, history, Int.max_value()) and result.is_after(history)
+  }
+
   // Resuming can't hide a step that exceeds the ratio.
   claim if succeeds and summary.samples.last() is some(last) {
     rules.limits.max_step.allows(last.difficulty, result.next_difficulty)

@@ -3,6 +3,7 @@ part of retarget
 
 proof fn stays_together(before: Summary, event: Event, after: Summary) {
   require before.holds_together(), advances(before, event, after)
+  require median.follows_most(before.recent_times, event.time)
 
   claim after.holds_together()
 
@@ -11,6 +12,7 @@ proof fn stays_together(before: Summary, event: Event, after: Summary) {
   window_stays(before, event, after)
   gaps_stay(before, event, after)
   reach_stays(before, event, after)
+  replay_stays(before, event, after)
 }
 
 proof fn window_stays(before: Summary, event: Event, after: Summary) {
@@ -110,4 +112,29 @@ proof fn later_wants_less(rules: Rules, events: Int, earlier: Int, later: Int) {
     due = rules.start + events * rules.interval
     schedule.more_lead_is_no_easier(rules.initial, due - later, due - earlier, half_life)
   }
+}
+
+proof fn replay_stays(before: Summary, event: Event, after: Summary) {
+  require before.is_well_formed(), before.replays(), advances(before, event, after)
+  require median.follows_most(before.recent_times, event.time)
+
+  claim after.replays()
+
+  rules = before.rules
+  if after.count <= rules.median_span {
+    history = history_dated(rules, before.recent_times)
+    prove after.recent_times == before.recent_times + [event.time]
+    prove history_dated(rules, after.recent_times) == history + [event]
+    prove may_follow(rules, history, event, Int.max_value())
+    stays_in_step(before, event, after, history)
+  }
+}
+
+proof fn dated_begins_with(rules: Rules, times: [Int], size: Int) {
+  require 0 <= size <= times.size
+  decreases times.size
+
+  claim history_dated(rules, times)[..size] == history_dated(rules, times[..size])
+
+  if size < times.size { dated_begins_with(rules, times[..times.size - 1], size) }
 }

@@ -132,6 +132,16 @@ test "a schedule's count and latest time have to fit its difficulty" {
   expect Tracker.resume(hard, damaged) fails :inconsistent
 }
 
+test "a summary that has every date has to be just what they lead to" {
+  summary = on_pace(hard, 5)
+  damaged = each(
+    Summary { ..summary, recent_times: [60, 120, 180, 100, 300] },  // 100 is before the median.
+    Summary { ..summary, recent_times: [60, 120, 180, 240, 299] },  // No event reached 300.
+  )
+
+  expect Tracker.resume(hard, damaged) fails :inconsistent
+}
+
 test "a refusal says why" {
   expect "{retarget.BadSummary.other_rules}" == "the summary was made under other rules"
   expect "{retarget.BadSummary.inconsistent}" == "the summary's parts contradict each other"
