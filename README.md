@@ -69,7 +69,7 @@ Both methods tell the time by the latest that any event has claimed, beginning a
 
 **`:schedule(half_life)`** wants `initial × 2^(lead / half_life)`, where `lead` is `start + count × interval` less the time. Try a half-life of 30 to 300 intervals. It doesn't drift, because it makes up lost time, so an outage is followed by a rush of easy events.
 
-If one party could date most of the events, choose the schedule. A window with a very tight `max_step` lets such a party quicken the pace.
+If one party could date most of the events, choose the schedule. A window lets such a party quicken the pace if it's very small, if `max_step` is very tight, or if the difficulty can fall to single digits, where rounding hides early events.
 
 `verify` takes about a second for ten million events, with a window of 60 or of 100,000 (bench/main.stet).
 
@@ -83,7 +83,7 @@ If one party could date most of the events, choose the schedule. A window with a
 - A rejection's reason is the first fault that the event has, and the median, difficulty or time in it is the right one.
 - `next_event` dates its event `now`, or exactly one after the median if `now` is too early, and fails only if the median is the last time that there is. After a valid history its event is accepted, if `not_after` is at least `now` and later than every event so far.
 - A window wants exactly what its formula gives, rounded to the nearest. So does a schedule at every lead, where the power of 2 is the fixed-point one that NOTES.md gives, with each of its roundings.
-- A window never gets stuck. While each event in it calls for more than some difficulty in the range, every step rises until it's above that one or at the highest, and likewise for less. An event calls for `difficulty × interval / time taken`, to the nearest whole number.
+- A window never gets stuck. While each event in it calls for more than some difficulty that's below the highest, every step rises until it's above that one, and likewise for less. An event calls for `difficulty × interval / time taken`, to the nearest whole number.
 - Nor does a schedule. Events that keep coming early, by however little, add up to a lead. Once that's n half-lives, every step rises until it reaches `initial × 2^n` or the highest. After late ones, it falls to within 1 of `initial / 2^n`, or to the lowest.
 - No stretch of time is counted twice. However they're dated, any events in a row take exactly the time by which they move the latest date on.
 - Giving an event an earlier time never makes the next one easier. Under a schedule, backdating any number of events never makes any later one easier. Under a window it can, since the time goes to a newer event, which weighs more.
@@ -96,5 +96,6 @@ meaning.stet and consistency.stet define these terms, and proved.stet has the la
 
 - The schedule's power of 2 is tested to be within 0.013% of the true one. Of that, the proofs only say that it's exact on schedule and one half-life to either side, and never falls as the lead grows.
 - The wording of a failure's message is only tested.
-- Keeping the pace is tested in simulated lotteries, with sudden changes of effort, outages and lying clocks.
+- Keeping the pace is tested in simulated lotteries, with sudden changes of effort, outages and lying clocks. The proofs say which way the difficulty moves, and not how soon random waits settle, or how much a liar can gain from a window.
+- Both methods, and the reasons for rejections, are also tested against a plain model in big integers.
 - The rules' own ranges are checked when they're built, where a mistake panics, or when they're read, where it's refused.

@@ -1,6 +1,6 @@
 // Runs lotteries with random waits, honest and not, and measures the pace by the true time.
 import random
-import retarget { Limits, Method, Ratio, Rules, Tracker }
+import retarget { Event, Limits, Method, Ratio, Rules, Tracker }
 
 const interval = 60_000
 const allowed_drift = 5 * interval
@@ -102,4 +102,28 @@ test "a schedule remembers a burst, however tight the ratio" {
 test "at the default ratio, a window makes a burst cost more than it gains" {
   var world = World.new(by_window, Limits { highest: 1000 * usual_effort * interval })
   expect world.run(10_000, slow_then_burst) >= 1000
+}
+
+// Returns the difficulty after 300 events whose claimed waits repeat `gaps`, for a target of 60.
+fn after_claiming(gaps: [Int], method: Method, max_step: Ratio) -> Int {
+  limits = Limits { max_step, lowest: 4 }
+  var tracker = Tracker.new(Rules { start: 0, interval: 60, initial: 1000, method, limits })
+  var now = 0
+  for number in 0..300 {
+    now += gaps[number % gaps.size]
+    tracker.add(Event { time: now, difficulty: tracker.next_difficulty }, not_after: now)
+  }
+
+  tracker.next_difficulty
+}
+
+// The ratio cuts short the answer to a very quick event. See the open question in NOTES.md.
+test "a party that dates every event can outrun a window of 1, but not one of 60 or a schedule" {
+  (gaps, max_step) = each(
+    ([1, 85, 85][..], Ratio { numerator: 2 }),
+    ([1, 75][..], Ratio { numerator: 5, denominator: 4 }),
+  )
+
+  expect after_claiming(gaps, :window(1), max_step) <= 1000
+  expect after_claiming(gaps, each(:window(60), :schedule(1800)), max_step) > 1400
 }
