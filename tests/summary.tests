@@ -151,6 +151,7 @@ test "numbers out of range are refused as they're read" {
   (good, bad) = each(
     (`"interval":60`, `"interval":0`),
     (`"initial":1000`, `"initial":5001`),
+    (`"lowest":1`, `"lowest":5001`),
     (`"window":2`, `"window":0`),
     (`"numerator":2`, `"numerator":1`),
     (`"numerator":2,"denominator":1`, `"numerator":5,"denominator":4`),
