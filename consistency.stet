@@ -94,7 +94,6 @@ fn Summary.check_gaps(self) -> Bool {
     began -= gap
     if @recent_times.get(@recent_times.size - 1 - done) is some(time)
         and gap != max(time - began, 0) {
-      prove not @gap_agrees(done + 1)
       return false
     }
   }
@@ -186,19 +185,16 @@ fn Summary.check_replay(self) -> Bool {
 
   var tracker = Tracker.new(@rules)
   for at, time in @recent_times {
-    invariant tracker.rules == @rules
     invariant tracker.is_after(history_dated(@rules, @recent_times[..at]))
     invariant is_valid(@rules, history_dated(@rules, @recent_times[..at]), Int.max_value())
 
     spec before = tracker
     spec history = history_dated(@rules, @recent_times[..at])
     event = Event { time, difficulty: tracker.next_difficulty }
-    proof dated_begins_with(@rules, @recent_times, at)
     proof dated_begins_with(@rules, @recent_times, at + 1)
     prove history_dated(@rules, @recent_times[..at + 1]) == history + [event]
     tracker.add(event, not_after: Int.max_value()) catch _ {
       prove not may_follow(@rules, history, event, Int.max_value())
-      prove history_dated(@rules, @recent_times)[at] == event
       return false
     }
 

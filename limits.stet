@@ -76,6 +76,7 @@ pub proof fn steps_keep_order(
 
   claim limits.step(low, less) <= limits.step(high, more)
 
+  // Both ends of a step's range keep their order when they're rounded.
   Ratio { numerator, denominator } = limits.max_step
   prove low * numerator / denominator <= high * numerator / denominator
   prove (low * denominator + numerator - 1) / numerator

@@ -26,6 +26,7 @@ pub fn of(recent: [Int]) -> Int? {
     middle_splits(recent, in_order, in_order[recent.size / 2] + 1)
   }
 
+  // A time follows most of them just when it's after the middle one.
   prove every time: Int {
     recent.size == 0 or follows_most(recent, time) == (time > in_order[recent.size / 2])
   } by {
@@ -55,8 +56,6 @@ proof fn middle_splits(recent: [Int], in_order: [Int], time: Int) {
   if recent.size > 0 {
     middle = recent.size / 2
     cut = if time > in_order[middle] { middle + 1 } else { middle }
-    prove recent.count(earlier => earlier < time) == in_order.count(earlier => earlier < time)
-    prove in_order == in_order[..cut] + in_order[cut..]
     if time > in_order[middle] {
       // The middle time and all before it are earlier, which is more than half.
       prove in_order[..cut].count(earlier => earlier < time) == cut

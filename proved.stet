@@ -51,7 +51,6 @@ pub fn honest_events_are_accepted(
   var tracker = retarget.verify(rules, history, not_after - 1)
   proof retarget.no_median_is_ahead(tracker, history, not_after - 1)
   event = tracker.next_event(now)
-  prove event.time <= not_after
   tracker.add(event, not_after)
   tracker.count == history.size + 1
 }
@@ -74,6 +73,7 @@ pub proof fn no_time_is_counted_twice(rules: Rules, history: [Event], from: Int,
     }
   }
 
+  // Each event's gap begins where the one before it ended.
   retarget.gaps_add_up(rules, history, from, to)
 }
 

@@ -101,7 +101,8 @@ pub proof fn more_lead_is_no_easier(
 
   low = (less * one).floor_div(half_life)
   high = (more * one).floor_div(half_life)
-  prove low <= high
+
+  // The target is what the code gives, at both exponents.
   clamping_changes_nothing(initial, low)
   clamping_changes_nothing(initial, high)
   scaled_rises(initial, clamped(low), clamped(high))
@@ -119,10 +120,10 @@ pub proof fn half_lives_count(initial: Difficulty, lead: Int, half_life: Positiv
     target(initial, lead, half_life) <= initial / (1 << times) + 1
   }
 
+  // In each direction, compare it with a lead of exactly that many half-lives.
   if lead >= times * half_life {
     more_lead_is_no_easier(initial, times * half_life, lead, half_life)
     whole_exponent(initial, half_life, times)
-    prove times_power(initial, times * one) == initial << times
   }
 
   if lead <= -times * half_life {

@@ -40,7 +40,6 @@ proof fn valid_is_in_range(rules: Rules, history: [Event], not_after: Int) {
   claim rules.limits.contains(difficulty_after(rules, history))
 
   if history.size > 0 {
-    valid_without_last(rules, history, not_after)
     valid_is_in_range(rules, history[..history.size - 1], not_after)
   }
 }
@@ -61,10 +60,8 @@ internal proof fn earlier_dates_are_no_easier(
 
   if honest.size > 0 and rules.method is :schedule(half_life) {
     last = honest.size - 1
-    valid_without_last(rules, backdated, not_after)
     valid_without_last(rules, honest, not_after)
     valid_is_in_range(rules, backdated[..last], not_after)
-    valid_is_in_range(rules, honest[..last], not_after)
     earlier_dates_are_no_easier(rules, backdated[..last], honest[..last], not_after)
     less = lead_of(rules, honest)
     more = lead_of(rules, backdated)
@@ -100,7 +97,6 @@ internal proof fn only_the_latest_date_counts(
 
   if other.size > 0 {
     last = other.size - 1
-    valid_without_last(rules, backdated, not_after)
     valid_without_last(rules, other, not_after)
     only_the_latest_date_counts(rules, backdated[..last], other[..last], not_after)
   }
@@ -118,7 +114,6 @@ proof fn window_holds(rules: Rules, history: [Event], not_after: Int, size: Int)
       and samples[i].gap == gap_at(rules, history, first + i)
   } by {
     sample_at(rules, history, first + i)
-    prove is_valid(rules, history[..first + i], not_after)
     valid_is_in_range(rules, history[..first + i], not_after)
   }
 }
@@ -144,18 +139,14 @@ internal proof fn window_follows(
     difficulty_after(rules, history) < max(last, level)
   }
 
-  valid_without_last(rules, history, not_after)
-  valid_is_in_range(rules, history[..history.size - 1], not_after)
   window_holds(rules, history, not_after, size)
   samples = samples_of(rules, history).last_items(size)
   if level < rules.limits.highest
       and every i in first..history.size { calls_for_more(rules, history, i, level) } {
-    prove every i in 0..samples.size { calls_for_more(rules, history, first + i, level) }
     window.all_early_want_more(samples, rules.interval, level)
   }
 
   if every i in first..history.size { calls_for_less(rules, history, i, level) } {
-    prove every i in 0..samples.size { calls_for_less(rules, history, first + i, level) }
     window.all_late_want_less(samples, rules.interval, level)
   }
 }
@@ -177,9 +168,6 @@ internal proof fn lead_adds_up(rules: Rules, history: [Event], from: Int, margin
   if from < history.size {
     earlier = history[..history.size - 1]
     lead_adds_up(rules, earlier, from, margin)
-    prove every i in from..earlier.size { gap_at(rules, earlier, i) == gap_at(rules, history, i) }
-    prove lead_of(rules, history)
-      == lead_of(rules, earlier) + rules.interval - gap_at(rules, history, earlier.size)
   }
 }
 
@@ -203,7 +191,6 @@ internal proof fn schedule_follows(
     next < last or next <= max(rules.initial / (1 << times) + 1, rules.limits.lowest)
   }
 
-  valid_without_last(rules, history, not_after)
   valid_is_in_range(rules, history[..history.size - 1], not_after)
   schedule.half_lives_count(rules.initial, lead_of(rules, history), half_life, times)
 }

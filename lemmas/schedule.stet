@@ -20,10 +20,8 @@ proof fn clamping_changes_nothing(initial: Difficulty, exponent: Int) {
   scaled_is_exact(initial, clamped(exponent))
   if exponent >= 63 * one {
     far_ahead_is_too_hard(initial, exponent)
-    far_ahead_is_too_hard(initial, 63 * one)
   } else if exponent <= -64 * one {
     far_behind_is_nothing(initial, exponent)
-    far_behind_is_nothing(initial, -64 * one)
   }
 }
 
@@ -50,11 +48,6 @@ proof fn far_ahead_is_too_hard(initial: Difficulty, exponent: Int) {
   require exponent >= 63 * one
 
   claim times_power(initial, exponent) > Int.max_value()
-
-  product = initial * two_to_the(exponent.floor_mod(one))
-  prove product >= one
-  prove (1 << exponent.floor_div(one)) >= 1 << 63
-  prove (product << exponent.floor_div(one)) >= one << 63
 }
 
 proof fn far_behind_is_nothing(initial: Difficulty, exponent: Int) {
@@ -62,14 +55,7 @@ proof fn far_behind_is_nothing(initial: Difficulty, exponent: Int) {
 
   claim times_power(initial, exponent) == 0
 
-  product = initial * two_to_the(exponent.floor_mod(one))
-  if exponent < -64 * one {
-    prove product < 1 << 80
-    many_halvings(-exponent.floor_div(one))
-    prove (65_536 << -exponent.floor_div(one)) == 65_536 * (1 << -exponent.floor_div(one))
-  } else {
-    prove two_to_the(0) == one
-  }
+  if exponent < -64 * one { many_halvings(-exponent.floor_div(one)) }
 }
 
 proof fn many_halvings(times: Int) {
@@ -92,11 +78,6 @@ proof fn halvings_round(initial: Difficulty, times: Int) {
   require times >= 0
 
   claim times_power(initial, -times * one) <= initial / (1 << times) + 1
-
-  prove cubic_power(0) == one
-  prove times_power(initial, -times * one) == nearest(initial * one, one << times)
-  prove (one << times) == one * (1 << times)
-  prove initial < (initial / (1 << times) + 1) * (1 << times)
 }
 
 proof fn scaled_rises(difficulty: Difficulty, less: Exponent, more: Exponent) {
@@ -121,7 +102,6 @@ proof fn scaled_rises_by_one(difficulty: Difficulty, exponent: Exponent) {
   if fraction + 1 < one {
     doubled_rises(difficulty * two_to_the(fraction), difficulty * two_to_the(fraction + 1), whole)
   } else {
-    prove two_to_the(0) == one
     doubled_rises(difficulty * two_to_the(fraction), difficulty * 2 * one, whole)
     doubling_carries(difficulty * one, whole)
   }

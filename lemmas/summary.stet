@@ -26,15 +26,7 @@ proof fn gaps_stay(before: Summary, event: Event, after: Summary) {
 
   claim after.gaps_agree()
 
-  if after.samples.size > 0 {
-    times_before_stay(before, event, after, after.samples.size)
-    prove before.time_before(after.samples.size - 1) >= before.time_before(before.samples.size)
-  }
-
-  prove every back in 1..after.samples.size + 1 { after.gap_agrees(back) } by {
-    times_before_stay(before, event, after, back)
-    if back > 1 { prove before.gap_agrees(back - 1) }
-  }
+  if after.samples.size > 0 { times_before_stay(before, event, after, after.samples.size) }
 }
 
 proof fn times_before_stay(before: Summary, event: Event, after: Summary, back: Int) {
@@ -55,7 +47,6 @@ proof fn reach_stays(before: Summary, event: Event, after: Summary) {
   rules = before.rules
   known = scheduled(rules, after.count, after.latest_time)
   wanted = known else window.estimate(after.samples, rules.interval)
-  prove after.next_difficulty == rules.limits.step(before.next_difficulty, wanted)
   limits.steps_keep_order(
     rules.limits,
     after.easiest_after(before.count),
@@ -125,7 +116,6 @@ proof fn replay_stays(before: Summary, event: Event, after: Summary) {
     history = history_dated(rules, before.recent_times)
     prove after.recent_times == before.recent_times + [event.time]
     prove history_dated(rules, after.recent_times) == history + [event]
-    prove may_follow(rules, history, event, Int.max_value())
     stays_in_step(before, event, after, history)
   }
 }

@@ -11,6 +11,8 @@ proof fn stays_in_step(before: Summary, event: Event, after: Summary, history: [
   gap = u64(max(event.time - before.latest_time, 0))
   sample = Sample { difficulty: before.next_difficulty, gap }
   prove samples_of(rules, longer) == samples_of(rules, history) + [sample]
+
+  // The window and the recent times slide in the same way.
   last_items_slide(samples_of(rules, history), sample, rules.method.samples_kept())
   last_items_slide(history.map(each => each.time), event.time, rules.median_span)
 }
@@ -49,11 +51,6 @@ internal proof fn no_median_is_ahead(tracker: Tracker, history: [Event], not_aft
 
   prove every event in history { event.time <= not_after }
   prove every time in tracker.recent_times { time <= not_after }
-  prove every time: Int {
-    if time > not_after {
-      tracker.recent_times.count(other => other < time) == tracker.recent_times.size
-    }
-  }
 }
 
 internal proof fn earlier_is_no_easier(
@@ -99,6 +96,8 @@ internal proof fn earlier_is_no_easier(
         due - backdated.latest_time,
         half_life,
       )
+
+      // As with a window, wanting more never gives less.
       less = schedule.target(rules.initial, due - honest.latest_time, half_life)
       more = schedule.target(rules.initial, due - backdated.latest_time, half_life)
       limits.steps_keep_order(rules.limits, difficulty, difficulty, less, more)

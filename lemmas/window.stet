@@ -17,8 +17,6 @@ proof fn sums_without_oldest(oldest: Sample, rest: [Sample]) {
   claim drops(difficulties([oldest] + rest), oldest.difficulty, difficulties(rest))
   claim drops(gaps([oldest] + rest), oldest.gap, gaps(rest))
 
-  prove gaps([oldest] + rest) == [Int(oldest.gap)] + gaps(rest)
-
   // The same reason serves for both sums.
   weights_fall(oldest.gap, gaps(rest))
   weights_fall(oldest.difficulty, difficulties(rest))
@@ -91,11 +89,6 @@ pub proof fn all_early_want_more(samples: [Sample], interval: Positive, level: D
   claim estimate(samples, interval) > level
 
   sums_keep_order(gaps(samples), 2 * level + 1, difficulties(samples), 2 * interval)
-  quotient_is_above(
-    weighted_sum(difficulties(samples)) * interval,
-    weighted_sum(gaps(samples)),
-    level,
-  )
 }
 
 pub proof fn all_late_want_less(samples: [Sample], interval: Positive, level: Difficulty) {
@@ -107,11 +100,6 @@ pub proof fn all_late_want_less(samples: [Sample], interval: Positive, level: Di
   claim estimate(samples, interval) < level
 
   sums_keep_order(difficulties(samples), 2 * interval, gaps(samples), 2 * level - 1)
-  quotient_is_below(
-    weighted_sum(difficulties(samples)) * interval,
-    weighted_sum(gaps(samples)),
-    level,
-  )
 }
 
 proof fn sums_keep_order(less: [Int], less_scale: Int, more: [Int], more_scale: Int) {
@@ -127,19 +115,6 @@ proof fn sums_keep_order(less: [Int], less_scale: Int, more: [Int], more_scale: 
   if less.size > 0 {
     last = less.size - 1
     sums_keep_order(less[..last], less_scale, more[..last], more_scale)
-    prove less_scale * less[last] <= more_scale * more[last]
     prove less.size * (less_scale * less[last]) <= less.size * (more_scale * more[last])
   }
-}
-
-proof fn quotient_is_above(dividend: Int, divisor: Int, level: Int) {
-  require 0 <= level < Int.max_value(), 2 * dividend >= (2 * level + 1) * divisor
-
-  claim rounded_quotient(dividend, divisor) > level
-}
-
-proof fn quotient_is_below(dividend: Int, divisor: Int, level: Int) {
-  require level >= 1, 0 <= 2 * dividend < (2 * level - 1) * divisor
-
-  claim rounded_quotient(dividend, divisor) < level
 }
