@@ -46,8 +46,8 @@ A wrong event fails with `Rejected { index, reason }`, where `index` counts from
 
 - The summary's lists have the sizes that its count and rules give, its difficulties are in range, and neither `start` nor any recent date is after its latest time.
 - If it has no more than `median_span` events, and so still has every date, it's exactly the summary of a valid history.
-- Under a window, each step that it holds is within the ratio, and the next difficulty is exactly what the window calls for. The time that each event took fits its date, and together they fit in the time since `start`.
-- The next difficulty can be reached from `initial`, or after more than 64 events, in the last 64 steps from somewhere in the range. Under a schedule those steps have to follow it, as far as the summary's dates show.
+- Under a window, each step that it holds is within the ratio, and the next difficulty is exactly what the window calls for. So is every earlier one, until an event leaves the window. The time that each event took fits its date, and together they fit in the time since `start`.
+- The next difficulty is no lower or higher than its steps could have taken it from `initial`. After more than 64 events, only the last 64 steps count, and they may begin anywhere in the range. Under a schedule the steps have to follow it, as far as the summary's dates show.
 
 A longer summary doesn't hold the whole history, so one may pass that no history leads to.
 
@@ -86,7 +86,7 @@ If one party could date most of the events, choose the schedule. A window lets s
 - A window never gets stuck. While each event in it calls for more than some difficulty that's below the highest, every step rises until it's above that one, and likewise for less. An event calls for `difficulty × interval / time taken`, to the nearest whole number.
 - Nor does a schedule. Events that keep coming early, by however little, add up to a lead. Once that's n half-lives, every step rises until it reaches `initial × 2^n` or the highest. After late ones, it falls to within 1 of `initial / 2^n`, or to the lowest.
 - No stretch of time is counted twice. However they're dated, any events in a row take exactly the time by which they move the latest date on.
-- Giving an event an earlier time never makes the next one easier. Under a schedule, backdating any number of events never makes any later one easier. Under a window it can, since the time goes to a newer event, which weighs more.
+- Giving an event an earlier time never makes the next one easier. Under a schedule, backdating any number of events never makes any later one easier. A test shows that under a window it can, since the time goes to a newer event, which weighs more.
 - Once an event is dated no later than the latest before it, backdating it further changes no later difficulty.
 - No history or summary makes the package panic.
 

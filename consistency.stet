@@ -5,13 +5,23 @@ part of retarget
 pub spec fn Summary.holds_together(self) -> Bool {
   opaque
 
-  @is_well_formed() and @window_agrees() and @gaps_agree() and @is_within_reach() and @replays()
+  @is_well_formed()
+    and @window_agrees()
+    and @window_replays()
+    and @gaps_agree()
+    and @is_within_reach()
+    and @replays()
 }
 
 fn Summary.is_consistent(self) -> Bool {
   claim result == @holds_together()
 
-  @has_right_shape() and @check_window() and @check_gaps() and @check_reach() and @check_replay()
+  @has_right_shape()
+    and @check_window()
+    and @check_window_replay()
+    and @check_gaps()
+    and @check_reach()
+    and @check_replay()
 }
 
 spec fn Summary.is_well_formed(self) -> Bool {
@@ -56,6 +66,42 @@ fn Summary.check_window(self) -> Bool {
     })
     and @next_difficulty
       == limits.step(last.difficulty, Window.of(@samples).wanted(@rules.interval))
+}
+
+// Until an event leaves the window, it also holds all that each of its own difficulties came from.
+spec fn Summary.window_replays(self) -> Bool {
+  @count != @samples.size or every i in 0..@samples.size {
+    @samples[i].difficulty == window_after(@rules, @samples[..i])
+  }
+}
+
+spec fn window_after(rules: Rules, samples: [Sample]) -> Int {
+  last = samples.last() else return rules.initial
+  if not rules.limits.contains(last.difficulty) { return 0 }
+  rules.limits.step(last.difficulty, window.estimate(samples, rules.interval))
+}
+
+fn Summary.check_window_replay(self) -> Bool {
+  require @samples.size <= window.largest_size
+
+  claim result == @window_replays()
+
+  if @count != @samples.size { return true }
+
+  var earlier = Window.of([]), expected = @rules.initial
+  for at, sample in @samples {
+    invariant earlier.samples.items() == @samples[..at] and @rules.limits.contains(expected)
+    invariant expected == window_after(@rules, @samples[..at])
+    invariant every i in 0..at {
+      @samples[i].difficulty == window_after(@rules, @samples[..i])
+    }
+
+    if sample.difficulty != expected { return false }
+    earlier.slide(sample, window.largest_size)
+    expected = @rules.limits.step(expected, earlier.wanted(@rules.interval))
+  }
+
+  true
 }
 
 // The window's gaps fit in the time since the start, and fill it if no event has left the window.

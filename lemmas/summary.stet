@@ -10,6 +10,7 @@ proof fn stays_together(before: Summary, event: Event, after: Summary) {
   prove after.is_well_formed()
 
   window_stays(before, event, after)
+  window_replay_stays(before, event, after)
   gaps_stay(before, event, after)
   reach_stays(before, event, after)
   replay_stays(before, event, after)
@@ -19,6 +20,13 @@ proof fn window_stays(before: Summary, event: Event, after: Summary) {
   require before.is_well_formed(), before.window_agrees(), advances(before, event, after)
 
   claim after.window_agrees()
+}
+
+proof fn window_replay_stays(before: Summary, event: Event, after: Summary) {
+  require before.is_well_formed(), before.window_agrees(), before.window_replays()
+  require before.is_within_reach(), advances(before, event, after)
+
+  claim after.window_replays()
 }
 
 proof fn gaps_stay(before: Summary, event: Event, after: Summary) {

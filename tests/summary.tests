@@ -126,6 +126,14 @@ test "a window can't be further from the initial difficulty than its count allow
   expect Tracker.resume(chosen, damaged) fails :inconsistent
 }
 
+// In each, the last difficulty and the next are 600,000, which is what the window calls for.
+test "a window that has every event has to have the difficulties that they called for" {
+  chosen = Rules { ..hard, method: :window(60) }
+  var damaged = on_pace(chosen, 30)
+  damaged.samples[each(0, 10)].difficulty += 1
+  expect Tracker.resume(chosen, damaged) fails :inconsistent
+}
+
 test "a schedule's count and latest time have to fit its difficulty" {
   summary = on_pace(hard, 200)
   damaged = each(Summary { ..summary, count: 201 }, Summary { ..summary, latest_time: 12_060 })
