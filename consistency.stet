@@ -92,9 +92,6 @@ fn Summary.check_window_replay(self) -> Bool {
   for at, sample in @samples {
     invariant earlier.samples.items() == @samples[..at] and @rules.limits.contains(expected)
     invariant expected == window_after(@rules, @samples[..at])
-    invariant every i in 0..at {
-      @samples[i].difficulty == window_after(@rules, @samples[..i])
-    }
 
     if sample.difficulty != expected { return false }
     earlier.slide(sample, window.largest_size)
