@@ -4,7 +4,7 @@
 - **What is the median of an even number of times?** We take the later of the two in the middle, as Bitcoin does, so an event is rejected if any usual reading would reject it.
 - **What stops an event that's dated far in the future?** The spec's median only limits backdating. We also have the caller pass the latest time that it will believe. That decides whether an event is accepted yet, and never changes a difficulty.
 - **Should a very small window, or one with a very tight ratio, be refused?** The ratio keeps the difficulty from answering a burst, and the window then forgets the burst. So someone who dates most of the events can quicken the pace: with a window of 60 and a ratio of 1001 to 1000, one simulated liar cut the mean wait by 22%. The same lie gained nothing at the default ratio, or under a schedule. A window of 1 can be outrun by 37% at 5 to 4, and by 5% even at the default ratio. We allow such rules, since a world whose server dates every event may want them, and README.md says which to choose.
-- **May backdating make an event after the next one easier?** Under a window it can, since the time that's taken from one event goes to a newer one, which weighs more. With a window of 3, dating two events 120 and 210 in place of 180 and 210 takes the third from 500 to 400. That comes with any weighted window, and changing the formula would make existing histories invalid, so we keep it.
+- **May backdating make an event after the next one easier?** Under a window it can, since the time that's taken from one event goes to a newer one, which weighs more. With a window of 3, dating two events 120 and 210 in place of 180 and 210 takes the third from 500 to 400. Changing the formula would make existing histories invalid, so we keep it.
 - **How large can a difficulty be?** We take 1 to 2^63 - 1. A ledger with more work than that for each event has to count it in larger units.
 
 ## Rules that must always hold
@@ -22,6 +22,6 @@
 - If the window's events took no time at all, the difficulty rises as far as the limits allow.
 - A window holds at most 2^31 events, so that its sums fit in 128 bits.
 - A wanted difficulty is rounded to the nearest, with halves going up. The ratio's bounds are rounded toward the previous difficulty.
-- So a window ignores events that are early or late by less than about half of 1 in the difficulty. At a difficulty of 1, they can be nearly a third early.
+- A window ignores events that are so slightly early or late that they round to the same difficulty. At a difficulty of 1, they can be nearly a third early.
 - The schedule's exponent is rounded down to 1/65,536 of a half-life, and its power of 2 is the cubic of aserti3-2d. Changing any rounding would make existing histories invalid.
 - An event with several faults is rejected for the first of: a full history, too early, the wrong difficulty, in the future.
