@@ -15,11 +15,13 @@ fn main() {
   now = 100
   history = [Event { time: 40, difficulty: 1000 }]
 
-  // Fails with the first wrong entry. We believe clocks that are up to two minutes ahead of ours.
-  var tracker = retarget.verify(rules, history, not_after: now + 120)
+  // We believe clocks that are up to two intervals ahead of ours. See "Keeping the pace" below.
+  not_after = now + 2 * rules.interval
+
+  var tracker = retarget.verify(rules, history, not_after)  // Fails with the first wrong entry.
   Console.print("{tracker.next_difficulty}")  // 1500, since that event came early.
 
-  tracker.add(tracker.next_event(now), not_after: now + 120)
+  tracker.add(tracker.next_event(now), not_after)
 
   saved = json.encode(tracker.summary())
   resumed = Tracker.resume(rules, json.decode<Summary>(saved))
@@ -69,9 +71,14 @@ Both methods tell the time by the latest that any event has claimed, beginning a
 
 **`:schedule(half_life)`** wants `initial × 2^(lead / half_life)`, where `lead` is `start + count × interval` less the time. Try a half-life of 30 to 300 intervals. It doesn't drift, because it makes up lost time, so an outage is followed by a rush of easy events.
 
-If one party could date most of the events, choose the schedule. A window lets such a party quicken the pace if it's very small, if `max_step` is very tight, or if the difficulty can fall to single digits, where rounding hides early events.
-
 `verify` takes about a second for ten million events, with a window of 60 or of 100,000 (bench/main.stet).
+
+## Keeping the pace
+
+The package doesn't enforce any of this advice.
+
+- **Under a window, keep `not_after` within `size × interval / 10` of your clock.** After an event that's dated ahead, honest ones seem to take no time, and the difficulty soars if they fill the window. With two whole windows allowed, one liar in 100 makes the mean wait three times as long. If your clocks disagree by more, choose a larger window or the schedule.
+- **If one party could date most of the events, choose the schedule.** A window lets such a party quicken the pace if it's very small, if `max_step` is very tight, or if the difficulty can fall to single digits, where rounding hides early events.
 
 ## What's proved
 

@@ -102,7 +102,8 @@ pub fn Tracker.next_event(self, now: Int) -> Event fails Rejected {
 // Checks an event and adds it to the history. One that's rejected changes nothing.
 //
 // `not_after` is the latest time that you believe: your own clock, plus a few intervals for clocks
-// that disagree. Nothing else stops a liar from lowering the difficulty by a date far ahead.
+// that disagree. Nothing else stops a liar from lowering the difficulty by a date far ahead, or
+// from stalling a window. Under a window, allow no more intervals than a tenth of its size.
 pub fn Tracker.add(edit self, event: Event, not_after: Int) fails Rejected {
   claim if fails { identical(self, old self) }
   claim if not median.follows_most(old @recent_times, event.time) { fails }

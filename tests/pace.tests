@@ -8,7 +8,13 @@ const usual_effort = 1000
 const by_window = Method.window(60)
 const by_schedule = Method.schedule(30 * interval)
 
-type World { tracker: Tracker, rng: random.Rng, now: Int = 0, effort: Int = usual_effort }
+type World {
+  tracker: Tracker,
+  rng: random.Rng,
+  now: Int = 0,
+  effort: Int = usual_effort,
+  drift: Int = allowed_drift,  // How far `not_after` is ahead of the true time.
+}
 
 fn World.new(method: Method, limits: Limits = Limits {}) -> World {
   rules = Rules { start: 0, interval, initial: usual_effort * interval, method, limits }
@@ -23,8 +29,8 @@ fn World.run(edit self, events: Int, clock: fn(Int, Int) -> Int) -> Int {
     mean_wait = F64(@tracker.next_difficulty) / F64(@effort)
     @now += (-mean_wait * (1.0 - @rng.float()).ln()).to_int() else panic("the wait is finite")
     event = @tracker.next_event(clock(number, @now))
-    @now = max(@now, event.time - allowed_drift)
-    @tracker.add(event, not_after: @now + allowed_drift)
+    @now = max(@now, event.time - @drift)
+    @tracker.add(event, not_after: @now + @drift)
   }
 
   (@now - began) * 1000 / (events * interval)
@@ -76,6 +82,31 @@ test "a third of the events lying as far as they can barely moves the pace" {
   lie = each(allowed_drift, -1000 * interval)
   pace = world.run(20_000, (number, now) => if number % 3 == 0 { now + lie } else { now })
   expect 998 <= pace <= 1030
+}
+
+// Returns the pace while one event in every `period` is dated as far ahead as is believed.
+fn World.run_dating_ahead(take self, period: Int, drift: Int) -> Int {
+  var world = World { ..self, drift }
+  world.run(20_000, (number, now) => if number % period == 0 { now + drift } else { now })
+}
+
+test "dating events ahead by a tenth of a window moves its pace by no more than 1%" {
+  size = each(10, 60, 144)
+  world = World.new(:window(size))
+  period = each(2, size / 2, size, 2 * size)
+  pace = world.run_dating_ahead(period, drift: size * interval / 10)
+  expect (pace - world.run_dating_ahead(period, drift: 0)).abs() <= 10
+}
+
+// The honest events that follow take no time, and soon fill the window. See NOTES.md.
+test "dating 1 event in 100 ahead by two windows makes the waits three times as long" {
+  drift = 120 * interval
+  expect World.new(by_window).run_dating_ahead(period: 100, drift) > 3000
+}
+
+test "a schedule keeps its pace when events are dated four half-lives ahead" {
+  drift = 120 * interval
+  expect 990 <= World.new(by_schedule).run_dating_ahead(period: each(2, 100), drift) <= 1010
 }
 
 // This is the time warp that works on Bitcoin: hold the median back, and now and then jump ahead.
