@@ -78,6 +78,7 @@ Both methods tell the time by the latest that any event has claimed, beginning a
 The package doesn't enforce any of this advice.
 
 - **Under a window, keep `not_after` within `size × interval / 10` of your clock.** After an event that's dated ahead, honest ones seem to take no time, and the difficulty soars if they fill the window. With two whole windows allowed, one liar in 100 makes the mean wait three times as long. If your clocks disagree by more, choose a larger window or the schedule.
+- **Don't let your own clock jump ahead.** Once a date is accepted, no time passes until the true time reaches it. One that's a year ahead stalls a window for that year, and makes a schedule give away a year's events. To recover, `verify` the history by the right clock, and drop the entry that it names and all after it. `resume` doesn't look for such a date, so compare the summary's `latest_time` with `not_after` yourself.
 - **If one party could date most of the events, choose the schedule.** A window lets such a party quicken the pace if it's very small, if `max_step` is very tight, or if the difficulty can fall to single digits, where rounding hides early events.
 
 ## What's proved
@@ -90,7 +91,7 @@ The package doesn't enforce any of this advice.
 - A rejection's reason is the first fault that the event has, and the median, difficulty or time in it is the right one.
 - `next_event` dates its event `now`, or exactly one after the median if `now` is too early, and fails only if the median is the last time that there is. After a valid history its event is accepted, if `not_after` is at least `now` and later than every event so far.
 - A window wants exactly what its formula gives, rounded to the nearest. So does a schedule at every lead, where the power of 2 is the fixed-point one that NOTES.md gives, with each of its roundings.
-- A window never gets stuck. While each event in it calls for more than some difficulty that's below the highest, every step rises until it's above that one, and likewise for less. An event calls for `difficulty × interval / time taken`, to the nearest whole number.
+- Going by the events' dates, a window never gets stuck. While each event in it calls for more than some difficulty that's below the highest, every step rises until it's above that one, and likewise for less. An event calls for `difficulty × interval / time taken`, to the nearest whole number.
 - Nor does a schedule. Events that keep coming early, by however little, add up to a lead. Once that's n half-lives, every step rises until it reaches `initial × 2^n` or the highest. After late ones, it falls to within 1 of `initial / 2^n`, or to the lowest.
 - No stretch of time is counted twice. However they're dated, any events in a row take exactly the time by which they move the latest date on.
 - Giving an event an earlier time never makes the next one easier. Under a schedule, backdating any number of events never makes any later one easier. A test shows that under a window it can, since the time goes to a newer event, which weighs more.

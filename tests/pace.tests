@@ -4,6 +4,7 @@ import retarget { Event, Limits, Method, Ratio, Rules, Tracker }
 
 const interval = 60_000
 const allowed_drift = 5 * interval
+const year = 525_600 * interval
 const usual_effort = 1000
 const by_window = Method.window(60)
 const by_schedule = Method.schedule(30 * interval)
@@ -157,4 +158,26 @@ test "a party that dates every event can outrun a window of 1, but not one of 60
 
   expect after_claiming(gaps, :window(1), max_step) <= 1000
   expect after_claiming(gaps, each(:window(60), :schedule(1800)), max_step) > 1400
+}
+
+// Returns a world whose clock ran a year ahead for one event, and was then put right.
+fn World.after_wrong_clock(method: Method) -> World {
+  var world = World.new(method)
+  _ = world.run(100, honest)
+  wrong_now = world.now + year
+  world.tracker.add(world.tracker.next_event(wrong_now), not_after: wrong_now + allowed_drift)
+  world
+}
+
+// The latest time never goes back. See the open question in NOTES.md.
+test "after one date that's a year ahead, a window's next 100 events take most of that year" {
+  var world = World.after_wrong_clock(by_window)
+  _ = world.run(100, honest)
+  expect world.now > year / 2
+}
+
+test "after one date that's a year ahead, a schedule gives away its events" {
+  var world = World.after_wrong_clock(by_schedule)
+  expect world.run(20_000, honest) < 10
+  expect world.tracker.next_difficulty == 1
 }

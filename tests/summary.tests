@@ -150,6 +150,16 @@ test "a summary that has every date has to be just what they lead to" {
   expect Tracker.resume(hard, damaged) fails :inconsistent
 }
 
+test "verifying finds a date that a wrong clock let in, though resuming doesn't" {
+  history = [Event { time: 60, difficulty: 1000 }, Event { time: 1_000_000, difficulty: 1000 }]
+  summary = retarget.verify(rules, history, not_after: 1_000_000).summary()
+  expect Tracker.resume(rules, summary).summary().latest_time == 1_000_000
+  expect retarget.verify(rules, history, not_after: 240) fails Rejected {
+    index: 1,
+    reason: :in_future(240),
+  }
+}
+
 test "a refusal says why" {
   expect "{retarget.BadSummary.other_rules}" == "the summary was made under other rules"
   expect "{retarget.BadSummary.inconsistent}" == "the summary's parts contradict each other"
