@@ -79,7 +79,7 @@ The package doesn't enforce any of this advice.
 
 - **Under a window, keep `not_after` within `size × interval / 10` of your clock.** After an event that's dated ahead, honest ones seem to take no time, and the difficulty soars if they fill the window. With two whole windows allowed, one liar in 100 makes the mean wait three times as long. If your clocks disagree by more, choose a larger window or the schedule.
 - **Don't let your own clock jump ahead.** Once a date is accepted, no time passes until the true time reaches it. One that's a year ahead stalls a window for that year, and makes a schedule give away a year's events. To recover, `verify` the history by the right clock, and drop the entry that it names and all after it. `resume` doesn't look for such a date, so compare the summary's `latest_time` with `not_after` yourself.
-- **If one party could date most of the events, choose the schedule.** A window lets such a party quicken the pace if it's very small, if `max_step` is very tight, or if the difficulty can fall to single digits, where rounding hides early events.
+- **If one party could date most of the events, choose the schedule.** A window lets such a party quicken the pace if `size × (max_step - 1)` is under about 3, as with a size of 10 and a ratio of 11 to 10. It can too if `highest` is within its reach, which cuts the mean wait by 30% when that's twice the usual difficulty, or if the difficulty can fall to single digits, where rounding hides early events.
 
 ## What's proved
 

@@ -136,12 +136,25 @@ test "at the default ratio, a window makes a burst cost more than it gains" {
   expect world.run(10_000, slow_then_burst) >= 1000
 }
 
-// Returns the difficulty after 300 events whose claimed waits repeat `gaps`, for a target of 60.
-fn after_claiming(gaps: [Int], method: Method, max_step: Ratio) -> Int {
-  limits = Limits { max_step, lowest: 4 }
+// The liar claims no time for a burst, which `highest` keeps cheap. It then spends that time on one
+// long wait, which makes events very easy, and on events just on pace, which keep them so.
+fn burst_then_easy(number: Int, _now: Int) -> Int {
+  if number < 10_000 { 0 } else { (number - 9000) * interval }
+}
+
+test "a party that dates every event can outrun a window of 60 whose highest is within reach" {
+  limits = Limits { highest: 2 * usual_effort * interval }
+  var window = World.new(by_window, limits), schedule = World.new(by_schedule, limits)
+  expect 680 <= window.run(30_000, burst_then_easy) <= 720
+  expect schedule.run(30_000, burst_then_easy) >= 1000
+}
+
+// Returns the difficulty after events whose claimed waits repeat `gaps`, for a target of 60.
+fn after_claiming(gaps: [Int], method: Method, max_step: Ratio, count: Int = 300) -> Int {
+  limits = Limits { max_step, lowest: max_step.denominator }
   var tracker = Tracker.new(Rules { start: 0, interval: 60, initial: 1000, method, limits })
   var now = 0
-  for number in 0..300 {
+  for number in 0..count {
     now += gaps[number % gaps.size]
     tracker.add(Event { time: now, difficulty: tracker.next_difficulty }, not_after: now)
   }
@@ -158,6 +171,20 @@ test "a party that dates every event can outrun a window of 1, but not one of 60
 
   expect after_claiming(gaps, :window(1), max_step) <= 1000
   expect after_claiming(gaps, each(:window(60), :schedule(1800)), max_step) > 1400
+}
+
+// Returns the difficulty after three rounds of a burst and then slow events. Their mean wait is 59.
+fn after_bursts(size: retarget.WindowSize, max_step: Ratio, slow_per_quick: Int) -> Int {
+  burst = 10 * size
+  gaps = List.filled(burst, 1) + List.filled(burst * slow_per_quick, 59 + 58 / slow_per_quick)
+  after_claiming(gaps, :window(size), max_step, count: 3 * gaps.size)
+}
+
+test "bursts outrun a window if size * (ratio - 1) is 1, but not if it's 3" {
+  denominator = each(1, 4, 10, 20)
+  max_step = Ratio { numerator: denominator + 1, denominator }
+  expect after_bursts(denominator, max_step, slow_per_quick: 2) <= 1000
+  expect after_bursts(3 * denominator, max_step, slow_per_quick: each(1, 2, 29)) > 1000
 }
 
 // Returns a world whose clock ran a year ahead for one event, and was then put right.
