@@ -6,6 +6,7 @@
 - **Should the package limit how far ahead of the clock `not_after` may be?** One event that's dated a window or more ahead makes the honest ones after it take no time, so the difficulty soars and the events stall. With a window of 60, an interval of a minute and Bitcoin's allowance of two hours, one liar in 100 made the mean wait over three times as long, against rules 5 and 6 below. The package never sees the clock, so README.md gives a safe allowance. The alternative is to put the allowance in the rules, check it against the window, and have `add` and `verify` take `now`, which changes every caller.
 - **Should the pace recover by itself from a date that was wrongly believed?** If the caller's own clock jumps a year ahead for one event, `not_after` jumps with it. A window then stalls until that date, and a schedule gives away a year's events, against rule 5. The alternative is to let the latest time go back, which would count time twice and make existing histories invalid. So we keep it, and README.md says how to recover.
 - **Should a window be refused if it's very small, or has a very tight ratio or a low `highest`?** The limits keep the difficulty from answering a burst, and the window then forgets the burst. So someone who dates most of the events can quicken the pace: with a window of 60 and a ratio of 1001 to 1000, one simulated liar cut the mean wait by 22%. The same lie gained nothing at the default ratio, or under a schedule. A window of 1 can be outrun by 37% at 5 to 4, and by 5% even at the default ratio. A window of 60 can be outrun by 30% at the default ratio, if `highest` is twice the usual difficulty. We allow such rules, since a world whose server dates every event may want them, and README.md says which to choose.
+- **Should rules be refused if even honest events can't keep their pace?** A window of 1 runs at half the pace. A schedule whose ratio is too tight for its half-life keeps the pace on average, but swings far to each side of it. At a difficulty of 1, rounding lets a window's events come nearly a third early. Each falls short of rule 5. Refusing them would strand any history that has such rules, so we allow them, and README.md says what to choose.
 - **May backdating make an event after the next one easier?** Under a window it can, since the time that's taken from one event goes to a newer one, which weighs more. With a window of 3, dating two events 120 and 210 in place of 180 and 210 takes the third from 500 to 400. Changing the formula would make existing histories invalid, so we keep it.
 - **How large can a difficulty be?** We take 1 to 2^63 - 1. A ledger with more work than that for each event has to count it in larger units.
 

@@ -51,6 +51,12 @@ test "a window of 60 runs less than 2% slow, and one of 144 less than 1%" {
   expect 1000 <= large.run(20_000, honest) < 1010
 }
 
+test "a window of 10 runs about 9% slow, and one of 1 at about half the pace" {
+  var small = World.new(:window(10)), smallest = World.new(:window(1))
+  expect 1070 <= small.run(20_000, honest) <= 1100
+  expect 1900 <= smallest.run(20_000, honest) <= 2000
+}
+
 test "a window is back on pace within 500 events of a thousandfold change of effort" {
   var world = World.new(by_window)
   _ = world.run(200, honest)
@@ -76,6 +82,26 @@ test "the difficulty climbs back from the lowest after a long outage" {
   expect world.tracker.next_difficulty == 1_000_000
   _ = world.run(10_500, honest)
   expect 970 <= world.run(2000, honest) <= 1030
+}
+
+// Returns the pace of 20 runs of 500 events, once 4000 events have followed a day's outage.
+fn paces_after_outage(max_step: Ratio) -> List<Int> {
+  var world = World.new(by_schedule, Limits { max_step, lowest: 1000 })
+  world.now += 1440 * interval
+  _ = world.run(4000, honest)
+  List.filled_by(20, _ => world.run(500, honest))
+}
+
+// 30 steps of 41 to 40 just double the difficulty.
+test "a schedule settles after an outage, if its steps can double the difficulty in a half-life" {
+  paces = paces_after_outage(Ratio { numerator: 41, denominator: 40 })
+  expect paces.all(pace => 950 <= pace <= 1050)
+}
+
+// The difficulty lags behind what's wanted, and overshoots each way. See NOTES.md.
+test "with a much tighter ratio, a schedule goes on swinging between rushes and droughts" {
+  paces = paces_after_outage(Ratio { numerator: 1001, denominator: 1000 })
+  expect paces.any(pace => pace < 250) and paces.any(pace => pace > 2500)
 }
 
 test "a third of the events lying as far as they can barely moves the pace" {
