@@ -8,6 +8,7 @@
 - **Should a window be refused if it's very small, or has a very tight ratio or a low `highest`?** The limits keep the difficulty from answering a burst, and the window then forgets the burst. So someone who dates most of the events can quicken the pace: with a window of 60 and a ratio of 1001 to 1000, one simulated liar cut the mean wait by 22%. The same lie gained nothing at the default ratio, or under a schedule. A window of 1 can be outrun by 37% at 5 to 4, and by 5% even at the default ratio. A window of 60 can be outrun by 30% at the default ratio, if `highest` is twice the usual difficulty. We allow such rules, since a world whose server dates every event may want them, and README.md says which to choose.
 - **Should rules be refused if even honest events can't keep their pace?** A window of 1 runs at half the pace. A schedule whose ratio is too tight for its half-life keeps the pace on average, but swings far to each side of it. At a difficulty of 1, rounding lets a window's events come nearly a third early. Each falls short of rule 5. Refusing them would strand any history that has such rules, so we allow them, and README.md says what to choose.
 - **May backdating make an event after the next one easier?** Under a window it can, since the time that's taken from one event goes to a newer one, which weighs more. With a window of 3, dating two events 120 and 210 in place of 180 and 210 takes the third from 500 to 400. Changing the formula would make existing histories invalid, so we keep it.
+- **Should a summary carry a checksum?** `resume` only checks that its parts agree, and under a schedule two real histories can have summaries that differ in nothing but their difficulty. So accidental damage can pass: of the changes to one digit of a long history's summary, outside its rules, three in four did under a schedule, and one in nine under a window. A checksum would catch those, though not a forgery. It changes the saved format, so for now README.md leaves it to the caller.
 - **How large can a difficulty be?** We take 1 to 2^63 - 1. A ledger with more work than that for each event has to count it in larger units.
 
 ## Rules that must always hold

@@ -40,7 +40,7 @@ The lottery itself is yours: give each try a chance of 1 in the difficulty, and 
 | `tracker.add(event, not_after)` | Checks an event and adds it. One that's rejected changes nothing. |
 | `tracker.add_all(events, not_after)` | Adds events up to the first wrong one, and fails there. |
 | `tracker.summary()` | What's needed to carry on, which you can write as JSON or bytes. |
-| `Tracker.resume(rules, summary)` | Carries on, or fails if the summary has other rules or fails one of the checks below. It can't spot a careful forgery, so use a summary that you trust. |
+| `Tracker.resume(rules, summary)` | Carries on, or fails if the summary has other rules or fails one of the checks below. It can miss damage or a forgery, so use a summary that you trust, and store it with a checksum. |
 
 A wrong event fails with `Rejected { index, reason }`, where `index` counts from 0. The reason is `:too_early(median)`, `:wrong_difficulty(expected)`, `:in_future(not_after)`, or `:history_full` after 2^63 - 1 events. Offer an event that's `:in_future` again later.
 
@@ -51,7 +51,7 @@ A wrong event fails with `Rejected { index, reason }`, where `index` counts from
 - Under a window, each step that it holds is within the ratio, and the next difficulty is exactly what the window calls for. So is every earlier one, until an event leaves the window. The time that each event took fits its date, and together they fit in the time since `start`.
 - The next difficulty is no lower or higher than its steps could have taken it from `initial`. After more than 64 events, only the last 64 steps count, and they may begin anywhere in the range. Under a schedule the steps have to follow it, as far as the summary's dates show.
 
-A longer summary doesn't hold the whole history, so one may pass that no history leads to.
+A longer summary doesn't hold the whole history, so one may pass that no history leads to, or that's another history's. Under a schedule, even one wrong digit in its difficulty or in a date often passes, and the tracker then disagrees with everyone else's.
 
 ## Rules
 

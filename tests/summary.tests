@@ -140,6 +140,19 @@ test "a schedule's count and latest time have to fit its difficulty" {
   expect Tracker.resume(hard, damaged) fails :inconsistent
 }
 
+// So no check of its parts could refuse either. See the open question in NOTES.md.
+test "two histories' summaries under a schedule can differ in nothing but their difficulty" {
+  steady = on_pace(hard, 2000)
+  var rushed = Tracker.new(hard)
+  for number in 1..=2000 {
+    now = if number <= 2000 - hard.median_span { number } else { 60 * number }
+    rushed.add(rushed.next_event(now), not_after: now)
+  }
+
+  expect rushed.next_difficulty > 1_000_000 * steady.next_difficulty
+  expect rushed.summary() == Summary { ..steady, next_difficulty: rushed.next_difficulty }
+}
+
 test "a summary that has every date has to be just what they lead to" {
   summary = on_pace(hard, 5)
   damaged = each(
