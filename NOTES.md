@@ -9,6 +9,7 @@
 - **Should rules be refused if even honest events can't keep their pace?** A window of 1 runs at half the pace. A schedule whose ratio is too tight for its half-life keeps the pace on average, but swings far to each side of it. At a difficulty of 1, rounding lets a window's events come nearly a third early. Each falls short of rule 5. Refusing them would strand any history that has such rules, so we allow them, and README.md says what to choose.
 - **May backdating make an event after the next one easier?** Under a window it can, since the time that's taken from one event goes to a newer one, which weighs more. With a window of 3, dating two events 120 and 210 in place of 180 and 210 takes the third from 500 to 400. Changing the formula would make existing histories invalid, so we keep it.
 - **Should a summary carry a checksum?** `resume` only checks that its parts agree, and under a schedule two real histories can have summaries that differ in nothing but their difficulty. So accidental damage can pass: of the changes to one digit of a long history's summary, outside its rules, three in four did under a schedule, and one in nine under a window. A checksum would catch those, though not a forgery. It changes the saved format, so for now README.md leaves it to the caller.
+- **Does anyone need a `median_span` in the thousands?** We take "recent" to mean tens of events, so each event is compared with every date in the span, and a span that covers the whole history takes quadratic time. The alternative is to keep the dates in a sorted tree, which changes no answer, but is more to store and to prove.
 - **How large can a difficulty be?** We take 1 to 2^63 - 1. A ledger with more work than that for each event has to count it in larger units.
 
 ## Rules that must always hold

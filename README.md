@@ -71,7 +71,7 @@ Both methods tell the time by the latest that any event has claimed, beginning a
 
 **`:schedule(half_life)`** wants `initial × 2^(lead / half_life)`, where `lead` is `start + count × interval` less the time. Try a half-life of 30 to 300 intervals. It doesn't drift, because it makes up lost time, so an outage is followed by a rush of easy events.
 
-`verify` takes about a second for ten million events, with a window of 60 or of 100,000 (bench/main.stet).
+`verify` takes about a second for ten million events, with a window of 60 or of 100,000 (bench/main.stet). But each event costs time in proportion to `median_span`, so keep that small: a million events take 4 seconds with a span of 10,001, and 40 with 100,001.
 
 ## Keeping the pace
 
