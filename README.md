@@ -51,7 +51,7 @@ A wrong event fails with `Rejected { index, reason }`, where `index` counts from
 - Under a window, each step that it holds is within the ratio, and the next difficulty is exactly what the window calls for. So is every earlier one, until an event leaves the window. The time that each event took fits its date, and together they fit in the time since `start`.
 - The next difficulty is no lower or higher than its steps could have taken it from `initial`. After more than 64 events, only the last 64 steps count, and they may begin anywhere in the range. Under a schedule the steps have to follow it, as far as the summary's dates show.
 
-A longer summary doesn't hold the whole history, so one may pass that no history leads to, or that's another history's. Under a schedule, even one wrong digit in its difficulty or in a date often passes, and the tracker then disagrees with everyone else's.
+A longer summary doesn't hold the whole history, so one may pass that no history leads to, or that's another history's. Under a schedule, even one wrong digit in its difficulty or in a date often passes, and the tracker may then disagree with everyone else's.
 
 ## Rules
 
@@ -78,9 +78,9 @@ Both methods tell the time by the latest that any event has claimed, beginning a
 The package doesn't enforce any of this advice.
 
 - **Under a window, keep `not_after` within `size × interval / 10` of your clock.** After an event that's dated ahead, honest ones seem to take no time, and the difficulty soars if they fill the window. With two whole windows allowed, one liar in 100 makes the mean wait three times as long. If your clocks disagree by more, choose a larger window or the schedule.
-- **Don't let your own clock jump ahead.** Once a date is accepted, no time passes until the true time reaches it. One that's a year ahead stalls a window for that year, and makes a schedule give away a year's events. To recover, `verify` the history by the right clock, and drop the entry that it names and all after it. `resume` doesn't look for such a date, so compare the summary's `latest_time` with `not_after` yourself.
+- **Don't let your own clock jump ahead.** Once a future date is accepted, events seem to take no time until that date comes. One that's a year ahead stalls a window for a year or so, and makes a schedule give away a year's events. To recover, `verify` the history by the right clock, and drop the entry that it names and all after it. `resume` doesn't look for such a date, so compare the summary's `latest_time` with `not_after` yourself.
 - **Under a schedule, let `max_step` double the difficulty within a half-life.** For 30 intervals, that's 41 to 40 or more. With 1001 to 1000, a day's outage sets off swings between four times the pace and under half of it, which go on for many thousands of events.
-- **Choose a lottery whose usual difficulty is well above 1.** A whole number can't follow the effort closely there: at 1, a window lets events come nearly a third early.
+- **Choose a lottery whose usual difficulty is well above 1.** A small whole number can't follow the effort closely: at 1, a window lets events come nearly a third early.
 - **If one party could date most of the events, choose the schedule.** A window lets such a party quicken the pace if `size × (max_step - 1)` is under about 3, as with a size of 10 and a ratio of 11 to 10. It can too if `highest` is within its reach, which cuts the mean wait by 30% when that's twice the usual difficulty, or if the difficulty can fall to single digits, where rounding hides early events.
 
 ## What's proved
@@ -107,5 +107,6 @@ meaning.stet and consistency.stet define these terms, and proved.stet has the la
 - The schedule's power of 2 is tested to be within 0.013% of the true one. Of that, the proofs only say that it's exact on schedule and one half-life to either side, and never falls as the lead grows.
 - The wording of a failure's message is only tested.
 - Keeping the pace is tested in simulated lotteries, with sudden changes of effort, outages and lying clocks. The proofs say which way the difficulty moves, and not how soon random waits settle, or how much a liar can gain from a window.
+- The advice in "Keeping the pace" comes from those simulations, and isn't proved.
 - Both methods, and the reasons for rejections, are also tested against a plain model in big integers.
 - The rules' own ranges are checked when they're built, where a mistake panics, or when they're read, where it's refused.

@@ -1,5 +1,6 @@
 // The rule against backdating: an event has to be later than the median of its recent predecessors.
-// One liar can't move a median, so honest events whose clocks disagree may still be out of order.
+// Among three or more times, one false one can't take the median beyond the honest ones. Honest
+// events whose clocks disagree may still be out of order.
 
 // Whether `time` is later than more than half of `recent`. The first event has none to follow.
 pub spec fn follows_most(recent: [Int], time: Int) -> Bool {
