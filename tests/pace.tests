@@ -234,3 +234,24 @@ test "after one date that's a year ahead, a schedule gives away its events" {
   expect world.run(20_000, honest) < 10
   expect world.tracker.next_difficulty == 1
 }
+
+// Returns the first 300 waits at a steady effort, with no luck. The 101st event, which comes at
+// 6060, is dated `lie` if that's accepted.
+fn waits_with_one_lie(lie: Int) -> List<Int> {
+  var tracker = Tracker.new(Rules { start: 0, interval: 60, initial: 60_000, method: by_window })
+  var now = 0, waits = List<Int>()
+  for number in 0..300 {
+    wait = tracker.next_difficulty.ceil_div(1000)
+    waits.push(wait)
+    now += wait
+    tracker.add(tracker.next_event(if number == 100 { lie } else { now }), now + 7200) catch _ {
+      tracker.add(tracker.next_event(now), now + 7200)
+    }
+  }
+
+  waits
+}
+
+test "one event dated two hours ahead doesn't stall a window" {
+  expect waits_with_one_lie(13_260).max() == 60
+}
