@@ -55,6 +55,19 @@ pub fn honest_events_are_accepted(
   tracker.count == history.size + 1
 }
 
+// An event that's dated far ahead makes the honest ones after it take no time, which stalls a
+// window. Whatever a caller allows for clocks, none gets in that's over a tenth of a window ahead
+// of its own.
+pub fn no_event_is_far_ahead(edit tracker: Tracker, event: Event, now: Int, not_after: Int) {
+  require now <= not_after
+
+  claim if succeeds and tracker.rules.method is :window(size) {
+    10 * (event.time - now) <= size * tracker.rules.interval
+  }
+
+  tracker.add(event, not_after)
+}
+
 // However they're dated, any events in a row take just the time by which they move the latest date
 // on. A schedule only reads that date, so it has nothing to count twice.
 pub proof fn no_time_is_counted_twice(rules: Rules, history: [Event], from: Int, to: Int) {
