@@ -2,9 +2,7 @@
 
 ## Open questions about the spec
 - **What is the median of an even number of times?** We take the later of the two in the middle, as Bitcoin does, so an event is rejected if any usual reading would reject it.
-- **What stops an event that's dated far in the future?** The spec's median only limits backdating. We also have the caller pass the latest time that it will believe. That decides whether an event is accepted yet, and never changes a difficulty.
-- **Should the package limit how far ahead of the clock `not_after` may be?** One event that's dated a window or more ahead makes the honest ones after it take no time, so the difficulty soars and the events stall. With a window of 60, an interval of a minute and Bitcoin's allowance of two hours, one liar in 100 made the mean wait over three times as long, against rules 5 and 6 below. The package never sees the clock, so README.md gives a safe allowance. The alternative is to put the allowance in the rules, check it against the window, and have `add` and `verify` take `now`, which changes every caller.
-- **Should the pace recover by itself from a date that was wrongly believed?** If the caller's own clock jumps a year ahead for one event, `not_after` jumps with it. A window then stalls until that date, and a schedule gives away a year's events, against rule 5. The alternative is to let the latest time go back, which would count time twice and make existing histories invalid. So we keep it, and README.md says how to recover.
+- **Should the pace recover by itself from a date that was wrongly believed?** If the caller's own clock jumps a year ahead for one event, that event is accepted. A window then stalls until that date, and a schedule gives away a year's events, against rule 5. The alternative is to let the latest time go back, which would count time twice and make existing histories invalid. So we keep it, and README.md says how to recover.
 - **Should a window be refused if it's very small, or has a very tight ratio or a low `highest`?** The limits keep the difficulty from answering a burst, and the window then forgets the burst. So someone who dates most of the events can quicken the pace: with a window of 60 and a ratio of 1001 to 1000, one simulated liar cut the mean wait by 22%. The same lie gained nothing at the default ratio, or under a schedule. A window of 1 can be outrun by 37% at 5 to 4, and by 5% even at the default ratio. A window of 60 can be outrun by 30% at the default ratio, if `highest` is twice the usual difficulty. We allow such rules, since a world whose server dates every event may want them, and README.md says which to choose.
 - **Should rules be refused if even honest events can't keep their pace?** A window of 1 runs at half the pace. A schedule whose ratio is too tight for its half-life keeps the pace on average, but swings far to each side of it. At a difficulty of 1, rounding lets a window's events come nearly a third early. Each falls short of rule 5. Refusing them would strand any history that has such rules, so we allow them, and README.md says what to choose.
 - **May backdating make an event after the next one easier?** Under a window it can, since the time that's taken from one event goes to a newer one, which weighs more. With a window of 3, dating two events 120 and 210 in place of 180 and 210 takes the third from 500 to 400. Changing the formula would make existing histories invalid, so we keep it.
@@ -20,6 +18,7 @@
 5. Events keep the target pace however many people take part, and the difficulty never gets stuck.
 6. False timestamps buy little: backdating an event never makes the next one easier, and no stretch of time is counted twice.
 7. No history or summary, however hostile, crashes the program that checks it.
+8. No event is accepted that's dated further ahead of the caller's clock than the rules allow, and no window's rules allow more than a tenth of it. The allowance never changes a difficulty.
 
 ## Other rules that a user would notice
 - The first event has no predecessors, so no time is too early for it. A time before `start` counts as `start`.
@@ -29,4 +28,6 @@
 - A wanted difficulty is rounded to the nearest, with halves going up. The ratio's bounds are rounded toward the previous difficulty.
 - A window ignores events that are so slightly early or late that they round to the same difficulty. At a difficulty of 1, they can be nearly a third early.
 - The schedule's exponent is rounded down to 1/65,536 of a half-life, and its power of 2 is the cubic of aserti3-2d. Changing any rounding would make existing histories invalid.
+- Two intervals count in full as an allowance, even if that's more than `max_ahead` could hold.
+- Rules that leave the allowance out are the same, to `resume`, as rules that give the number that it stands for. The resumed tracker has the rules as its summary wrote them.
 - An event with several faults is rejected for the first of: a full history, too early, the wrong difficulty, in the future.

@@ -12,16 +12,13 @@ import pace/retarget { Event, Rules, Summary, Tracker }
 const rules = Rules { start: 0, interval: 60, initial: 1000, method: :window(60) }
 
 fn main() {
-  now = 100
+  now = 100  // Our own clock. These rules believe dates up to two intervals ahead of it.
   history = [Event { time: 40, difficulty: 1000 }]
 
-  // We believe clocks that are up to two intervals ahead of ours. See "Keeping the pace" below.
-  not_after = now + 2 * rules.interval
-
-  var tracker = retarget.verify(rules, history, not_after)  // Fails with the first wrong entry.
+  var tracker = retarget.verify(rules, history, now)  // Fails with the first wrong entry.
   Console.print("{tracker.next_difficulty}")  // 1500, since that event came early.
 
-  tracker.add(tracker.next_event(now), not_after)
+  tracker.add(tracker.next_event(now), now)
 
   saved = json.encode(tracker.summary())
   resumed = Tracker.resume(rules, json.decode<Summary>(saved))
@@ -33,16 +30,16 @@ The lottery itself is yours: give each try a chance of 1 in the difficulty, and 
 
 | Call | What it does |
 |-|-|
-| `verify(rules, history, not_after)` | Checks a whole history, and returns a tracker that's at its end. |
+| `verify(rules, history, now)` | Checks a whole history, and returns a tracker that's at its end. |
 | `Tracker.new(rules)` | Starts an empty history. |
 | `tracker.next_difficulty` | The difficulty that the next event must have. |
 | `tracker.next_event(now)` | Makes that event, dated `now`, or just after the median if `now` is too early. |
-| `tracker.add(event, not_after)` | Checks an event and adds it. One that's rejected changes nothing. |
-| `tracker.add_all(events, not_after)` | Adds events up to the first wrong one, and fails there. |
+| `tracker.add(event, now)` | Checks an event and adds it. One that's rejected changes nothing. |
+| `tracker.add_all(events, now)` | Adds events up to the first wrong one, and fails there. |
 | `tracker.summary()` | What's needed to carry on, which you can write as JSON or bytes. |
 | `Tracker.resume(rules, summary)` | Carries on, or fails if the summary has other rules or fails one of the checks below. It can miss damage or a forgery, so use a summary that you trust, and store it with a checksum. |
 
-A wrong event fails with `Rejected { index, reason }`, where `index` counts from 0. The reason is `:too_early(median)`, `:wrong_difficulty(expected)`, `:in_future(not_after)`, or `:history_full` after 2^63 - 1 events. Offer an event that's `:in_future` again later.
+A wrong event fails with `Rejected { index, reason }`, where `index` counts from 0. The reason is `:too_early(median)`, `:wrong_difficulty(expected)`, `:in_future(not_after)`, or `:history_full` after 2^63 - 1 events. `not_after` is `now` plus the rules' allowance, so pass your clock as it is, with nothing added. Offer an event that's `:in_future` again later.
 
 `resume` fails with `:inconsistent` unless all of these hold:
 
@@ -62,10 +59,13 @@ A longer summary doesn't hold the whole history, so one may pass that no history
 | `initial` | The first event's difficulty. | |
 | `method` | `:window(size)` or `:schedule(half_life)`. | |
 | `median_span` | An event has to be later than the median of this many before it. | 11 |
+| `max_ahead` | The allowance: how far ahead of `now` an event may be dated, from 0 up. Under a window, it can't be more than `size × interval / 10`, rounded down. `rules.allowance()` returns it, even if it's left out. | Two intervals, or that bound if it's less |
 | `limits.max_step` | The most that one step may multiply or divide by, as in `Ratio { numerator: 5, denominator: 4 }`. | 2 |
 | `limits.lowest`, `limits.highest` | The difficulty's range. `max_step` has to be able to raise `lowest` by 1, so 5 to 4 needs a `lowest` of 4. | 1, 2^63 - 1 |
 
 Both methods tell the time by the latest that any event has claimed, beginning at `start`. So a backdated event takes no time, and no time passes twice.
+
+A window limits the allowance because, after an event that's dated ahead, honest ones seem to take no time, and the difficulty soars if they fill the window. If your clocks disagree by more than it allows, choose a larger window or the schedule.
 
 **`:window(size)`** wants `interval × Σ(weight × difficulty) / Σ(weight × time taken)` over the last `size` events, with weights 1, 2, 3… from the oldest. It forgets time that was lost before the window, which suits a world. With random waits it runs slow: by under 1% at a size of 144, under 2% at 60 and about 9% at 10, and at half the pace at 1.
 
@@ -77,8 +77,7 @@ Both methods tell the time by the latest that any event has claimed, beginning a
 
 The package doesn't enforce any of this advice.
 
-- **Under a window, keep `not_after` within `size × interval / 10` of your clock.** After an event that's dated ahead, honest ones seem to take no time, and the difficulty soars if they fill the window. With two whole windows allowed, one liar in 100 makes the mean wait three times as long. If your clocks disagree by more, choose a larger window or the schedule.
-- **Don't let your own clock jump ahead.** Once a future date is accepted, events seem to take no time until that date comes. One that's a year ahead stalls a window for a year or so, and makes a schedule give away a year's events. To recover, `verify` the history by the right clock, and drop the entry that it names and all after it. `resume` doesn't look for such a date, so compare the summary's `latest_time` with `not_after` yourself.
+- **Don't let your own clock jump ahead.** Once a future date is accepted, events seem to take no time until that date comes. One that's a year ahead stalls a window for a year or so, and makes a schedule give away a year's events. To recover, `verify` the history by the right clock, and drop the entry that it names and all after it. `resume` doesn't look for such a date, so compare the summary's `latest_time` with your clock plus the allowance yourself.
 - **Under a schedule, let `max_step` double the difficulty within a half-life.** For 30 intervals, that's 41 to 40 or more. With 1001 to 1000, a day's outage sets off swings between four times the pace and under half of it, which go on for many thousands of events.
 - **Choose a lottery whose usual difficulty is well above 1.** A small whole number can't follow the effort closely: at 1, a window lets events come nearly a third early.
 - **If one party could date most of the events, choose the schedule.** A window lets such a party quicken the pace if `size × (max_step - 1)` is under about 3, as with a size of 10 and a ratio of 11 to 10. It can too if `highest` is within its reach, which cuts the mean wait by 30% when that's twice the usual difficulty, or if the difficulty can fall to single digits, where rounding hides early events.
@@ -89,9 +88,10 @@ The package doesn't enforce any of this advice.
 - `resume` accepts exactly the summaries that have your rules and pass the checks above, and every tracker's summary passes them.
 - No step exceeds the ratio or leaves the range. Within those limits a step goes as far as the method wants, and rounding the ratio never keeps it from moving.
 - An event at or before the median of its recent predecessors is rejected, and a rejected event changes nothing.
-- `verify` accepts exactly the histories in which each event is after that median, has the difficulty that the events before it call for, and isn't after `not_after`. Otherwise it names the first entry that's wrong.
+- No event is accepted that's further ahead of `now` than `rules.allowance()`, which is never more than a tenth of a window.
+- `verify` accepts exactly the histories in which each event is after that median, has the difficulty that the events before it call for, and isn't after `now` plus the allowance. Otherwise it names the first entry that's wrong.
 - A rejection's reason is the first fault that the event has, and the median, difficulty or time in it is the right one.
-- `next_event` dates its event `now`, or exactly one after the median if `now` is too early, and fails only if the median is the last time that there is. After a valid history its event is accepted, if `not_after` is at least `now` and later than every event so far.
+- `next_event` dates its event `now`, or exactly one after the median if `now` is too early, and fails only if the median is the last time that there is. After a valid history its event is accepted, as long as the checker's clock has moved on, and that clock plus the allowance is neither before the maker's clock nor beyond the last time.
 - A window wants exactly what its formula gives, rounded to the nearest. So does a schedule at every lead, where the power of 2 is the fixed-point one that NOTES.md gives, with each of its roundings.
 - Going by the events' dates, a window never gets stuck. While each event in it calls for more than some difficulty that's below the highest, every step rises until it's above that one, and likewise for less. An event calls for `difficulty × interval / time taken`, to the nearest whole number.
 - Nor does a schedule. Events that keep coming early, by however little, add up to a lead. Once that's n half-lives, every step rises until it reaches `initial × 2^n` or the highest. After late ones, it falls to within 1 of `initial / 2^n`, or to the lowest.
@@ -105,6 +105,7 @@ meaning.stet and consistency.stet define these terms, and proved.stet has the la
 ## What's only tested, or checked at run time
 
 - The schedule's power of 2 is tested to be within 0.013% of the true one. Of that, the proofs only say that it's exact on schedule and one half-life to either side, and never falls as the lead grows.
+- That `rules.allowance()` is your `max_ahead`, or the default in the table, is only tested.
 - The wording of a failure's message is only tested.
 - Keeping the pace is tested in simulated lotteries, with sudden changes of effort, outages and lying clocks. The proofs say which way the difficulty moves, and not how soon random waits settle, or how much a liar can gain from a window.
 - The advice in "Keeping the pace" comes from those simulations, and isn't proved.

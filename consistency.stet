@@ -236,7 +236,7 @@ fn Summary.check_replay(self) -> Bool {
     event = Event { time, difficulty: tracker.next_difficulty }
     proof dated_begins_with(@rules, @recent_times, at + 1)
     prove history_dated(@rules, @recent_times[..at + 1]) == history + [event]
-    tracker.add(event, not_after: Int.max_value()) catch _ {
+    tracker.add(event, now: Int.max_value()) catch _ {
       prove not may_follow(@rules, history, event, Int.max_value())
       return false
     }

@@ -2,20 +2,20 @@
 // these definitions, which are never compiled.
 part of retarget
 
-pub spec fn is_valid(rules: Rules, history: [Event], not_after: Int) -> Bool {
-  every i in 0..history.size { may_follow(rules, history[..i], history[i], not_after) }
+pub spec fn is_valid(rules: Rules, history: [Event], now: Int) -> Bool {
+  every i in 0..history.size { may_follow(rules, history[..i], history[i], now) }
 }
 
-pub spec fn is_first_wrong(rules: Rules, history: [Event], index: Int, not_after: Int) -> Bool {
+pub spec fn is_first_wrong(rules: Rules, history: [Event], index: Int, now: Int) -> Bool {
   0 <= index < history.size
-    and is_valid(rules, history[..index], not_after)
-    and not may_follow(rules, history[..index], history[index], not_after)
+    and is_valid(rules, history[..index], now)
+    and not may_follow(rules, history[..index], history[index], now)
 }
 
-pub spec fn may_follow(rules: Rules, history: [Event], event: Event, not_after: Int) -> Bool {
+pub spec fn may_follow(rules: Rules, history: [Event], event: Event, now: Int) -> Bool {
   median.follows_most(recent_times_of(rules, history), event.time)
     and event.difficulty == difficulty_after(rules, history)
-    and event.time <= not_after
+    and event.time <= now + rules.allowance()
     and history.size < Int.max_value()
 }
 
@@ -25,10 +25,11 @@ pub spec fn is_reason(
   rules: Rules,
   history: [Event],
   event: Event,
-  not_after: Int,
+  now: Int,
 ) -> Bool {
   recent = recent_times_of(rules, history)
-  is_first_fault(reason, history.size, recent, difficulty_after(rules, history), event, not_after)
+  difficulty = difficulty_after(rules, history)
+  is_first_fault(reason, history.size, recent, difficulty, event, now + rules.allowance())
 }
 
 spec fn is_first_fault(
@@ -107,10 +108,9 @@ spec fn Tracker.state(self) -> Summary {
 }
 
 // Whether it's after `history` and then `events`, each of which had the right to follow.
-pub spec fn Tracker.has_added(self, history: [Event], events: [Event], not_after: Int) -> Bool {
-  @is_after(history + events) and every i in 0..events.size {
-    may_follow(@rules, history + events[..i], events[i], not_after)
-  }
+pub spec fn Tracker.has_added(self, history: [Event], events: [Event], now: Int) -> Bool {
+  @is_after(history + events)
+    and every i in 0..events.size { may_follow(@rules, history + events[..i], events[i], now) }
 }
 
 spec fn recent_times_of(rules: Rules, history: [Event]) -> [Int] {
@@ -169,16 +169,16 @@ spec fn samples_of(rules: Rules, history: [Event]) -> [Sample] {
 }
 
 // The same as `may_follow`, in terms of what a tracker keeps.
-spec fn Tracker.accepts(self, event: Event, not_after: Int) -> Bool {
+spec fn Tracker.accepts(self, event: Event, now: Int) -> Bool {
   median.follows_most(@recent_times, event.time)
     and event.difficulty == @next_difficulty
-    and event.time <= not_after
+    and event.time <= now + @rules.allowance()
     and @count < Int.max_value()
 }
 
 // The same as `is_reason`, in terms of what a tracker keeps.
-spec fn Tracker.rejects_for(self, reason: Reason, event: Event, not_after: Int) -> Bool {
-  is_first_fault(reason, @count, @recent_times, @next_difficulty, event, not_after)
+spec fn Tracker.rejects_for(self, reason: Reason, event: Event, now: Int) -> Bool {
+  is_first_fault(reason, @count, @recent_times, @next_difficulty, event, now + @rules.allowance())
 }
 
 // What accepting an event does to a tracker.

@@ -4,16 +4,16 @@ import json
 import ./retarget { Event, Rules, Summary, Tracker }
 
 // The same history gives the same difficulty, at once or resumed from a summary at any point.
-pub fn resuming_changes_nothing(rules: Rules, history: [Event], cut: Size, not_after: Int) -> Bool {
+pub fn resuming_changes_nothing(rules: Rules, history: [Event], cut: Size, now: Int) -> Bool {
   require cut <= history.size
 
-  claim if retarget.is_valid(rules, history, not_after) { succeeds and result }
+  claim if retarget.is_valid(rules, history, now) { succeeds and result }
 
-  at_once = retarget.verify(rules, history, not_after)
+  at_once = retarget.verify(rules, history, now)
   earlier = copy history[..cut]
-  var resumed = Tracker.resume(rules, retarget.verify(rules, earlier, not_after).summary())
+  var resumed = Tracker.resume(rules, retarget.verify(rules, earlier, now).summary())
   prove resumed.is_after(earlier)
-  resumed.add_all(history[cut..], not_after)
+  resumed.add_all(history[cut..], now)
   prove resumed.is_after(history)
   resumed.next_difficulty == at_once.next_difficulty and resumed.summary() == at_once.summary()
 }
@@ -30,42 +30,35 @@ pub proof fn summaries_read_back(summary: Summary) {
   claim json.try_decode<Summary>(json.encode(summary)) == summary
 }
 
-pub proof fn no_step_exceeds_the_ratio(rules: Rules, history: [Event], not_after: Int, at: Int) {
-  require retarget.is_valid(rules, history, not_after), 1 <= at < history.size
+pub proof fn no_step_exceeds_the_ratio(rules: Rules, history: [Event], now: Int, at: Int) {
+  require retarget.is_valid(rules, history, now), 1 <= at < history.size
 
   claim rules.limits.max_step.allows(history[at - 1].difficulty, history[at].difficulty)
 }
 
 // An honest caller is never locked out by a slow clock, or by anyone else's false times. Its event
-// is accepted as long as it believes a later time than any that it has accepted before.
-pub fn honest_events_are_accepted(
-  rules: Rules,
-  history: [Event],
-  now: Int,
-  not_after: Int,
-) -> Bool {
-  require now <= not_after, Int.min_value() < not_after
+// is accepted as long as the checker's clock has moved on since the last, until time runs out.
+pub fn honest_events_are_accepted(rules: Rules, history: [Event], made_at: Int, now: Int) -> Bool {
+  require made_at <= rules.allowance() + now <= Int.max_value(), Int.min_value() < now
 
-  claim if retarget.is_valid(rules, history, not_after - 1) { succeeds and result }
+  claim if retarget.is_valid(rules, history, now - 1) { succeeds and result }
 
-  var tracker = retarget.verify(rules, history, not_after - 1)
-  proof retarget.no_median_is_ahead(tracker, history, not_after - 1)
-  event = tracker.next_event(now)
-  tracker.add(event, not_after)
+  var tracker = retarget.verify(rules, history, now - 1)
+  proof retarget.no_median_is_ahead(tracker, history, now - 1)
+  event = tracker.next_event(made_at)
+  tracker.add(event, now)
   tracker.count == history.size + 1
 }
 
 // An event that's dated far ahead makes the honest ones after it take no time, which stalls a
-// window. Whatever a caller allows for clocks, none gets in that's over a tenth of a window ahead
-// of its own.
-pub fn no_event_is_far_ahead(edit tracker: Tracker, event: Event, now: Int, not_after: Int) {
-  require now <= not_after
-
+// window. Whatever the rules allow, none gets in that's over a tenth of a window ahead of the
+// clock.
+pub fn no_event_is_far_ahead(edit tracker: Tracker, event: Event, now: Int) {
   claim if succeeds and tracker.rules.method is :window(size) {
     10 * (event.time - now) <= size * tracker.rules.interval
   }
 
-  tracker.add(event, not_after)
+  tracker.add(event, now)
 }
 
 // However they're dated, any events in a row take just the time by which they move the latest date
@@ -91,14 +84,14 @@ pub proof fn no_time_is_counted_twice(rules: Rules, history: [Event], from: Int,
 }
 
 // Of two times that an event could claim, the earlier never makes the next event easier.
-pub fn backdating_never_helps(tracker: Tracker, earlier: Int, later: Int, not_after: Int) -> Bool {
+pub fn backdating_never_helps(tracker: Tracker, earlier: Int, later: Int, now: Int) -> Bool {
   require earlier <= later
 
   claim if succeeds { result }
 
   var backdated = copy tracker, honest = copy tracker
-  backdated.add(Event { time: earlier, difficulty: tracker.next_difficulty }, not_after)
-  honest.add(Event { time: later, difficulty: tracker.next_difficulty }, not_after)
+  backdated.add(Event { time: earlier, difficulty: tracker.next_difficulty }, now)
+  honest.add(Event { time: later, difficulty: tracker.next_difficulty }, now)
   proof retarget.earlier_is_no_easier(tracker, earlier, backdated, later, honest)
   backdated.next_difficulty >= honest.next_difficulty
 }
@@ -109,16 +102,15 @@ pub proof fn backdating_never_helps_a_schedule(
   rules: Rules,
   backdated: [Event],
   honest: [Event],
-  not_after: Int,
+  now: Int,
 ) {
   require rules.method is :schedule(_), backdated.size == honest.size
-  require retarget.is_valid(rules, backdated, not_after),
-    retarget.is_valid(rules, honest, not_after)
+  require retarget.is_valid(rules, backdated, now), retarget.is_valid(rules, honest, now)
   require every i in 0..honest.size { backdated[i].time <= honest[i].time }
 
   claim retarget.difficulty_after(rules, backdated) >= retarget.difficulty_after(rules, honest)
 
-  retarget.earlier_dates_are_no_easier(rules, backdated, honest, not_after)
+  retarget.earlier_dates_are_no_easier(rules, backdated, honest, now)
 }
 
 // Under either method, once events are dated no later than the latest before them, it makes no
@@ -127,10 +119,10 @@ pub proof fn backdating_further_changes_nothing(
   rules: Rules,
   backdated: [Event],
   other: [Event],
-  not_after: Int,
+  now: Int,
 ) {
   require backdated.size == other.size
-  require retarget.is_valid(rules, backdated, not_after), retarget.is_valid(rules, other, not_after)
+  require retarget.is_valid(rules, backdated, now), retarget.is_valid(rules, other, now)
   require every i in 0..other.size {
     backdated[i].time == other[i].time
       or max(backdated[i].time, other[i].time) <= retarget.latest_time_of(rules, other[..i])
@@ -138,7 +130,7 @@ pub proof fn backdating_further_changes_nothing(
 
   claim retarget.difficulty_after(rules, backdated) == retarget.difficulty_after(rules, other)
 
-  retarget.only_the_latest_date_counts(rules, backdated, other, not_after)
+  retarget.only_the_latest_date_counts(rules, backdated, other, now)
 }
 
 // While every event in a window calls for more than some level, each step rises until it's above
@@ -146,12 +138,12 @@ pub proof fn backdating_further_changes_nothing(
 pub proof fn a_window_never_sticks(
   rules: Rules,
   history: [Event],
-  not_after: Int,
+  now: Int,
   size: retarget.WindowSize,
   level: retarget.Difficulty,
 ) {
   require rules.method == :window(size), rules.limits.contains(level)
-  require retarget.is_valid(rules, history, not_after), history.size > 0
+  require retarget.is_valid(rules, history, now), history.size > 0
 
   spec first = max(history.size - size, 0)
   spec last = history[history.size - 1].difficulty
@@ -164,7 +156,7 @@ pub proof fn a_window_never_sticks(
     next < max(last, level) or level == rules.limits.lowest
   }
 
-  retarget.window_follows(rules, history, not_after, size, level)
+  retarget.window_follows(rules, history, now, size, level)
 }
 
 // Say that every event since `from` was early by `margin`. Once that adds up to a lead of so many
@@ -172,14 +164,14 @@ pub proof fn a_window_never_sticks(
 pub proof fn a_schedule_never_sticks(
   rules: Rules,
   history: [Event],
-  not_after: Int,
+  now: Int,
   half_life: retarget.Positive,
   from: Int,
   margin: Int,
   times: Int,
 ) {
   require rules.method == :schedule(half_life), times >= 0
-  require retarget.is_valid(rules, history, not_after), 0 <= from < history.size
+  require retarget.is_valid(rules, history, now), 0 <= from < history.size
 
   spec lead = retarget.lead_of(rules, history[..from])
   spec drift = (history.size - from) * margin
@@ -198,5 +190,5 @@ pub proof fn a_schedule_never_sticks(
   }
 
   retarget.lead_adds_up(rules, history, from, margin)
-  retarget.schedule_follows(rules, history, not_after, half_life, times)
+  retarget.schedule_follows(rules, history, now, half_life, times)
 }

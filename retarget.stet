@@ -20,6 +20,7 @@ pub type Difficulty = limits.Difficulty
 pub type Limits = limits.Limits
 pub type Positive = limits.Positive
 pub type Ratio = limits.Ratio
+pub type Allowance = terms.Allowance
 pub type Event = terms.Event
 pub type Method = terms.Method
 pub type Reason = terms.Reason
@@ -31,17 +32,17 @@ pub type WindowSize = window.WindowSize
 pub type Count = Int where it >= 0
 
 // Checks a whole history, and fails with its first wrong entry. The tracker that it returns has the
-// next difficulty, and can carry on from there. `not_after` is as in `Tracker.add`.
-pub fn verify(rules: Rules, history: [Event], not_after: Int) -> Tracker fails Rejected {
-  claim succeeds == is_valid(rules, history, not_after)
+// next difficulty, and can carry on from there. `now` is as in `Tracker.add`.
+pub fn verify(rules: Rules, history: [Event], now: Int) -> Tracker fails Rejected {
+  claim succeeds == is_valid(rules, history, now)
   claim if succeeds { result.rules == rules and result.is_after(history) }
   claim if fails Rejected { index, reason } {
-    is_first_wrong(rules, history, index, not_after)
-      and is_reason(reason, rules, history[..index], history[index], not_after)
+    is_first_wrong(rules, history, index, now)
+      and is_reason(reason, rules, history[..index], history[index], now)
   }
 
   var tracker = Tracker.new(rules)
-  tracker.add_all(history, not_after)
+  tracker.add_all(history, now)
   tracker
 }
 
@@ -101,24 +102,23 @@ pub fn Tracker.next_event(self, now: Int) -> Event fails Rejected {
 
 // Checks an event and adds it to the history. One that's rejected changes nothing.
 //
-// `not_after` is the latest time that you believe: your own clock, plus a few intervals for clocks
-// that disagree. Nothing else stops a liar from lowering the difficulty by a date far ahead, or
-// from stalling a window. Under a window, allow no more intervals than a tenth of its size.
-pub fn Tracker.add(edit self, event: Event, not_after: Int) fails Rejected {
+// `now` is your own clock, and the rules say how far ahead of it an event may be dated. Add nothing
+// to it: nothing else stops a liar from lowering the difficulty by a date far ahead, or from
+// stalling a window.
+pub fn Tracker.add(edit self, event: Event, now: Int) fails Rejected {
   claim if fails { identical(self, old self) }
   claim if not median.follows_most(old @recent_times, event.time) { fails }
+  claim if event.time > now + @rules.allowance() { fails }
   claim if succeeds {
     @rules.limits.max_step.allows(old @next_difficulty, @next_difficulty)
   }
 
   // These say exactly what it does, which is what `add_all` and `verify` build on.
-  claim succeeds == (old self).accepts(event, not_after)
+  claim succeeds == (old self).accepts(event, now)
   claim if succeeds { advances((old self).state(), event, @state()) }
-  claim if fails Rejected { index, reason } {
-    index == @count and @rejects_for(reason, event, not_after)
-  }
+  claim if fails Rejected { index, reason } { index == @count and @rejects_for(reason, event, now) }
 
-  if @objection(event, not_after) is some(reason) { fail Rejected { index: @count, reason } }
+  if @objection(event, now) is some(reason) { fail Rejected { index: @count, reason } }
 
   gap = u64(max(i128(event.time) - @latest_time, 0))
   @latest_time = max(@latest_time, event.time)
@@ -142,19 +142,17 @@ pub fn Tracker.add(edit self, event: Event, not_after: Int) fails Rejected {
 }
 
 // Adds events in order, and fails at the first that's wrong. Those before it stay added.
-pub fn Tracker.add_all(edit self, events: [Event], not_after: Int) fails Rejected {
+pub fn Tracker.add_all(edit self, events: [Event], now: Int) fails Rejected {
   claim @rules == old @rules and 0 <= @count - old @count <= events.size
   claim succeeds == (@count == old @count + events.size)
   claim if fails Rejected { index, reason } {
     index == @count
-      and not @accepts(events[@count - old @count], not_after)
-      and @rejects_for(reason, events[@count - old @count], not_after)
+      and not @accepts(events[@count - old @count], now)
+      and @rejects_for(reason, events[@count - old @count], now)
   }
 
   claim every history: List<Event> {
-    if (old self).is_after(history) {
-      @has_added(history, events[..@count - old @count], not_after)
-    }
+    if (old self).is_after(history) { @has_added(history, events[..@count - old @count], now) }
   }
 
   for at, event in events {
@@ -162,23 +160,24 @@ pub fn Tracker.add_all(edit self, events: [Event], not_after: Int) fails Rejecte
 
     // Whatever history the tracker began after, it's now after that and the events so far.
     invariant every history: List<Event> {
-      if (old self).is_after(history) { @has_added(history, events[..at], not_after) }
+      if (old self).is_after(history) { @has_added(history, events[..at], now) }
     }
 
     spec before = self
-    @add(event, not_after)
+    @add(event, now)
     prove every history: List<Event> {
-      if (old self).is_after(history) { @has_added(history, events[..at + 1], not_after) }
+      if (old self).is_after(history) { @has_added(history, events[..at + 1], now) }
     } by {
-      one_more_added(before, event, self, history, events[..at], not_after)
+      one_more_added(before, event, self, history, events[..at], now)
     }
   }
 }
 
-fn Tracker.objection(self, event: Event, not_after: Int) -> Reason? {
+fn Tracker.objection(self, event: Event, now: Int) -> Reason? {
   if @count == Int.max_value() { return :history_full }
   if median.not_passed_by(@recent_times, event.time) is some(middle) { return :too_early(middle) }
   if event.difficulty != @next_difficulty { return :wrong_difficulty(@next_difficulty) }
-  if event.time > not_after { return :in_future(not_after) }
+  not_after = @rules.allowance() + now
+  if event.time > not_after { return :in_future(Int(not_after)) }
   none
 }

@@ -4,6 +4,7 @@ const by_window = Rules {
   initial: 1000,
   method: :window(3),
   median_span: 3,
+  max_ahead: 0,
 }
 
 const by_schedule = Rules { ..by_window, method: :schedule(600) }
@@ -83,7 +84,7 @@ test "an event with any other difficulty is rejected, even if it's in the future
 
 test "an event with every fault is rejected as too early" {
   var tracker = tracker_after(by_window, [60, 120, 180])
-  expect tracker.add(Event { time: 100, difficulty: 7 }, not_after: 99) fails Rejected {
+  expect tracker.add(Event { time: 100, difficulty: 7 }, now: 99) fails Rejected {
     index: 3,
     reason: :too_early(120),
   }
@@ -92,8 +93,8 @@ test "an event with every fault is rejected as too early" {
 test "an event in the future is accepted once its time has come" {
   var tracker = Tracker.new(by_window)
   event = Event { time: 60, difficulty: 1000 }
-  expect tracker.add(event, not_after: 59) fails Rejected { index: 0, reason: :in_future(59) }
-  tracker.add(event, not_after: 60)
+  expect tracker.add(event, now: 59) fails Rejected { index: 0, reason: :in_future(59) }
+  tracker.add(event, now: 60)
 }
 
 test "going back in time and forward again doesn't count that time twice" {
@@ -138,14 +139,14 @@ fn on_pace(count: Size) -> List<Event> {
 }
 
 test "an empty history has the initial difficulty" {
-  expect verify(each(by_window, by_schedule), [], not_after: 0).next_difficulty == 1000
+  expect verify(each(by_window, by_schedule), [], now: 0).next_difficulty == 1000
 }
 
 test "verifying names the first of several wrong entries" {
   var history = on_pace(10)
   history[4].difficulty = 999
   history[7].time = 0
-  expect verify(each(by_window, by_schedule), history, not_after: 540) fails Rejected {
+  expect verify(each(by_window, by_schedule), history, now: 540) fails Rejected {
     index: 4,
     reason: :wrong_difficulty(1000),
   }

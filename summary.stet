@@ -39,15 +39,15 @@ pub fn Tracker.summary(self) -> Summary {
 // Returns the tracker that the summary was made from. It takes the rules that you mean to follow,
 // so that an old summary can't silently bring back old rules.
 pub fn Tracker.resume(rules: Rules, summary: Summary) -> Tracker fails BadSummary {
-  claim succeeds == (summary.rules == rules and summary.holds_together())
+  claim succeeds == (summary.rules.is_same_as(rules) and summary.holds_together())
   claim if succeeds { result.state() == summary }
-  claim if fails BadSummary.other_rules { summary.rules != rules }
-  claim if fails BadSummary.inconsistent { summary.rules == rules }
+  claim if fails BadSummary.other_rules { not summary.rules.is_same_as(rules) }
+  claim if fails BadSummary.inconsistent { summary.rules.is_same_as(rules) }
 
   // While a summary has every event's date, it's accepted only if a valid history leads to it.
   claim if succeeds and summary.count <= rules.median_span {
-    history = history_dated(rules, summary.recent_times)
-    is_valid(rules, history, Int.max_value()) and result.is_after(history)
+    history = history_dated(summary.rules, summary.recent_times)
+    is_valid(summary.rules, history, Int.max_value()) and result.is_after(history)
   }
 
   // Resuming can't hide a step that exceeds the ratio.
@@ -55,11 +55,11 @@ pub fn Tracker.resume(rules: Rules, summary: Summary) -> Tracker fails BadSummar
     rules.limits.max_step.allows(last.difficulty, result.next_difficulty)
   }
 
-  if summary.rules != rules { fail :other_rules }
+  if not summary.rules.is_same_as(rules) { fail :other_rules }
   if not summary.is_consistent() { fail :inconsistent }
 
   Tracker {
-    rules,
+    rules: summary.rules,
     count: summary.count,
     next_difficulty: summary.next_difficulty,
     latest_time: summary.latest_time,

@@ -14,6 +14,16 @@ internal fn Method.samples_kept(self) -> Int {
   }
 }
 
+pub type Allowance = Int where it >= 0
+
+// After an event that's dated ahead, honest ones seem to take no time. If they could fill much of a
+// window, the difficulty would soar and the events would stall.
+fn Method.tolerates(self, allowance: Allowance, interval: Positive) -> Bool {
+  if self is :window(size) { allowance <= tenth_of_window(size, interval) } else { true }
+}
+
+fn tenth_of_window(size: WindowSize, interval: Positive) -> i128 { i128(size) * interval / 10 }
+
 // Times can be in any one unit, such as seconds or a game's ticks.
 pub data Rules {
   start: Int,           // When the wait for the first event began.
@@ -21,8 +31,28 @@ pub data Rules {
   initial: Difficulty,  // The first event's difficulty.
   method: Method,
   limits: Limits = Limits {},
-  median_span: Positive = 11,  // How many of an event's predecessors count as recent.
-} where limits.contains(initial), "initial must be within the limits"
+  median_span: Positive = 11,    // How many of an event's predecessors count as recent.
+  max_ahead: Allowance? = none,  // How far ahead of the caller's clock an event may be dated.
+}
+  where limits.contains(initial), "initial must be within the limits",
+    method.tolerates(max_ahead else 0, interval), "max_ahead can't be over a tenth of the window"
+
+// Returns `max_ahead`, or if that's left out, two intervals or a tenth of the window, whichever is
+// less. Two intervals may not fit in an Int.
+pub fn Rules.allowance(self) -> i128 {
+  claim result >= 0
+  claim if @method is :window(size) { 10 * result <= size * @interval }
+
+  if @max_ahead is some(given) { return given }
+  usual = 2 * i128(@interval)
+  if @method is :window(size) { min(usual, tenth_of_window(size, @interval)) } else { usual }
+}
+
+// Leaving the allowance out is the same as giving the one that it stands for.
+internal fn Rules.is_same_as(self, other: Rules) -> Bool {
+  @allowance() == other.allowance()
+    and Rules { ..self, max_ahead: none } == Rules { ..other, max_ahead: none }
+}
 
 // What an event claims. Either number may be false.
 pub data Event { time: Int, difficulty: Int }
@@ -31,7 +61,7 @@ pub data Event { time: Int, difficulty: Int }
 pub data Rejected { index: Int, reason: Reason }
 
 // If several apply, the first is given. So an event that's `in_future` has nothing else wrong with
-// it, and can be offered again later.
+// it, and can be offered again later. `not_after` is the caller's clock plus the rules' allowance.
 pub type Reason =
   | history_full
   | too_early(median: Int)

@@ -11,7 +11,7 @@ fn history_for(rules: Rules) -> List<Event> {
   for _ in 0..event_count {
     now += rng.below(121) * tracker.next_difficulty / initial
     event = tracker.next_event(now)
-    tracker.add(event, not_after: Int.max_value())
+    tracker.add(event, now: Int.max_value())
     history.push(event)
   }
 
@@ -23,7 +23,7 @@ fn main() {
     rules = Rules { start: 0, interval: 60, initial, method }
     history = history_for(rules)
     began = Clock.monotonic()
-    tracker = retarget.verify(rules, history, not_after: Int.max_value())
+    tracker = retarget.verify(rules, history, now: Int.max_value())
     Console.print("{method}: {tracker.count} events in {Clock.monotonic() - began}")
   }
 }

@@ -3,8 +3,8 @@ import json
 import random
 import retarget { Event, Rules, Summary, Tracker }
 
-const rules = Rules { start: 0, interval: 600, initial: 6000, method: :window(60) }
-const allowed_drift = 120  // The seconds by which a clock may be ahead of ours.
+// A clock may be two minutes ahead of ours.
+const rules = Rules { start: 0, interval: 600, initial: 6000, method: :window(60), max_ahead: 120 }
 const finds_per_row = 200
 
 // Each second, each player has a chance of 1 in the difficulty.
@@ -21,7 +21,7 @@ fn main() {
     for _ in 0..finds_per_row {
       now += seconds_until_find(edit rng, players, tracker.next_difficulty)
       event = tracker.next_event(now)
-      tracker.add(event, not_after: now + allowed_drift)
+      tracker.add(event, now)
       history.push(event)
     }
 
@@ -29,7 +29,7 @@ fn main() {
     Console.print("{players} players: a find every {pace} s, difficulty {tracker.next_difficulty}")
   }
 
-  newcomer = retarget.verify(rules, history, not_after: now + allowed_drift)
+  newcomer = retarget.verify(rules, history, now)
   Console.print("From the whole history: difficulty {newcomer.next_difficulty}")
 
   saved = json.encode(tracker.summary())
@@ -37,7 +37,7 @@ fn main() {
   Console.print("From a summary: difficulty {restarted.next_difficulty}")
 
   history[700].time -= 24 * 3600
-  _ = retarget.verify(rules, history, not_after: now + allowed_drift) catch rejected {
+  _ = retarget.verify(rules, history, now) catch rejected {
     Console.print("With one find backdated by a day: {rejected}")
   }
 }

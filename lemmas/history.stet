@@ -25,33 +25,31 @@ internal proof fn gaps_add_up(rules: Rules, history: [Event], from: Int, to: Int
   }
 }
 
-proof fn valid_without_last(rules: Rules, history: [Event], not_after: Int) {
-  require is_valid(rules, history, not_after), history.size > 0
+proof fn valid_without_last(rules: Rules, history: [Event], now: Int) {
+  require is_valid(rules, history, now), history.size > 0
 
   spec earlier = history[..history.size - 1]
-  claim is_valid(rules, earlier, not_after) and history.size <= Int.max_value()
+  claim is_valid(rules, earlier, now) and history.size <= Int.max_value()
   claim history[history.size - 1].difficulty == difficulty_after(rules, earlier)
 }
 
-proof fn valid_is_in_range(rules: Rules, history: [Event], not_after: Int) {
-  require is_valid(rules, history, not_after)
+proof fn valid_is_in_range(rules: Rules, history: [Event], now: Int) {
+  require is_valid(rules, history, now)
   decreases history.size
 
   claim rules.limits.contains(difficulty_after(rules, history))
 
-  if history.size > 0 {
-    valid_is_in_range(rules, history[..history.size - 1], not_after)
-  }
+  if history.size > 0 { valid_is_in_range(rules, history[..history.size - 1], now) }
 }
 
 internal proof fn earlier_dates_are_no_easier(
   rules: Rules,
   backdated: [Event],
   honest: [Event],
-  not_after: Int,
+  now: Int,
 ) {
   require rules.method is :schedule(_), backdated.size == honest.size
-  require is_valid(rules, backdated, not_after), is_valid(rules, honest, not_after)
+  require is_valid(rules, backdated, now), is_valid(rules, honest, now)
   require every i in 0..honest.size { backdated[i].time <= honest[i].time }
   decreases honest.size
 
@@ -60,9 +58,9 @@ internal proof fn earlier_dates_are_no_easier(
 
   if honest.size > 0 and rules.method is :schedule(half_life) {
     last = honest.size - 1
-    valid_without_last(rules, honest, not_after)
-    valid_is_in_range(rules, backdated[..last], not_after)
-    earlier_dates_are_no_easier(rules, backdated[..last], honest[..last], not_after)
+    valid_without_last(rules, honest, now)
+    valid_is_in_range(rules, backdated[..last], now)
+    earlier_dates_are_no_easier(rules, backdated[..last], honest[..last], now)
     less = lead_of(rules, honest)
     more = lead_of(rules, backdated)
     schedule.more_lead_is_no_easier(rules.initial, less, more, half_life)
@@ -80,10 +78,10 @@ internal proof fn only_the_latest_date_counts(
   rules: Rules,
   backdated: [Event],
   other: [Event],
-  not_after: Int,
+  now: Int,
 ) {
   require backdated.size == other.size
-  require is_valid(rules, backdated, not_after), is_valid(rules, other, not_after)
+  require is_valid(rules, backdated, now), is_valid(rules, other, now)
   require every i in 0..other.size {
     backdated[i].time == other[i].time
       or max(backdated[i].time, other[i].time) <= latest_time_of(rules, other[..i])
@@ -97,14 +95,14 @@ internal proof fn only_the_latest_date_counts(
 
   if other.size > 0 {
     last = other.size - 1
-    valid_without_last(rules, other, not_after)
-    only_the_latest_date_counts(rules, backdated[..last], other[..last], not_after)
+    valid_without_last(rules, other, now)
+    only_the_latest_date_counts(rules, backdated[..last], other[..last], now)
   }
 }
 
 // What a valid history leaves in a window.
-proof fn window_holds(rules: Rules, history: [Event], not_after: Int, size: Int) {
-  require is_valid(rules, history, not_after), size >= 1
+proof fn window_holds(rules: Rules, history: [Event], now: Int, size: Int) {
+  require is_valid(rules, history, now), size >= 1
 
   spec first = max(history.size - size, 0)
   spec samples = samples_of(rules, history).last_items(size)
@@ -114,18 +112,18 @@ proof fn window_holds(rules: Rules, history: [Event], not_after: Int, size: Int)
       and samples[i].gap == gap_at(rules, history, first + i)
   } by {
     sample_at(rules, history, first + i)
-    valid_is_in_range(rules, history[..first + i], not_after)
+    valid_is_in_range(rules, history[..first + i], now)
   }
 }
 
 internal proof fn window_follows(
   rules: Rules,
   history: [Event],
-  not_after: Int,
+  now: Int,
   size: WindowSize,
   level: Difficulty,
 ) {
-  require rules.method == :window(size), is_valid(rules, history, not_after), history.size > 0
+  require rules.method == :window(size), is_valid(rules, history, now), history.size > 0
 
   spec first = max(history.size - size, 0)
   spec last = history[history.size - 1].difficulty
@@ -139,7 +137,7 @@ internal proof fn window_follows(
     difficulty_after(rules, history) < max(last, level)
   }
 
-  window_holds(rules, history, not_after, size)
+  window_holds(rules, history, now, size)
   samples = samples_of(rules, history).last_items(size)
   if level < rules.limits.highest
       and every i in first..history.size { calls_for_more(rules, history, i, level) } {
@@ -174,12 +172,12 @@ internal proof fn lead_adds_up(rules: Rules, history: [Event], from: Int, margin
 internal proof fn schedule_follows(
   rules: Rules,
   history: [Event],
-  not_after: Int,
+  now: Int,
   half_life: Positive,
   times: Int,
 ) {
   require rules.method == :schedule(half_life), times >= 0
-  require is_valid(rules, history, not_after), history.size > 0
+  require is_valid(rules, history, now), history.size > 0
 
   spec last = history[history.size - 1].difficulty
   spec next = difficulty_after(rules, history)
@@ -191,6 +189,6 @@ internal proof fn schedule_follows(
     next < last or next <= max(rules.initial / (1 << times) + 1, rules.limits.lowest)
   }
 
-  valid_is_in_range(rules, history[..history.size - 1], not_after)
+  valid_is_in_range(rules, history[..history.size - 1], now)
   schedule.half_lives_count(rules.initial, lead_of(rules, history), half_life, times)
 }

@@ -23,12 +23,12 @@ proof fn one_more_added(
   after: Tracker,
   history: [Event],
   events: [Event],
-  not_after: Int,
+  now: Int,
 ) {
-  require before.has_added(history, events, not_after)
-  require before.accepts(event, not_after), advances(before.state(), event, after.state())
+  require before.has_added(history, events, now)
+  require before.accepts(event, now), advances(before.state(), event, after.state())
 
-  claim after.has_added(history, events + [event], not_after)
+  claim after.has_added(history, events + [event], now)
 
   stays_in_step(before.state(), event, after.state(), history + events)
 }
@@ -42,9 +42,10 @@ proof fn last_items_slide<T: Exact>(items: [T], newest: T, size: Int) {
   )
 }
 
-internal proof fn no_median_is_ahead(tracker: Tracker, history: [Event], not_after: Int) {
-  require tracker.is_after(history), is_valid(tracker.rules, history, not_after)
+internal proof fn no_median_is_ahead(tracker: Tracker, history: [Event], now: Int) {
+  require tracker.is_after(history), is_valid(tracker.rules, history, now)
 
+  spec not_after = now + tracker.rules.allowance()
   claim every time: Int {
     if median.is_middle(tracker.recent_times, time) { time <= not_after }
   }

@@ -4,7 +4,7 @@ import retarget { Event, Limits, Ratio, Rejected, Rules, Tracker }
 import ./model
 
 // With no `false_difficulty`, the event has the right one.
-data Offer { time: Int, not_after: Int? = none, false_difficulty: Int? = none }
+data Offer { time: Int, now: Int? = none, false_difficulty: Int? = none }
 
 fn expect_agreement(rules: Rules, offers: [Offer]) {
   var tracker = Tracker.new(rules), history = List<Event>()
@@ -14,11 +14,11 @@ fn expect_agreement(rules: Rules, offers: [Offer]) {
       difficulty: offer.false_difficulty else tracker.next_difficulty,
     }
 
-    not_after = offer.not_after else Int.max_value()
-    if model.objection(rules, history, event, not_after) is some(reason) {
-      expect rejection(edit tracker, event, not_after) == Rejected { index: history.size, reason }
+    now = offer.now else Int.max_value()
+    if model.objection(rules, history, event, now) is some(reason) {
+      expect rejection(edit tracker, event, now) == Rejected { index: history.size, reason }
     } else {
-      tracker.add(event, not_after)
+      tracker.add(event, now)
       history.push(event)
     }
 
@@ -27,12 +27,12 @@ fn expect_agreement(rules: Rules, offers: [Offer]) {
     expect tracker.next_difficulty == model.next_difficulty(rules, history)
   }
 
-  at_once = retarget.verify(rules, history, not_after: Int.max_value())
+  at_once = retarget.verify(rules, history, now: Int.max_value())
   expect at_once.summary() == tracker.summary()
 }
 
-fn rejection(edit tracker: Tracker, event: Event, not_after: Int) -> Rejected? {
-  tracker.add(event, not_after) catch rejected { return rejected }
+fn rejection(edit tracker: Tracker, event: Event, now: Int) -> Rejected? {
+  tracker.add(event, now) catch rejected { return rejected }
   none
 }
 
@@ -54,6 +54,21 @@ test "they agree at the ends of every range" {
 
   times = [Int.min_value(), -most, 1 - most, most, -1, 0, most - 1, most, most]
   expect_agreement(rules, times.map(time => Offer { time }))
+}
+
+test "they agree on what's in the future, at the ends of every range" {
+  most = Int.max_value()
+  rules = Rules {
+    start: 0,
+    interval: each(1, 9, most / 2, most),
+    initial: 1000,
+    method: each(:window(1), :window(19), :window(1 << 31), :schedule(1)),
+    max_ahead: each(none, 0),
+  }
+
+  now = each(Int.min_value(), -1, 0, most - 1, most)
+  times = [Int.min_value(), -most, -1, 0, 1, 2, 17, 18, 19, most - 2, most - 1, most]
+  expect_agreement(rules, times.map(time => Offer { time, now }))
 }
 
 test "they agree on long histories with clocks that disagree" {

@@ -3,7 +3,7 @@
 import big { Integer }
 import retarget { Event, Reason, Rules }
 
-pub fn objection(rules: Rules, history: [Event], event: Event, not_after: Int) -> Reason? {
+pub fn objection(rules: Rules, history: [Event], event: Event, now: Int) -> Reason? {
   recent = history.last_items(rules.median_span).map(earlier => earlier.time).sorted()
   if recent.get(recent.size / 2) is some(median) and event.time <= median {
     return :too_early(median)
@@ -11,7 +11,16 @@ pub fn objection(rules: Rules, history: [Event], event: Event, not_after: Int) -
 
   expected = next_difficulty(rules, history)
   if event.difficulty != expected { return :wrong_difficulty(expected) }
+  not_after = nearest_int(allowance(rules).add_int(now))
   if event.time > not_after { :in_future(not_after) } else { none }
+}
+
+fn allowance(rules: Rules) -> Integer {
+  if rules.max_ahead is some(given) { return wide(given) }
+  two_intervals = wide(rules.interval).mul_int(2)
+  :window(size) = rules.method else return two_intervals
+  bound = divide(wide(rules.interval).mul_int(size), wide(10), :floor)
+  if bound.sub(two_intervals).negative { bound } else { two_intervals }
 }
 
 pub fn next_difficulty(rules: Rules, history: [Event]) -> Int {

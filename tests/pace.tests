@@ -14,13 +14,16 @@ type World {
   rng: random.Rng,
   now: Int = 0,
   effort: Int = usual_effort,
-  drift: Int = allowed_drift,  // How far `not_after` is ahead of the true time.
+  clock_error: Int = 0,  // How far the checker's own clock is ahead of the true time.
 }
 
-fn World.new(method: Method, limits: Limits = Limits {}) -> World {
-  rules = Rules { start: 0, interval, initial: usual_effort * interval, method, limits }
+fn World.new(method: Method, limits: Limits = Limits {}, max_ahead: Int = allowed_drift) -> World {
+  rules = Rules { start: 0, interval, initial: usual_effort * interval, method, limits, max_ahead }
   World { tracker: Tracker.new(rules), rng: random.new(each(1, 2, 3)) }
 }
+
+// How far ahead of the true time a date is believed.
+fn World.drift(self) -> Int { @clock_error + Int(@tracker.rules.allowance()) }
 
 // Returns the mean wait, in thousandths of the target. `clock` gives the time that an event claims,
 // from its number and the true time. An event that's dated too far ahead waits until it's believed.
@@ -30,8 +33,8 @@ fn World.run(edit self, events: Int, clock: fn(Int, Int) -> Int) -> Int {
     mean_wait = F64(@tracker.next_difficulty) / F64(@effort)
     @now += (-mean_wait * (1.0 - @rng.float()).ln()).to_int() else panic("the wait is finite")
     event = @tracker.next_event(clock(number, @now))
-    @now = max(@now, event.time - @drift)
-    @tracker.add(event, not_after: @now + @drift)
+    @now = max(@now, event.time - @drift())
+    @tracker.add(event, @now + @clock_error)
   }
 
   (@now - began) * 1000 / (events * interval)
@@ -52,7 +55,8 @@ test "a window of 60 runs less than 2% slow, and one of 144 less than 1%" {
 }
 
 test "a window of 10 runs about 9% slow, and one of 1 at about half the pace" {
-  var small = World.new(:window(10)), smallest = World.new(:window(1))
+  var small = World.new(:window(10), max_ahead: interval)
+  var smallest = World.new(:window(1), max_ahead: interval / 10)
   expect 1070 <= small.run(20_000, honest) <= 1100
   expect 1900 <= smallest.run(20_000, honest) <= 2000
 }
@@ -112,28 +116,30 @@ test "a third of the events lying as far as they can barely moves the pace" {
 }
 
 // Returns the pace while one event in every `period` is dated as far ahead as is believed.
-fn World.run_dating_ahead(take self, period: Int, drift: Int) -> Int {
-  var world = World { ..self, drift }
+fn World.run_dating_ahead(take self, period: Int) -> Int {
+  var world = self
+  drift = world.drift()
   world.run(20_000, (number, now) => if number % period == 0 { now + drift } else { now })
 }
 
 test "dating events ahead by a tenth of a window moves its pace by no more than 1%" {
   size = each(10, 60, 144)
-  world = World.new(:window(size))
   period = each(2, size / 2, size, 2 * size)
-  pace = world.run_dating_ahead(period, drift: size * interval / 10)
-  expect (pace - world.run_dating_ahead(period, drift: 0)).abs() <= 10
+  world = World.new(:window(size), max_ahead: size * interval / 10)
+  strict = World { ..world, tracker: Tracker.new(Rules { ..world.tracker.rules, max_ahead: 0 }) }
+  expect (world.run_dating_ahead(period) - strict.run_dating_ahead(period)).abs() <= 10
 }
 
-// The honest events that follow take no time, and soon fill the window. See NOTES.md.
+// The honest events that follow take no time, and soon fill the window. That's why no rules allow
+// such a date, and only the checker's own clock can let one in.
 test "dating 1 event in 100 ahead by two windows makes the waits three times as long" {
-  drift = 120 * interval
-  expect World.new(by_window).run_dating_ahead(period: 100, drift) > 3000
+  world = World { ..World.new(by_window, max_ahead: 0), clock_error: 120 * interval }
+  expect world.run_dating_ahead(period: 100) > 3000
 }
 
 test "a schedule keeps its pace when events are dated four half-lives ahead" {
-  drift = 120 * interval
-  expect 990 <= World.new(by_schedule).run_dating_ahead(period: each(2, 100), drift) <= 1010
+  world = World.new(by_schedule, max_ahead: 120 * interval)
+  expect 990 <= world.run_dating_ahead(period: each(2, 100)) <= 1010
 }
 
 // This is the time warp that works on Bitcoin: hold the median back, and now and then jump ahead.
@@ -182,7 +188,7 @@ fn after_claiming(gaps: [Int], method: Method, max_step: Ratio, count: Int = 300
   var now = 0
   for number in 0..count {
     now += gaps[number % gaps.size]
-    tracker.add(Event { time: now, difficulty: tracker.next_difficulty }, not_after: now)
+    tracker.add(Event { time: now, difficulty: tracker.next_difficulty }, now)
   }
 
   tracker.next_difficulty
@@ -218,7 +224,7 @@ fn World.after_wrong_clock(method: Method) -> World {
   var world = World.new(method)
   _ = world.run(100, honest)
   wrong_now = world.now + year
-  world.tracker.add(world.tracker.next_event(wrong_now), not_after: wrong_now + allowed_drift)
+  world.tracker.add(world.tracker.next_event(wrong_now), wrong_now)
   world
 }
 
@@ -233,25 +239,4 @@ test "after one date that's a year ahead, a schedule gives away its events" {
   var world = World.after_wrong_clock(by_schedule)
   expect world.run(20_000, honest) < 10
   expect world.tracker.next_difficulty == 1
-}
-
-// Returns the first 300 waits at a steady effort, with no luck. The 101st event, which comes at
-// 6060, is dated `lie` if that's accepted.
-fn waits_with_one_lie(lie: Int) -> List<Int> {
-  var tracker = Tracker.new(Rules { start: 0, interval: 60, initial: 60_000, method: by_window })
-  var now = 0, waits = List<Int>()
-  for number in 0..300 {
-    wait = tracker.next_difficulty.ceil_div(1000)
-    waits.push(wait)
-    now += wait
-    tracker.add(tracker.next_event(if number == 100 { lie } else { now }), now + 7200) catch _ {
-      tracker.add(tracker.next_event(now), now + 7200)
-    }
-  }
-
-  waits
-}
-
-test "one event dated two hours ahead doesn't stall a window" {
-  expect waits_with_one_lie(13_260).max() == 60
 }

@@ -19,7 +19,7 @@ const saved_json = `{"rules":{"start":0,"interval":60,"initial":1000,"method":{"
 
 fn saved() -> Summary {
   history = [60, 120, 180, 240].map(time => Event { time, difficulty: 1000 })
-  retarget.verify(rules, history, not_after: 240).summary()
+  retarget.verify(rules, history, now: 240).summary()
 }
 
 test "a summary reads back from JSON and from bytes" {
@@ -30,17 +30,24 @@ test "a summary reads back from JSON and from bytes" {
 
 test "a resumed tracker remembers the count, the median and the window" {
   var tracker = Tracker.resume(rules, saved())
-  expect tracker.add(Event { time: 180, difficulty: 1000 }, not_after: 300) fails Rejected {
+  expect tracker.add(Event { time: 180, difficulty: 1000 }, now: 300) fails Rejected {
     index: 4,
     reason: :too_early(180),
   }
 
-  tracker.add(Event { time: 270, difficulty: 1000 }, not_after: 300)
+  tracker.add(Event { time: 270, difficulty: 1000 }, now: 300)
   expect tracker.next_difficulty == 1500  // 3000 * 60 / (60 + 2 * 30)
 }
 
 test "a summary that was made under other rules is refused" {
   expect Tracker.resume(Rules { ..rules, interval: 61 }, saved()) fails :other_rules
+}
+
+test "the allowance is one of a summary's rules, whether it's given or left out" {
+  given = Rules { ..rules, max_ahead: 12 }
+  summary = each(Tracker.new(rules), Tracker.new(given)).summary()
+  expect Tracker.resume(each(rules, given), summary).summary() == summary
+  expect Tracker.resume(Rules { ..rules, max_ahead: each(0, 11) }, summary) fails :other_rules
 }
 
 test "a summary that contradicts itself is refused" {
@@ -95,7 +102,7 @@ test "no time has passed in a summary of no events" {
 
 fn on_pace(chosen: Rules, count: Size) -> Summary {
   history = List.filled_by(count, i => Event { time: 60 * (i + 1), difficulty: chosen.initial })
-  retarget.verify(chosen, history, not_after: Int.max_value()).summary()
+  retarget.verify(chosen, history, now: Int.max_value()).summary()
 }
 
 const hard = Rules { start: 0, interval: 60, initial: 600_000, method: :schedule(3600) }
@@ -146,7 +153,7 @@ test "two histories' summaries under a schedule can differ in nothing but their 
   var rushed = Tracker.new(hard)
   for number in 1..=2000 {
     now = if number <= 2000 - hard.median_span { number } else { 60 * number }
-    rushed.add(rushed.next_event(now), not_after: now)
+    rushed.add(rushed.next_event(now), now)
   }
 
   expect rushed.next_difficulty > 1_000_000 * steady.next_difficulty
@@ -165,11 +172,11 @@ test "a summary that has every date has to be just what they lead to" {
 
 test "verifying finds a date that a wrong clock let in, though resuming doesn't" {
   history = [Event { time: 60, difficulty: 1000 }, Event { time: 1_000_000, difficulty: 1000 }]
-  summary = retarget.verify(rules, history, not_after: 1_000_000).summary()
+  summary = retarget.verify(rules, history, now: 1_000_000).summary()
   expect Tracker.resume(rules, summary).summary().latest_time == 1_000_000
-  expect retarget.verify(rules, history, not_after: 240) fails Rejected {
+  expect retarget.verify(rules, history, now: 240) fails Rejected {
     index: 1,
-    reason: :in_future(240),
+    reason: :in_future(252),
   }
 }
 
@@ -195,7 +202,7 @@ test "numbers out of range are refused as they're read" {
 
 test "a count that can't grow is refused, and doesn't overflow" {
   var tracker = Tracker.resume(rules, Summary { ..saved(), count: Int.max_value() })
-  expect tracker.add(tracker.next_event(now: 300), not_after: 300) fails Rejected {
+  expect tracker.add(tracker.next_event(now: 300), now: 300) fails Rejected {
     reason: :history_full,
     ..,
   }
