@@ -88,7 +88,7 @@ The package doesn't enforce any of this advice.
 - `resume` accepts exactly the summaries that have your rules and pass the checks above, and every tracker's summary passes them.
 - No step exceeds the ratio or leaves the range. Within those limits a step goes as far as the method wants, and rounding the ratio never keeps it from moving.
 - An event at or before the median of its recent predecessors is rejected, and a rejected event changes nothing.
-- No event is accepted that's further ahead of `now` than `rules.allowance()`, which is never more than a tenth of a window.
+- No event is accepted that's further ahead of `now` than the allowance. That's `max_ahead` if you give it, is never more than a tenth of a window, and never changes a difficulty.
 - `verify` accepts exactly the histories in which each event is after that median, has the difficulty that the events before it call for, and isn't after `now` plus the allowance. Otherwise it names the first entry that's wrong.
 - A rejection's reason is the first fault that the event has, and the median, difficulty or time in it is the right one.
 - `next_event` dates its event `now`, or exactly one after the median if `now` is too early, and fails only if the median is the last time that there is. After a valid history its event is accepted, as long as the checker's clock has moved on, and that clock plus the allowance is neither before the maker's clock nor beyond the last time.
@@ -105,7 +105,7 @@ meaning.stet and consistency.stet define these terms, and proved.stet has the la
 ## What's only tested, or checked at run time
 
 - The schedule's power of 2 is tested to be within 0.013% of the true one. Of that, the proofs only say that it's exact on schedule and one half-life to either side, and never falls as the lead grows.
-- That `rules.allowance()` is your `max_ahead`, or the default in the table, is only tested.
+- That an allowance that's left out is the default in the table is only tested.
 - The wording of a failure's message is only tested.
 - Keeping the pace is tested in simulated lotteries, with sudden changes of effort, outages and lying clocks. The proofs say which way the difficulty moves, and not how soon random waits settle, or how much a liar can gain from a window.
 - The advice in "Keeping the pace" comes from those simulations, and isn't proved.

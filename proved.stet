@@ -61,6 +61,15 @@ pub fn no_event_is_far_ahead(edit tracker: Tracker, event: Event, now: Int) {
   tracker.add(event, now)
 }
 
+// The allowance only decides whether an event is accepted yet.
+pub proof fn the_allowance_changes_no_difficulty(rules: Rules, other: Rules, history: [Event]) {
+  require Rules { ..rules, max_ahead: none } == Rules { ..other, max_ahead: none }
+
+  claim retarget.difficulty_after(rules, history) == retarget.difficulty_after(other, history)
+
+  retarget.same_start_same_times(rules, other, history)
+}
+
 // However they're dated, any events in a row take just the time by which they move the latest date
 // on. A schedule only reads that date, so it has nothing to count twice.
 pub proof fn no_time_is_counted_twice(rules: Rules, history: [Event], from: Int, to: Int) {

@@ -41,6 +41,7 @@ pub data Rules {
 // less. Two intervals may not fit in an Int.
 pub fn Rules.allowance(self) -> i128 {
   claim result >= 0
+  claim if @max_ahead is some(given) { result == given }
   claim if @method is :window(size) { 10 * result <= size * @interval }
 
   if @max_ahead is some(given) { return given }
