@@ -1,4 +1,5 @@
 // A summary that has been damaged since it was saved must not resume.
+import bytes
 import json
 import retarget { Event, Rules, Summary, Tracker }
 
@@ -20,4 +21,56 @@ test "a summary with one wrong digit in a date is refused" {
   expect tracker.next_difficulty == 1023
 
   expect resume_json(by_schedule, saved.replace("5700", "5790")) fails retarget.BadSummary(_)
+}
+
+// A caller may take the rules from the summary itself, so it's tried under those.
+fn resumes(summary: Summary?) -> Bool {
+  found = summary else return false
+  _ = Tracker.resume(found.rules, found) catch _ { return false }
+  true
+}
+
+type Shift = Int where 1 <= it <= 9
+
+fn expect_wrong_digits_refused(summary: Summary, shift: Shift) {
+  saved = json.encode(summary)
+  expect resumes(json.try_decode<Summary>(saved))
+  for at, byte in saved.bytes {
+    if not byte.is_digit() { continue }
+    changed = "{saved[..at]}{(Int(byte - '0') + shift) % 10}{saved[at + 1..]}"
+    expect not resumes(json.try_decode<Summary>(changed))
+  }
+}
+
+type Times = List<Int> where it.size <= 20
+
+test "no summary resumes with any one digit wrong" (rules: Rules, times: Times, shift: Shift) {
+  var tracker = Tracker.new(rules)
+  for time in times.sorted() {
+    event = Event { time, difficulty: tracker.next_difficulty }
+    tracker.add(event, now: time) catch _ { continue }
+  }
+
+  expect_wrong_digits_refused(tracker.summary(), shift)
+}
+
+// Once events have left the window and the median's span, a summary's parts say least of each
+// other.
+fn long_summary() -> Summary {
+  on_pace(each(by_schedule, Rules { ..by_schedule, method: :window(20), max_ahead: 100 }), 200)
+}
+
+test "a long history's summary is refused with any one digit wrong" {
+  expect_wrong_digits_refused(long_summary(), each(1..=9))
+}
+
+test "a long history's summary is refused with any one bit of its bytes wrong" {
+  saved = bytes.encode(long_summary())
+  expect resumes(bytes.try_decode<Summary>(saved))
+  bit = u8(1) << each(0..8)
+  for at in 0..saved.size {
+    var changed = copy saved
+    changed[at] ^= bit
+    expect not resumes(bytes.try_decode<Summary>(changed))
+  }
 }
