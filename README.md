@@ -36,19 +36,25 @@ The lottery itself is yours: give each try a chance of 1 in the difficulty, and 
 | `tracker.next_event(now)` | Makes that event, dated `now`, or just after the median if `now` is too early. |
 | `tracker.add(event, now)` | Checks an event and adds it. One that's rejected changes nothing. |
 | `tracker.add_all(events, now)` | Adds events up to the first wrong one, and fails there. |
-| `tracker.summary()` | What's needed to carry on, which you can write as JSON or bytes. |
-| `Tracker.resume(rules, summary)` | Carries on, or fails if the summary has other rules or fails one of the checks below. It can miss damage or a forgery, so use a summary that you trust, and store it with a checksum. |
+| `tracker.summary()` | What's needed to carry on, with a checksum, which you can write as JSON or bytes. |
+| `Tracker.resume(rules, summary)` | Carries on, or fails if the summary has other rules, is damaged or contradicts itself. It can miss a forgery, so use a summary that you trust. |
 
 A wrong event fails with `Rejected { index, reason }`, where `index` counts from 0. The reason is `:too_early(median)`, `:wrong_difficulty(expected)`, `:in_future(not_after)`, or `:history_full` after 2^63 - 1 events. `not_after` is `now` plus the rules' allowance, so pass your clock as it is, with nothing added. Offer an event that's `:in_future` again later.
 
-`resume` fails with `:inconsistent` unless all of these hold:
+`resume` fails with `:other_rules` if the summary was made under other rules, which includes another allowance.
+
+Next it fails with `:damaged` if the summary's checksum doesn't match all else in it. That always catches one wrong digit in a number, and nearly always any other accident. A forger can still work out a checksum, or remove it. A summary from before there were checksums has none, so it skips this check, and its rules count as leaving the allowance out.
+
+The checksum has at most 13 digits and doesn't depend on spacing or the order of fields, so it survives a JSON tool that keeps numbers as doubles. But such a tool rounds any other number beyond 2^53, as the default `highest` is, and the summary is then refused. If yours will pass through one, set `highest` to 2^53 or less.
+
+Last, it fails with `:inconsistent` unless all of these hold:
 
 - The summary's lists have the sizes that its count and rules give, its difficulties are in range, and neither `start` nor any recent date is after its latest time.
 - If it has no more than `median_span` events, and so still has every date, it's exactly the summary of a valid history.
 - Under a window, each step that it holds is within the ratio, and the next difficulty is exactly what the window calls for. So is every earlier one, until an event leaves the window. The time that each event took fits its date, and together they fit in the time since `start`.
 - The next difficulty is no lower or higher than its steps could have taken it from `initial`. After more than 64 events, only the last 64 steps count, and they may begin anywhere in the range. Under a schedule the steps have to follow it, as far as the summary's dates show.
 
-A longer summary doesn't hold the whole history, so one may pass that no history leads to, or that's another history's. Under a schedule, even one wrong digit in its difficulty or in a date often passes, and the tracker may then disagree with everyone else's.
+A longer summary doesn't hold the whole history, so these last checks can pass one that no history leads to, or that's another history's. Under a schedule they often miss even one wrong digit, so replace an old summary with a new one once you've resumed it.
 
 ## Rules
 
@@ -85,7 +91,7 @@ The package doesn't enforce any of this advice.
 ## What's proved
 
 - A valid history gives the same difficulty whether it's processed at once or resumed from a summary at any point. A summary reads back from JSON or bytes unchanged, and restores the same tracker.
-- `resume` accepts exactly the summaries that have your rules and pass the checks above, and every tracker's summary passes them.
+- `resume` accepts exactly the summaries that have your rules and pass the checks above, and otherwise gives the first reason that applies. Every tracker's summary has a checksum, and passes them all.
 - No step exceeds the ratio or leaves the range. Within those limits a step goes as far as the method wants, and rounding the ratio never keeps it from moving.
 - An event at or before the median of its recent predecessors is rejected, and a rejected event changes nothing.
 - No event is accepted that's further ahead of `now` than the allowance. That's `max_ahead` if you give it, is never more than a tenth of a window, and never changes a difficulty.
@@ -106,6 +112,7 @@ meaning.stet and consistency.stet define these terms, and proved.stet has the la
 
 - The schedule's power of 2 is tested to be within 0.013% of the true one. Of that, the proofs only say that it's exact on schedule and one half-life to either side, and never falls as the lead grows.
 - That an allowance that's left out is the default in the table is only tested.
+- That the checksum catches damage is only tested, as is reading the JSON and bytes that the package wrote before it had one.
 - The wording of a failure's message is only tested.
 - Keeping the pace is tested in simulated lotteries, with sudden changes of effort, outages and lying clocks. The proofs say which way the difficulty moves, and not how soon random waits settle, or how much a liar can gain from a window.
 - The advice in "Keeping the pace" comes from those simulations, and isn't proved.

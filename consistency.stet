@@ -244,5 +244,5 @@ fn Summary.check_replay(self) -> Bool {
     proof stays_in_step(before.state(), event, tracker.state(), history)
   }
 
-  tracker.summary() == self
+  tracker.summary().contents() == @contents()
 }

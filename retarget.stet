@@ -8,6 +8,7 @@ must not panic
 
 import bytes { Bytes }
 import json { Json }
+import ./checksum
 import ./limits
 import ./median
 import ./terms

@@ -10,23 +10,67 @@ pub data Summary is Json, Bytes {
   latest_time: Int,
   recent_times: List<Int>,
   samples: List<Sample>,
+  checksum: Int? = none,  // Only summaries from before there were checksums have none.
 }
 
-pub type BadSummary = other_rules | inconsistent
+// Every number in a summary but its checksum, with enough to tell which field each came from.
+// Saved checksums depend on this order.
+internal fn Summary.numbers(self) -> List<checksum.Number> {
+  Rules { start, interval, initial, method, limits, median_span, max_ahead } = @rules
+  (kind, span) = match method {
+    :window(size) => (0, Int(size))
+    :schedule(half_life) => (1, Int(half_life))
+  }
+
+  var numbers: List<checksum.Number> = [
+    start,
+    interval,
+    initial,
+    kind,
+    span,
+    limits.max_step.numerator,
+    limits.max_step.denominator,
+    limits.lowest,
+    limits.highest,
+    median_span,
+    max_ahead else -1,
+    @count,
+    @next_difficulty,
+    @latest_time,
+    @recent_times.size,
+    @samples.size,
+  ]
+
+  for time in @recent_times { numbers.push(time) }
+  for sample in @samples { numbers.push(sample.difficulty) }
+  for sample in @samples { numbers.push(sample.gap) }
+  numbers
+}
+
+internal fn Summary.is_damaged(self) -> Bool {
+  @checksum is some(stated) and stated != checksum.of(@numbers())
+}
+
+// The checks of whether a summary's parts agree are made on this, so they can't lean on a checksum.
+internal fn Summary.contents(self) -> Summary { Summary { ..self, checksum: none } }
+
+pub type BadSummary = other_rules | damaged | inconsistent
 
 BadSummary is Shown {
   fn text(self) -> Text {
     match self {
       :other_rules => "the summary was made under other rules"
+      :damaged => "the summary doesn't match its checksum"
       :inconsistent => "the summary's parts contradict each other"
     }
   }
 }
 
 pub fn Tracker.summary(self) -> Summary {
-  claim result == @state() and result.holds_together()
+  claim result.contents() == @state() and result.contents().holds_together()
+  claim result.checksum is not none and not result.is_damaged()
 
-  Summary {
+  var summary = Summary {
     rules: @rules,
     count: @count,
     next_difficulty: @next_difficulty,
@@ -34,15 +78,21 @@ pub fn Tracker.summary(self) -> Summary {
     recent_times: @recent_times,
     samples: @window.samples.into_list(),
   }
+
+  summary.checksum = checksum.of(summary.numbers())
+  summary
 }
 
 // Returns the tracker that the summary was made from. It takes the rules that you mean to follow,
 // so that an old summary can't silently bring back old rules.
 pub fn Tracker.resume(rules: Rules, summary: Summary) -> Tracker fails BadSummary {
-  claim succeeds == (summary.rules.is_same_as(rules) and summary.holds_together())
-  claim if succeeds { result.state() == summary }
-  claim if fails BadSummary.other_rules { not summary.rules.is_same_as(rules) }
-  claim if fails BadSummary.inconsistent { summary.rules.is_same_as(rules) }
+  spec has_same_rules = summary.rules.is_same_as(rules)
+  claim succeeds
+    == (has_same_rules and not summary.is_damaged() and summary.contents().holds_together())
+  claim if succeeds { result.state() == summary.contents() }
+  claim if fails BadSummary.other_rules { not has_same_rules }
+  claim if fails BadSummary.damaged { has_same_rules and summary.is_damaged() }
+  claim if fails BadSummary.inconsistent { has_same_rules and not summary.is_damaged() }
 
   // While a summary has every event's date, it's accepted only if a valid history leads to it.
   claim if succeeds and summary.count <= rules.median_span {
@@ -56,7 +106,8 @@ pub fn Tracker.resume(rules: Rules, summary: Summary) -> Tracker fails BadSummar
   }
 
   if not summary.rules.is_same_as(rules) { fail :other_rules }
-  if not summary.is_consistent() { fail :inconsistent }
+  if summary.is_damaged() { fail :damaged }
+  if not summary.contents().is_consistent() { fail :inconsistent }
 
   Tracker {
     rules: summary.rules,

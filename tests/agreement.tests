@@ -29,6 +29,7 @@ fn expect_agreement(rules: Rules, offers: [Offer]) {
 
   at_once = retarget.verify(rules, history, now: Int.max_value())
   expect at_once.summary() == tracker.summary()
+  expect at_once.summary().checksum == model.checksum(at_once.summary())
 }
 
 fn rejection(edit tracker: Tracker, event: Event, now: Int) -> Rejected? {

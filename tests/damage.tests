@@ -20,7 +20,32 @@ test "a summary with one wrong digit in a date is refused" {
   tracker.add(Event { time: 5730, difficulty: 1000 }, now: 6000)
   expect tracker.next_difficulty == 1023
 
-  expect resume_json(by_schedule, saved.replace("5700", "5790")) fails retarget.BadSummary(_)
+  expect resume_json(by_schedule, saved.replace("5700", "5790")) fails :damaged
+}
+
+test "other rules are reported before damage, and damage before parts that disagree" {
+  saved = json.encode(on_pace(by_schedule, 100))
+  other = saved.replace(`"interval":60`, `"interval":70`)
+  expect resume_json(by_schedule, other) fails :other_rules
+  expect resume_json(by_schedule, saved.replace(`"count":100`, `"count":1`)) fails :damaged
+}
+
+test "dates that are swapped, lost or doubled are damage, and so is any other checksum" {
+  summary = on_pace(by_schedule, 100)
+  var damaged = copy summary
+  match each(0..4) {
+    0 => damaged.recent_times.swap(each(0..10), 10)
+    1 => _ = damaged.recent_times.remove(each(0..11))
+    2 => damaged.recent_times.push(6000)
+    else => damaged.checksum = each(Int.min_value(), -1, 0, Int.max_value())
+  }
+
+  expect Tracker.resume(by_schedule, damaged) fails :damaged
+}
+
+test "a summary still resumes once a JSON tool has sorted and indented it" {
+  saved = json.encode(on_pace(by_schedule, 100))
+  expect resume_json(by_schedule, json.pretty(try json.sort_keys(saved))).count == 100
 }
 
 // A caller may take the rules from the summary itself, so it's tried under those.
@@ -64,13 +89,16 @@ test "a long history's summary is refused with any one digit wrong" {
   expect_wrong_digits_refused(long_summary(), each(1..=9))
 }
 
+// One bit only says whether small dates are signed, so changing it changes nothing in the summary.
 test "a long history's summary is refused with any one bit of its bytes wrong" {
-  saved = bytes.encode(long_summary())
+  summary = long_summary()
+  saved = bytes.encode(summary)
   expect resumes(bytes.try_decode<Summary>(saved))
   bit = u8(1) << each(0..8)
   for at in 0..saved.size {
     var changed = copy saved
     changed[at] ^= bit
-    expect not resumes(bytes.try_decode<Summary>(changed))
+    found = bytes.try_decode<Summary>(changed)
+    expect resumes(found) == (found == summary)
   }
 }

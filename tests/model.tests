@@ -1,7 +1,7 @@
 // A slow, plain version of the rules, which works each answer out from the whole history in big
 // integers. It shares only the package's types.
 import big { Integer }
-import retarget { Event, Reason, Rules }
+import retarget { Event, Reason, Rules, Summary }
 
 pub fn objection(rules: Rules, history: [Event], event: Event, now: Int) -> Reason? {
   recent = history.last_items(rules.median_span).map(earlier => earlier.time).sorted()
@@ -63,6 +63,32 @@ fn by_schedule(rules: Rules, history: [Event], half_life: Int) -> Int {
   cubic = x.mul_int(5127).add_int(971_821_376).mul(x).add_int(195_766_423_245_049).mul(x)
   product = cubic.add_int(1 << 47).shr(48).add_int(65_536).mul_int(rules.initial)
   nearest_int(divide(product.shl(1000 + doublings), wide(65_536).shl(1000), :half_up))
+}
+
+// What a forger would work out. Saved summaries hold it, so it must never change.
+pub fn checksum(summary: Summary) -> Int {
+  rules = summary.rules
+  limits = rules.limits
+  method: List<Int> = match rules.method {
+    :window(size) => [0, size]
+    :schedule(half_life) => [1, half_life]
+  }
+
+  var numbers: List<Int> = [rules.start, rules.interval, rules.initial]
+  numbers += method
+  numbers += [limits.max_step.numerator, limits.max_step.denominator, limits.lowest, limits.highest]
+  numbers += [rules.median_span, rules.max_ahead else -1]
+  numbers += [summary.count, summary.next_difficulty, summary.latest_time]
+  numbers += [summary.recent_times.size, summary.samples.size]
+  numbers += summary.recent_times + summary.samples.map(sample => Int(sample.difficulty))
+
+  var sum = wide(0)
+  for number in numbers.map(wide) + summary.samples.map(sample => Integer.from_i128(sample.gap)) {
+    sum = sum.mul_int(2_718_281_828_459).add(number)
+  }
+
+  prime = wide(3_141_592_653_601)
+  nearest_int(sum.sub(divide(sum, prime, :floor).mul(prime)))
 }
 
 fn latest(rules: Rules, history: [Event]) -> Integer {

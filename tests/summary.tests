@@ -1,6 +1,7 @@
 import bytes
 import json
 import retarget { Event, Limits, Rejected, Rules, Sample, Summary, Tracker }
+import ./model
 
 const rules = Rules {
   start: 0,
@@ -15,7 +16,8 @@ const saved_json = `{"rules":{"start":0,"interval":60,"initial":1000,"method":{"
   + `"limits":{"max_step":{"numerator":2,"denominator":1},"lowest":1,"highest":5000},`
   + `"median_span":3},"count":4,"next_difficulty":1000,"latest_time":240,`
   + `"recent_times":[120,180,240],`
-  + `"samples":[{"difficulty":1000,"gap":60},{"difficulty":1000,"gap":60}]}`
+  + `"samples":[{"difficulty":1000,"gap":60},{"difficulty":1000,"gap":60}],`
+  + `"checksum":1351655904758}`
 
 fn saved() -> Summary {
   history = [60, 120, 180, 240].map(time => Event { time, difficulty: 1000 })
@@ -50,6 +52,11 @@ test "the allowance is one of a summary's rules, whether it's given or left out"
   expect Tracker.resume(Rules { ..rules, max_ahead: each(0, 11) }, summary) fails :other_rules
 }
 
+// Resumes a summary with no checksum and with a forged one, so that only its parts can refuse it.
+fn resume_edited(chosen: Rules, summary: Summary) -> Tracker {
+  Tracker.resume(chosen, Summary { ..summary, checksum: each(none, model.checksum(summary)) })
+}
+
 test "a summary that contradicts itself is refused" {
   damaged = each(
     Summary { ..saved(), count: 2 },
@@ -60,19 +67,19 @@ test "a summary that contradicts itself is refused" {
     Summary { ..saved(), samples: [] },
   )
 
-  expect Tracker.resume(rules, damaged) fails :inconsistent
+  expect resume_edited(rules, damaged) fails :inconsistent
 }
 
 test "a next difficulty that the window doesn't call for is refused" {
   damaged = Summary { ..saved(), next_difficulty: each(1, 999, 1001) }
-  expect Tracker.resume(rules, damaged) fails :inconsistent
+  expect resume_edited(rules, damaged) fails :inconsistent
 }
 
 // In each, the next difficulty is the right one for those samples.
 test "a window whose own difficulties break the limits is refused" {
   (older, newer, next_difficulty) = each((499, 1000, 833), (2001, 1000, 1334), (5001, 4000, 4334))
   samples = [older, newer].map(difficulty => Sample { difficulty, gap: 60 })
-  expect Tracker.resume(rules, Summary { ..saved(), samples, next_difficulty }) fails :inconsistent
+  expect resume_edited(rules, Summary { ..saved(), samples, next_difficulty }) fails :inconsistent
 }
 
 test "a window's gaps have to be those of its dates" {
@@ -86,18 +93,18 @@ test "a window's gaps have to be those of its dates" {
     },
   )
 
-  expect Tracker.resume(rules, damaged) fails :inconsistent
+  expect resume_edited(rules, damaged) fails :inconsistent
 }
 
 test "a window's gaps can't begin before the start" {
   late = Rules { ..rules, start: 121 }
-  expect Tracker.resume(late, Summary { ..saved(), rules: late }) fails :inconsistent
+  expect resume_edited(late, Summary { ..saved(), rules: late }) fails :inconsistent
 }
 
 test "no time has passed in a summary of no events" {
   chosen = Rules { ..rules, method: each(:window(2), :schedule(600)) }
   damaged = Summary { ..Tracker.new(chosen).summary(), latest_time: 1 }
-  expect Tracker.resume(chosen, damaged) fails :inconsistent
+  expect resume_edited(chosen, damaged) fails :inconsistent
 }
 
 fn on_pace(chosen: Rules, count: Size) -> Summary {
@@ -118,7 +125,7 @@ test "events on pace can't have changed the difficulty" {
   expect Tracker.resume(chosen, summary).next_difficulty == 600_000
 
   damaged = Summary { ..summary, next_difficulty: each(1, 2, 599_999, Int.max_value()) }
-  expect Tracker.resume(chosen, damaged) fails :inconsistent
+  expect resume_edited(chosen, damaged) fails :inconsistent
 }
 
 test "a window can't be further from the initial difficulty than its count allows" {
@@ -130,7 +137,7 @@ test "a window can't be further from the initial difficulty than its count allow
     next_difficulty: difficulty,
   }
 
-  expect Tracker.resume(chosen, damaged) fails :inconsistent
+  expect resume_edited(chosen, damaged) fails :inconsistent
 }
 
 // In each, the last difficulty and the next are 600,000, which is what the window calls for.
@@ -138,16 +145,16 @@ test "a window that has every event has to have the difficulties that they calle
   chosen = Rules { ..hard, method: :window(60) }
   var damaged = on_pace(chosen, 30)
   damaged.samples[each(0, 10)].difficulty += 1
-  expect Tracker.resume(chosen, damaged) fails :inconsistent
+  expect resume_edited(chosen, damaged) fails :inconsistent
 }
 
 test "a schedule's count and latest time have to fit its difficulty" {
   summary = on_pace(hard, 200)
   damaged = each(Summary { ..summary, count: 201 }, Summary { ..summary, latest_time: 12_060 })
-  expect Tracker.resume(hard, damaged) fails :inconsistent
+  expect resume_edited(hard, damaged) fails :inconsistent
 }
 
-// So no check of its parts could refuse either. See the open question in NOTES.md.
+// So no check of its parts could refuse either, which is why a summary has a checksum.
 test "two histories' summaries under a schedule can differ in nothing but their difficulty" {
   steady = on_pace(hard, 2000)
   var rushed = Tracker.new(hard)
@@ -157,7 +164,9 @@ test "two histories' summaries under a schedule can differ in nothing but their 
   }
 
   expect rushed.next_difficulty > 1_000_000 * steady.next_difficulty
-  expect rushed.summary() == Summary { ..steady, next_difficulty: rushed.next_difficulty }
+  swapped = Summary { ..steady, next_difficulty: rushed.next_difficulty }
+  expect rushed.summary() == Summary { ..swapped, checksum: model.checksum(swapped) }
+  expect Tracker.resume(hard, swapped) fails :damaged
 }
 
 test "a summary that has every date has to be just what they lead to" {
@@ -167,7 +176,7 @@ test "a summary that has every date has to be just what they lead to" {
     Summary { ..summary, recent_times: [60, 120, 180, 240, 299] },  // No event reached 300.
   )
 
-  expect Tracker.resume(hard, damaged) fails :inconsistent
+  expect resume_edited(hard, damaged) fails :inconsistent
 }
 
 test "verifying finds a date that a wrong clock let in, though resuming doesn't" {
@@ -182,6 +191,7 @@ test "verifying finds a date that a wrong clock let in, though resuming doesn't"
 
 test "a refusal says why" {
   expect "{retarget.BadSummary.other_rules}" == "the summary was made under other rules"
+  expect "{retarget.BadSummary.damaged}" == "the summary doesn't match its checksum"
   expect "{retarget.BadSummary.inconsistent}" == "the summary's parts contradict each other"
 }
 
@@ -201,7 +211,7 @@ test "numbers out of range are refused as they're read" {
 }
 
 test "a count that can't grow is refused, and doesn't overflow" {
-  var tracker = Tracker.resume(rules, Summary { ..saved(), count: Int.max_value() })
+  var tracker = resume_edited(rules, Summary { ..saved(), count: Int.max_value() })
   expect tracker.add(tracker.next_event(now: 300), now: 300) fails Rejected {
     reason: :history_full,
     ..,
