@@ -92,6 +92,7 @@ The package doesn't enforce any of this advice.
 
 - A valid history gives the same difficulty whether it's processed at once or resumed from a summary at any point. A summary reads back from JSON or bytes unchanged, and restores the same tracker.
 - `resume` accepts exactly the summaries that have your rules and pass the checks above, and otherwise gives the first reason that applies. Every tracker's summary has a checksum, and passes them all.
+- A summary that a tracker makes never resumes, under any rules, once one digit of one of its numbers has changed, or with any other checksum. The checksum covers every field, and has at most 13 digits.
 - No step exceeds the ratio or leaves the range. Within those limits a step goes as far as the method wants, and rounding the ratio never keeps it from moving.
 - An event at or before the median of its recent predecessors is rejected, and a rejected event changes nothing.
 - No event is accepted that's further ahead of `now` than the allowance. That's `max_ahead` if you give it, is never more than a tenth of a window, and never changes a difficulty.
@@ -112,7 +113,7 @@ meaning.stet and consistency.stet define these terms, and proved.stet has the la
 
 - The schedule's power of 2 is tested to be within 0.013% of the true one. Of that, the proofs only say that it's exact on schedule and one half-life to either side, and never falls as the lead grows.
 - That an allowance that's left out is the default in the table is only tested.
-- That the checksum catches damage is only tested, as is reading the JSON and bytes that the package wrote before it had one.
+- That the checksum catches damage other than one wrong digit is only tested. So is reading damaged JSON or bytes, and those that the package wrote before it had a checksum.
 - The wording of a failure's message is only tested.
 - Keeping the pace is tested in simulated lotteries, with sudden changes of effort, outages and lying clocks. The proofs say which way the difficulty moves, and not how soon random waits settle, or how much a liar can gain from a window.
 - The advice in "Keeping the pace" comes from those simulations, and isn't proved.

@@ -12,7 +12,7 @@ const multiplier = 2_718_281_828_459
 pub type Number = i128 where -(1 << 63) <= it < 1 << 64
 
 pub fn of(numbers: [Number]) -> Int {
-  claim 0 <= result < 10_000_000_000_000
+  claim result == remainder(numbers) and 0 <= result < 10_000_000_000_000
 
   var sum = 0
   for number in numbers {
@@ -20,4 +20,45 @@ pub fn of(numbers: [Number]) -> Int {
   }
 
   sum
+}
+
+pub spec fn remainder(numbers: [Number]) -> Int {
+  claim 0 <= result < modulus
+
+  last = numbers.last() else return 0
+  (remainder(numbers[..numbers.size - 1]) * multiplier + Int(last)).floor_mod(modulus)
+}
+
+// A number has at most 20 digits, and `place` counts them from the units.
+pub type Place = Int where 0 <= it < 20
+
+// Whether the lists are alike except at `at`, where one digit has gone up or down by `shift`.
+pub spec fn differ_in_one_digit(
+  a: [Number],
+  b: [Number],
+  at: Int,
+  place: Place,
+  shift: Int,
+) -> Bool {
+  a.size == b.size
+    and 0 <= at < a.size
+    and 1 <= shift <= 9
+    and (a[at] - b[at]).abs() == shift * i128(u64(10).pow(place))
+    and every i in 0..a.size { i == at or a[i] == b[i] }
+}
+
+pub proof fn one_digit_shows(a: [Number], b: [Number], at: Int, place: Place, shift: Int) {
+  require differ_in_one_digit(a, b, at, place, shift)
+  decreases a.size
+
+  claim remainder(a) != remainder(b)
+
+  last = a.size - 1
+  if at == last {
+    // The two sums differ by the change, which isn't a multiple of the prime.
+    prove (Int(a[at]) - Int(b[at])).floor_mod(modulus) != 0
+  } else {
+    // Nor is the multiplier, so sums that differ still do after one more number.
+    one_digit_shows(a[..last], b[..last], at, place, shift)
+  }
 }

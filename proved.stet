@@ -1,6 +1,7 @@
 // Laws that span several calls or a whole history. This file is only here for its proofs.
 import bytes
 import json
+import ./checksum
 import ./retarget { Event, Rules, Summary, Tracker }
 
 // The same history gives the same difficulty, at once or resumed from a summary at any point.
@@ -23,6 +24,45 @@ pub fn resuming_restores(tracker: Tracker) -> Bool {
   claim succeeds and result
 
   Tracker.resume(tracker.rules, tracker.summary()) == tracker
+}
+
+// A summary that matched its checksum never resumes with one wrong digit, under any rules.
+pub fn a_wrong_digit_is_refused(
+  made: Summary,
+  changed: Summary,
+  rules: Rules,
+  at: Int,
+  place: checksum.Place,
+  shift: Int,
+) {
+  require made.checksum is not none, not made.is_damaged(), changed.checksum == made.checksum
+  proved require checksum.differ_in_one_digit(made.numbers(), changed.numbers(), at, place, shift)
+
+  claim fails
+
+  proof checksum.one_digit_shows(made.numbers(), changed.numbers(), at, place, shift)
+  _ = Tracker.resume(rules, changed)
+}
+
+// The wrong digit may be in the checksum itself.
+pub fn a_wrong_checksum_is_refused(tracker: Tracker, rules: Rules, stated: Int) {
+  claim if succeeds { tracker.summary().checksum == stated }
+
+  _ = Tracker.resume(rules, Summary { ..tracker.summary(), checksum: stated })
+}
+
+// So no field can be left out of the checksum, even one that's added later.
+pub proof fn the_numbers_are_the_whole_summary(a: Summary, b: Summary) {
+  require a.numbers() == b.numbers()
+
+  claim a.contents() == b.contents()
+
+  // The single numbers include the lists' sizes, so the rest line up.
+  prove every i in 0..16 { a.single_numbers()[i] == b.single_numbers()[i] }
+  prove a.rules == b.rules
+  prove a.recent_times.size == b.recent_times.size and a.samples.size == b.samples.size
+  prove every i in 0..a.recent_times.size { a.recent_times[i] == b.recent_times[i] }
+  prove every i in 0..a.samples.size { a.samples[i] == b.samples[i] }
 }
 
 pub proof fn summaries_read_back(summary: Summary) {
@@ -66,8 +106,6 @@ pub proof fn the_allowance_changes_no_difficulty(rules: Rules, other: Rules, his
   require Rules { ..rules, max_ahead: none } == Rules { ..other, max_ahead: none }
 
   claim retarget.difficulty_after(rules, history) == retarget.difficulty_after(other, history)
-
-  retarget.same_start_same_times(rules, other, history)
 }
 
 // However they're dated, any events in a row take just the time by which they move the latest date

@@ -16,13 +16,22 @@ pub data Summary is Json, Bytes {
 // Every number in a summary but its checksum, with enough to tell which field each came from.
 // Saved checksums depend on this order.
 internal fn Summary.numbers(self) -> List<checksum.Number> {
+  singles = copy @single_numbers()[..]
+  singles
+    + @recent_times.map(time => checksum.Number(time))
+    + @samples.map(sample => checksum.Number(sample.difficulty))
+    + @samples.map(sample => checksum.Number(sample.gap))
+}
+
+// Those that aren't in a list. No allowance is negative, so -1 stands for one that's left out.
+internal fn Summary.single_numbers(self) -> [checksum.Number; 16] {
   Rules { start, interval, initial, method, limits, median_span, max_ahead } = @rules
   (kind, span) = match method {
     :window(size) => (0, Int(size))
     :schedule(half_life) => (1, Int(half_life))
   }
 
-  var numbers: List<checksum.Number> = [
+  [
     start,
     interval,
     initial,
@@ -40,11 +49,6 @@ internal fn Summary.numbers(self) -> List<checksum.Number> {
     @recent_times.size,
     @samples.size,
   ]
-
-  for time in @recent_times { numbers.push(time) }
-  for sample in @samples { numbers.push(sample.difficulty) }
-  for sample in @samples { numbers.push(sample.gap) }
-  numbers
 }
 
 internal fn Summary.is_damaged(self) -> Bool {

@@ -25,18 +25,6 @@ internal proof fn gaps_add_up(rules: Rules, history: [Event], from: Int, to: Int
   }
 }
 
-internal proof fn same_start_same_times(rules: Rules, other: Rules, history: [Event]) {
-  require rules.start == other.start
-  decreases history.size
-
-  claim latest_time_of(rules, history) == latest_time_of(other, history)
-  claim samples_of(rules, history) == samples_of(other, history)
-
-  if history.size > 0 {
-    same_start_same_times(rules, other, history[..history.size - 1])
-  }
-}
-
 proof fn valid_without_last(rules: Rules, history: [Event], now: Int) {
   require is_valid(rules, history, now), history.size > 0
 
