@@ -39,6 +39,8 @@ The lottery itself is yours: give each try a chance of 1 in the difficulty, and 
 | `tracker.summary()` | What's needed to carry on, with a checksum, which you can write as JSON or bytes. |
 | `Tracker.resume(rules, summary)` | Carries on, or fails if the summary has other rules, is damaged or contradicts itself. It can miss a forgery, so use a summary that you trust. |
 
+An `Event`, a list of them and `Rules` can each be written and read as JSON or bytes too, as in `json.encode(history)` and `json.decode<List<Event>>(saved)`. Bad rules are refused as they're read, but events aren't checked until you `verify` or `add` them.
+
 A wrong event fails with `Rejected { index, reason }`, where `index` counts from 0. The reason is `:too_early(median)`, `:wrong_difficulty(expected)`, `:in_future(not_after)`, or `:history_full` after 2^63 - 1 events. `not_after` is `now` plus the rules' allowance, so pass your clock as it is, with nothing added. Offer an event that's `:in_future` again later.
 
 `resume` fails with `:other_rules` if the summary was made under other rules, which includes another allowance.
@@ -91,6 +93,7 @@ The package doesn't enforce any of this advice.
 ## What's proved
 
 - A valid history gives the same difficulty whether it's processed at once or resumed from a summary at any point. A summary reads back from JSON or bytes unchanged, and restores the same tracker.
+- An event, a history and rules each read back from JSON or bytes unchanged.
 - `resume` accepts exactly the summaries that have your rules and pass the checks above, and otherwise gives the first reason that applies. Every tracker's summary has a checksum, and passes them all.
 - A summary that a tracker makes never resumes, under any rules, once one digit of one of its numbers has changed, or with any other checksum. The checksum covers every field, and has at most 13 digits.
 - No step exceeds the ratio or leaves the range. Within those limits a step goes as far as the method wants, and rounding the ratio never keeps it from moving.

@@ -70,6 +70,15 @@ pub proof fn summaries_read_back(summary: Summary) {
   claim json.try_decode<Summary>(json.encode(summary)) == summary
 }
 
+pub proof fn histories_read_back(rules: Rules, history: List<Event>, event: Event) {
+  claim bytes.try_decode<Rules>(bytes.encode(rules)) == rules
+  claim json.try_decode<Rules>(json.encode(rules)) == rules
+  claim bytes.try_decode<List<Event>>(bytes.encode(history)) == history
+  claim json.try_decode<List<Event>>(json.encode(history)) == history
+  claim bytes.try_decode<Event>(bytes.encode(event)) == event
+  claim json.try_decode<Event>(json.encode(event)) == event
+}
+
 pub proof fn no_step_exceeds_the_ratio(rules: Rules, history: [Event], now: Int, at: Int) {
   require retarget.is_valid(rules, history, now), 1 <= at < history.size
 

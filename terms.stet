@@ -1,4 +1,6 @@
 // What everyone who shares a history has to agree on, and how an entry can be wrong.
+import bytes { Bytes }
+import json { Json }
 import ./limits { Difficulty, Limits, Positive }
 import ./window { WindowSize }
 
@@ -25,7 +27,7 @@ fn Method.tolerates(self, allowance: Allowance, interval: Positive) -> Bool {
 fn tenth_of_window(size: WindowSize, interval: Positive) -> i128 { i128(size) * interval / 10 }
 
 // Times can be in any one unit, such as seconds or a game's ticks.
-pub data Rules {
+pub data Rules is Json, Bytes {
   start: Int,           // When the wait for the first event began.
   interval: Positive,   // The target time from one event to the next.
   initial: Difficulty,  // The first event's difficulty.
@@ -56,7 +58,7 @@ internal fn Rules.is_same_as(self, other: Rules) -> Bool {
 }
 
 // What an event claims. Either number may be false.
-pub data Event { time: Int, difficulty: Int }
+pub data Event is Json, Bytes { time: Int, difficulty: Int }
 
 // `index` is the event's position in the whole history, from 0.
 pub data Rejected { index: Int, reason: Reason }

@@ -38,10 +38,10 @@ test "a window allows up to a tenth of itself, and a schedule allows anything" {
 }
 
 test "rules that allow less than nothing, or over a tenth of their window, are refused" {
-  saved = json.encode(Tracker.new(Rules { ..rules, max_ahead: 360 }).summary())
+  saved = json.encode(Rules { ..rules, max_ahead: 360 })
   changed = saved.replace(`"max_ahead":360`, `"max_ahead":` + each("-1", "361", "7200"))
-  expect json.try_decode<retarget.Summary>(saved) is not none
-  expect json.try_decode<retarget.Summary>(changed) is none
+  expect json.try_decode<Rules>(saved) is not none
+  expect json.try_decode<Rules>(changed) is none
 }
 
 test "left out, the allowance is two intervals, or a tenth of the window if that's less" {
