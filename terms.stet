@@ -53,6 +53,9 @@ pub fn Rules.allowance(self) -> i128 {
 
 // Leaving the allowance out is the same as giving the one that it stands for.
 internal fn Rules.is_same_as(self, other: Rules) -> Bool {
+  claim if @max_ahead == other.max_ahead { result == (self == other) }
+  claim if result { @allowance() == other.allowance() }
+
   @allowance() == other.allowance()
     and Rules { ..self, max_ahead: none } == Rules { ..other, max_ahead: none }
 }
