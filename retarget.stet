@@ -178,6 +178,8 @@ fn Tracker.objection(self, event: Event, now: Int) -> Reason? {
   if @count == Int.max_value() { return :history_full }
   if median.not_passed_by(@recent_times, event.time) is some(middle) { return :too_early(middle) }
   if event.difficulty != @next_difficulty { return :wrong_difficulty(@next_difficulty) }
+  if event.time <= now { return none }  // Most are, which saves working out the allowance.
+
   not_after = @rules.allowance() + now
   if event.time > not_after { return :in_future(Int(not_after)) }
   none
