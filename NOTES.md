@@ -4,16 +4,18 @@
 None.
 
 ## Rules that must always hold
-1. The same history always gives exactly the same difficulty, whether it's processed at once or resumed from a summary. So `resume` never refuses a summary that a tracker made under the same rules, even one from before there were checksums.
-2. No step exceeds the allowed ratio, up or down.
+1. The same history and date always give exactly the same difficulty, whether it's processed at once or resumed from a summary. So `resume` never refuses a summary that a tracker made under the same rules, even one from before there were checksums or easing.
+2. No step exceeds the allowed ratio, up or down. Each easing is a step of its own, so two events in a row may differ by more, but only downward, and only by the steps that the wait earned.
 3. An event dated at or before the median of its recent predecessors is rejected.
 4. Verifying a history names its first wrong entry, and never refuses a history that has none.
 5. Events keep the target pace however many people take part, and the difficulty never gets stuck. The exceptions are a caller's own wrong clock and the rules that README.md warns of, both below.
-6. False timestamps buy little: backdating an event never makes the next one easier, and no stretch of time is counted twice.
+6. False timestamps buy little: backdating an event never lowers the next difficulty, and no stretch of time is counted twice. With easing it does lengthen the following wait, which can earn the following event a step. README.md has to say so, and what a party that dates most events gains by it.
 7. No history or summary, however hostile, crashes the program that checks it.
-8. No event is accepted that's dated further ahead of the caller's clock than the rules allow, and no window's rules allow more than a tenth of it. The allowance never changes a difficulty.
+8. No event is accepted that's dated further ahead of the caller's clock than the rules allow, and no window's rules allow more than a tenth of it. Neither the allowance nor the checker's clock ever changes a difficulty.
 9. A summary that has a checksum never resumes with one wrong digit in a number. Every summary that a tracker makes has one.
-10. No change to the package gives any history other difficulties than it had.
+10. No change to the package gives any history other difficulties than it had under the same rules.
+11. Easing has to be waited for. However events are dated, no stretch of time earns two steps, and no accepted event is more than one step easier than the checker's clock calls for.
+12. With easing, `resume` still refuses a drop that a window's own times didn't earn.
 
 ## Other rules that a user would notice
 - The median of an even number of times is the later of the two in the middle.
@@ -32,5 +34,7 @@ None.
 - Two intervals count in full as an allowance, even if that's more than `max_ahead` could hold.
 - Rules that leave the allowance out are the same, to `resume`, as rules that give the number that it stands for. The resumed tracker has the rules as its summary wrote them.
 - A summary whose checksum has been removed is treated as an old one, even if its rules give an allowance.
-- checksum.stet and `Summary.numbers` define the checksum. Changing either would make saved summaries `damaged`.
+- Any difference in easing makes other rules, even a `from` that the history has already passed, or hasn't reached.
+- The first event that's eased counts its whole wait, from the latest time before it.
+- checksum.stet and `Summary.numbers` define the checksum, and rules with no easing add nothing to it. Changing either would make saved summaries `damaged`.
 - An event with several faults is rejected for the first of: a full history, too early, the wrong difficulty, in the future.
