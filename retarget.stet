@@ -9,6 +9,7 @@ must not panic
 import bytes { Bytes }
 import json { Json }
 import ./checksum
+import ./easing
 import ./limits
 import ./median
 import ./terms
@@ -17,6 +18,9 @@ import ./window { Window }
 
 part summary, consistency, meaning, lemmas/tracker, lemmas/history, lemmas/summary
 
+pub type Easing = easing.Easing
+pub type Index = easing.Index
+pub type MaxSteps = easing.MaxSteps
 pub type Difficulty = limits.Difficulty
 pub type Limits = limits.Limits
 pub type Positive = limits.Positive

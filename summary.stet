@@ -21,11 +21,18 @@ internal fn Summary.numbers(self) -> List<checksum.Number> {
     + @recent_times.map(time => checksum.Number(time))
     + @samples.map(sample => checksum.Number(sample.difficulty))
     + @samples.map(sample => checksum.Number(sample.gap))
+    + @easing_numbers()
 }
 
-// Those that aren't in a list. No allowance is negative, so -1 stands for one that's left out.
+// Rules with no easing add nothing, so that checksums from before there was easing still match.
+internal fn Summary.easing_numbers(self) -> List<checksum.Number> {
+  Easing { after, max_steps, from } = @rules.easing else return []
+  [after, max_steps, from]
+}
+
+// Those that every summary has. No allowance is negative, so -1 stands for one that's left out.
 internal fn Summary.single_numbers(self) -> [checksum.Number; 16] {
-  Rules { start, interval, initial, method, limits, median_span, max_ahead } = @rules
+  Rules { start, interval, initial, method, limits, median_span, max_ahead, .. } = @rules
   (kind, span) = match method {
     :window(size) => (0, Int(size))
     :schedule(half_life) => (1, Int(half_life))

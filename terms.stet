@@ -1,6 +1,7 @@
 // What everyone who shares a history has to agree on, and how an entry can be wrong.
 import bytes { Bytes }
 import json { Json }
+import ./easing { Easing }
 import ./limits { Difficulty, Limits, Positive }
 import ./window { WindowSize }
 
@@ -35,9 +36,16 @@ pub data Rules is Json, Bytes {
   limits: Limits = Limits {},
   median_span: Positive = 11,    // How many of an event's predecessors count as recent.
   max_ahead: Allowance? = none,  // How far ahead of the caller's clock an event may be dated.
+  easing: Easing? = none,
 }
   where limits.contains(initial), "initial must be within the limits",
-    method.tolerates(max_ahead else 0, interval), "max_ahead can't be over a tenth of the window"
+    method.tolerates(max_ahead else 0, interval), "max_ahead can't be over a tenth of the window",
+    waits_at_least(easing, 3 * i128(interval)), "easing's after must be at least three intervals",
+    waits_at_least(easing, max_ahead else 0), "easing's after must be at least max_ahead"
+
+fn waits_at_least(easing: Easing?, least: i128) -> Bool {
+  if easing is some(given) { given.after >= least } else { true }
+}
 
 // Returns `max_ahead`, or if that's left out, two intervals or a tenth of the window, whichever is
 // less. Two intervals may not fit in an Int.
@@ -45,6 +53,7 @@ pub fn Rules.allowance(self) -> i128 {
   claim result >= 0
   claim if @max_ahead is some(given) { result == given }
   claim if @method is :window(size) { 10 * result <= size * @interval }
+  claim if @easing is some(easing) { result <= easing.after }
 
   if @max_ahead is some(given) { return given }
   usual = 2 * i128(@interval)

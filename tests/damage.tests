@@ -1,7 +1,7 @@
 // A summary that has been damaged since it was saved must not resume.
 import bytes
 import json
-import retarget { Event, Rules, Summary, Tracker }
+import retarget { Easing, Event, Rules, Summary, Tracker }
 
 const by_schedule = Rules { start: 0, interval: 60, initial: 1000, method: :schedule(1800) }
 
@@ -82,7 +82,11 @@ test "no summary resumes with any one digit wrong" (rules: Rules, times: Times, 
 // Once events have left the window and the median's span, a summary's parts say least of each
 // other.
 fn long_summary() -> Summary {
-  on_pace(each(by_schedule, Rules { ..by_schedule, method: :window(20), max_ahead: 100 }), 200)
+  rules = each(by_schedule, Rules { ..by_schedule, method: :window(20), max_ahead: 100 })
+  on_pace(
+    Rules { ..rules, easing: each(none, Easing { after: 240, max_steps: 12, from: 30 }) },
+    200,
+  )
 }
 
 test "a long history's summary is refused with any one digit wrong" {

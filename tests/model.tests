@@ -82,10 +82,13 @@ pub fn checksum(summary: Summary) -> Int {
   numbers += [summary.recent_times.size, summary.samples.size]
   numbers += summary.recent_times + summary.samples.map(sample => Int(sample.difficulty))
 
-  var sum = wide(0)
-  for number in numbers.map(wide) + summary.samples.map(sample => Integer.from_i128(sample.gap)) {
-    sum = sum.mul_int(2_718_281_828_459).add(number)
+  var all = numbers.map(wide) + summary.samples.map(sample => Integer.from_i128(sample.gap))
+  if rules.easing is some(easing) {
+    all += [wide(easing.after), wide(easing.max_steps), wide(easing.from)]
   }
+
+  var sum = wide(0)
+  for number in all { sum = sum.mul_int(2_718_281_828_459).add(number) }
 
   prime = wide(3_141_592_653_601)
   nearest_int(sum.sub(divide(sum, prime, :floor).mul(prime)))

@@ -1,8 +1,8 @@
-// Summaries that the package wrote before it had an allowance or a checksum.
+// Summaries that the package wrote before it had an allowance, a checksum or easing.
 import bytes
 import codec
 import json
-import retarget { Event, Rules, Summary, Tracker }
+import retarget { Easing, Event, Rules, Summary, Tracker }
 
 const rules = Rules { start: 0, interval: 60, initial: 1000, method: :window(60) }
 
@@ -32,4 +32,26 @@ test "an old summary's parts still have to agree" {
 
 test "an old summary's rules leave the allowance out" {
   expect Tracker.resume(Rules { ..rules, max_ahead: 30 }, try old_summary()) fails :other_rules
+}
+
+const checked_json = old_json.trim_suffix("}") + `,"checksum":2342549399729}`
+
+const checked_bytes = "872f2787ab9aaf30d55ade45e476f287c636a54b755c415ff4617ea6b5f619e803183cc1af16"
+  + "183c830b23a685ece6011fffffffffffffff7f824e4a4cad020100e00b1db128d36a2102a102d8693fd5182819e803"
+  + "182841280119dc05"
+
+fn checked_summary() -> Summary? {
+  saved = try codec.from_hex(checked_bytes)
+  each(json.try_decode<Summary>(checked_json), bytes.try_decode<Summary>(saved))
+}
+
+test "a summary with a checksum from before there was easing resumes, and is written the same" {
+  tracker = Tracker.resume(rules, try checked_summary())
+  expect tracker.next_difficulty == 1500
+  expect json.encode(tracker.summary()) == checked_json
+}
+
+test "an old summary's rules have no easing" {
+  eased = Rules { ..rules, easing: Easing { after: 240 } }
+  expect Tracker.resume(eased, try each(old_summary(), checked_summary())) fails :other_rules
 }

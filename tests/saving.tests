@@ -1,7 +1,7 @@
 // Writing a history and its rules, and reading them back.
 import bytes { Bytes }
 import json
-import retarget { Event, Method, Rules }
+import retarget { Easing, Event, Method, Rules }
 
 const rules = Rules { start: 0, interval: 60, initial: 1000, method: :window(60) }
 
@@ -22,7 +22,8 @@ test "one event reads back from JSON and from bytes" (event: Event) {
 }
 
 test "rules read back from JSON and from bytes" {
-  chosen = Rules { ..rules, max_ahead: each(none, 0, 360) }
+  easing = each(none, Easing { after: 360 }, Easing { after: 400, max_steps: 3, from: 7 })
+  chosen = Rules { ..rules, max_ahead: each(none, 0, 360), easing }
   expect json.decode<Rules>(json.encode(chosen)) == chosen
   expect bytes.try_decode<Rules>(bytes.encode(chosen)) == chosen
 }
