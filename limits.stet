@@ -64,6 +64,33 @@ pub fn Limits.step(self, previous: Difficulty, wanted: i128) -> Difficulty {
   Int(wanted.clamp(max(easiest, @lowest), min(hardest, @highest)))
 }
 
+// Takes so many steps down, each as far as it may go.
+pub fn Limits.step_down(self, previous: Difficulty, steps: Int) -> Difficulty {
+  require @contains(previous), steps >= 0
+
+  claim result == @lowered(previous, steps)
+
+  var difficulty = previous
+  for done in 0..steps {
+    invariant difficulty == @lowered(previous, done)
+
+    difficulty = @step(difficulty, wanted: 0)
+  }
+
+  difficulty
+}
+
+pub spec fn Limits.lowered(self, previous: Int, steps: Int) -> Int {
+  claim if @lowest <= previous <= @highest {
+    @lowest <= result <= previous
+  } else {
+    result == previous
+  }
+
+  if steps <= 0 or not (@lowest <= previous <= @highest) { return previous }
+  @step(@lowered(previous, steps - 1), wanted: 0)
+}
+
 // A step ends no lower if it starts higher, or if more is wanted.
 pub proof fn steps_keep_order(
   limits: Limits,

@@ -169,6 +169,13 @@ spec fn samples_of(rules: Rules, history: [Event]) -> [Sample] {
   samples_of(rules, earlier) + [Sample { difficulty: max(last.difficulty, 1), gap: u64(gap) }]
 }
 
+// What the next event must have if it's dated `time`, in terms of what a tracker keeps.
+pub spec fn Tracker.due_at(self, time: Int) -> Int { @state().due_at(time) }
+
+spec fn Summary.due_at(self, time: Int) -> Int {
+  @rules.eased(@next_difficulty, @count, max(time - @latest_time, 0))
+}
+
 // The same as `may_follow`, in terms of what a tracker keeps.
 spec fn Tracker.accepts(self, event: Event, now: Int) -> Bool {
   median.follows_most(@recent_times, event.time)

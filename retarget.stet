@@ -55,7 +55,7 @@ pub fn verify(rules: Rules, history: [Event], now: Int) -> Tracker fails Rejecte
 pub type Tracker {
   pub readonly rules: Rules,
   pub readonly count: Count,
-  pub readonly next_difficulty: Difficulty,
+  pub readonly next_difficulty: Difficulty,  // This is before any easing.
   // The latest time that any event has claimed. Both methods measure by this, which never goes
   // back, so that dating events back and forth can't make the same time pass twice.
   latest_time: Int,
@@ -80,6 +80,34 @@ pub fn Tracker.new(rules: Rules) -> Tracker {
     window: Window.of([]),
   }
 }
+
+// Returns the difficulty that the next event must have if it's dated `time`. That's
+// `next_difficulty`, less any easing that the wait until then earns.
+pub fn Tracker.difficulty_at(self, time: Int) -> Difficulty {
+  claim result == @due_at(time)
+
+  @rules.ease(@next_difficulty, @count, @wait_until(time))
+}
+
+// Returns the first date after `time` at which the difficulty is lower, if it ever is.
+pub fn Tracker.next_drop(self, time: Int) -> Int? {
+  claim if result is some(drop) { time < drop and @due_at(drop) < @due_at(time) }
+  claim every later: Int {
+    if time <= later <= (if result is some(drop) { drop - 1 } else { Int.max_value() }) {
+      @due_at(later) == @due_at(time)
+    }
+  }
+
+  Easing { after, max_steps, from } = try @rules.easing
+  steps = easing.steps_for(@rules.easing, @count, @wait_until(time))
+  if @count < from or steps == max_steps or @difficulty_at(time) == @rules.limits.lowest {
+    return none
+  }
+
+  Int.of(i128(steps + 1) * after + @latest_time)
+}
+
+fn Tracker.wait_until(self, time: Int) -> u64 { u64(max(i128(time) - @latest_time, 0)) }
 
 // Returns the event to record for something that happens at `now`. It's dated just after the median
 // if `now` isn't, as happens when other clocks run fast or many events come at once.

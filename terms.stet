@@ -60,6 +60,19 @@ pub fn Rules.allowance(self) -> i128 {
   if @method is :window(size) { min(usual, tenth_of_window(size, @interval)) } else { usual }
 }
 
+// Returns what `difficulty` comes down to while the event at `index` waits.
+internal fn Rules.ease(self, difficulty: Difficulty, index: Int, wait: u64) -> Difficulty {
+  require @limits.contains(difficulty)
+
+  claim result == @eased(difficulty, index, wait)
+
+  @limits.step_down(difficulty, easing.steps_for(@easing, index, wait))
+}
+
+internal spec fn Rules.eased(self, difficulty: Int, index: Int, wait: Int) -> Int {
+  @limits.lowered(difficulty, easing.steps_earned(@easing, index, wait))
+}
+
 // Leaving the allowance out is the same as giving the one that it stands for.
 internal fn Rules.is_same_as(self, other: Rules) -> Bool {
   claim if @max_ahead == other.max_ahead { result == (self == other) }

@@ -1,6 +1,6 @@
 // How the difficulty comes down while an event is overdue.
 import json
-import retarget { Easing, Rules, Tracker }
+import retarget { Easing, Event, Limits, Ratio, Rules, Tracker }
 
 const easing = Easing { after: 240 }
 const rules = Rules { start: 0, interval: 60, initial: 1000, method: :window(60), easing }
@@ -50,4 +50,75 @@ test "a summary that was made under different easing has other rules" {
   expect Tracker.resume(rules, Tracker.new(rules).summary()) == Tracker.new(rules)
   expect Tracker.resume(other, Tracker.new(rules).summary()) fails :other_rules
   expect Tracker.resume(rules, Tracker.new(other).summary()) fails :other_rules
+}
+
+test "the difficulty takes one step down for each full wait" {
+  (time, difficulty) = each(
+    (-5, 1000),
+    (239, 1000),
+    (240, 500),
+    (479, 500),
+    (480, 250),
+    (960, 63),
+    (2399, 2),
+    (2400, 1),
+    (most, 1),
+  )
+
+  expect Tracker.new(rules).difficulty_at(time) == difficulty
+}
+
+test "the next drop is the first later date with a lower difficulty" {
+  tracker = Tracker.new(rules)
+  expect tracker.next_drop(each(Int.min_value(), -5, 239)) == 240
+  expect tracker.next_drop(240) == 480
+  expect tracker.next_drop(2399) == 2400
+  expect tracker.next_drop(each(2400, most)) is none
+}
+
+test "with no easing, or before the first eased event, the difficulty never drops" {
+  tracker = Tracker.new(Rules { ..rules, easing: each(none, Easing { ..easing, from: 1 }) })
+  time = each(Int.min_value(), -5, 239, 240, 2400, most)
+  expect tracker.difficulty_at(time) == 1000 and tracker.next_drop(time) is none
+}
+
+test "each step keeps to the ratio, and they stop at the lowest difficulty" {
+  limits = Limits { max_step: Ratio { numerator: 5, denominator: 4 }, lowest: 600 }
+  tracker = Tracker.new(Rules { ..rules, limits })
+  expect [240, 480, 720].map(time => tracker.difficulty_at(time)) == [800, 640, 600]
+  expect tracker.next_drop(720) is none
+}
+
+test "the steps stop at max_steps" {
+  tracker = Tracker.new(Rules { ..rules, easing: Easing { ..easing, max_steps: 2 } })
+  expect tracker.difficulty_at(10_000) == 250
+  expect tracker.next_drop(479) == 480 and tracker.next_drop(480) is none
+}
+
+test "each of 64 steps is rounded by itself" {
+  limits = Limits { max_step: Ratio { numerator: 1001, denominator: 1000 }, lowest: 1000 }
+  expect Tracker.new(Rules { ..rules, initial: 1_000_000, limits }).difficulty_at(most) == 938_059
+}
+
+test "there's no drop beyond the last time that there is" {
+  tracker = Tracker.new(Rules { ..rules, start: most - 300 })
+  expect tracker.next_drop(0) == most - 60
+  expect tracker.difficulty_at(most - 61) == 1000 and tracker.difficulty_at(most - 60) == 500
+  expect tracker.next_drop(most - 60) is none
+  expect Tracker.new(Rules { ..rules, start: most - 240 }).next_drop(0) == most
+}
+
+test "a wait counts in full, even if it doesn't fit in an Int" {
+  tracker = Tracker.new(Rules { ..rules, start: Int.min_value(), easing: Easing { after: most } })
+  expect tracker.next_drop(-1) == most - 1
+  expect tracker.difficulty_at(most) == 250 and tracker.next_drop(most - 1) is none
+}
+
+const three_events = [60, 120, 180].map(time => Event { time, difficulty: 1000 })
+
+test "after a backdated event, the wait still counts from the latest time" {
+  var tracker = retarget.verify(rules, three_events, now: 180)
+  tracker.add(Event { time: 130, difficulty: 1000 }, now: 180)
+  expect tracker.next_difficulty == 1667
+  expect tracker.difficulty_at(419) == 1667 and tracker.difficulty_at(420) == 834
 }
