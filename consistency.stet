@@ -47,14 +47,20 @@ spec fn Summary.window_agrees(self) -> Bool {
   last = @samples.last() else return true
   limits = @rules.limits
   (every sample in @samples { limits.lowest <= sample.difficulty <= limits.highest })
-    and (every i in 1..@samples.size {
-      limits.max_step.allows(@samples[i - 1].difficulty, @samples[i].difficulty)
-    })
+    and (every i in 1..@samples.size { @step_agrees(i) })
     and @next_difficulty == limits.step(last.difficulty, window.estimate(@samples, @rules.interval))
 }
 
+// A sample follows the one before it by the method's step, and then by those that its gap earned.
+spec fn Summary.step_agrees(self, at: Int) -> Bool {
+  require 1 <= at < @samples.size
+
+  drops = easing.steps_earned(@rules.easing, @count - @samples.size + at, @samples[at].gap)
+  @rules.limits.leads_to(@samples[at - 1].difficulty, drops, @samples[at].difficulty)
+}
+
 fn Summary.check_window(self) -> Bool {
-  require @samples.size <= window.largest_size
+  require @samples.size <= min(@count, window.largest_size)
 
   claim result == @window_agrees()
 
@@ -62,7 +68,8 @@ fn Summary.check_window(self) -> Bool {
   limits = @rules.limits
   @samples.all(sample => limits.contains(sample.difficulty))
     and (every i in 1..@samples.size {
-      limits.may_step(@samples[i - 1].difficulty, @samples[i].difficulty)
+      drops = easing.steps_for(@rules.easing, @count - @samples.size + i, @samples[i].gap)
+      limits.may_lead_to(@samples[i - 1].difficulty, drops, @samples[i].difficulty)
     })
     and @next_difficulty
       == limits.step(last.difficulty, Window.of(@samples).wanted(@rules.interval))
@@ -71,7 +78,7 @@ fn Summary.check_window(self) -> Bool {
 // Until an event leaves the window, it also holds all that each of its own difficulties came from.
 spec fn Summary.window_replays(self) -> Bool {
   @count != @samples.size or every i in 0..@samples.size {
-    @samples[i].difficulty == window_after(@rules, @samples[..i])
+    @samples[i].difficulty == @rules.eased(window_after(@rules, @samples[..i]), i, @samples[i].gap)
   }
 }
 
@@ -93,9 +100,9 @@ fn Summary.check_window_replay(self) -> Bool {
     invariant earlier.samples.items() == @samples[..at] and @rules.limits.contains(expected)
     invariant expected == window_after(@rules, @samples[..at])
 
-    if sample.difficulty != expected { return false }
+    if sample.difficulty != @rules.ease(expected, at, sample.gap) { return false }
     earlier.slide(sample, window.largest_size)
-    expected = @rules.limits.step(expected, earlier.wanted(@rules.interval))
+    expected = @rules.limits.step(sample.difficulty, earlier.wanted(@rules.interval))
   }
 
   true
@@ -149,7 +156,8 @@ fn Summary.check_gaps(self) -> Bool {
 const steps_retraced = 64
 
 // A summary doesn't say what the older difficulties were, but it does limit them. They're lowest if
-// all the time had passed by the first event, and highest if it passed as late as it could have.
+// all the time had passed by the first event, and each had also waited as long as it could have.
+// They're highest if the time passed as late as it could have.
 spec fn Summary.is_within_reach(self) -> Bool {
   @easiest_after(@count) <= @next_difficulty <= @hardest_after(@count)
 }
@@ -159,7 +167,18 @@ spec fn Summary.easiest_after(self, events: Int) -> Int {
 
   if events <= 0 { return @rules.initial }
   if events <= @count - steps_retraced { return @rules.limits.lowest }
-  @rules.limits.step(@easiest_after(events - 1), scheduled(@rules, events, @latest_time) else 0)
+  eased = @rules.eased(@easiest_after(events - 1), events - 1, @most_wait_of(events - 1))
+  @rules.limits.step(eased, scheduled(@rules, events, @latest_time) else 0)
+}
+
+// A window has its own events' waits, and those that have left it only had the time before them.
+// A schedule's summary has nothing but its recent dates to go by.
+spec fn Summary.most_wait_of(self, index: Int) -> Int {
+  back = @count - index
+  if @samples.get(@samples.size - back) is some(sample) { return sample.gap }
+  if @rules.method is :window(_) { return max(@time_before(@samples.size) - @rules.start, 0) }
+  time = @recent_times.get(@recent_times.size - back) else @latest_time
+  max(time - @least_time_after(index), 0)
 }
 
 spec fn Summary.hardest_after(self, events: Int) -> Int {
@@ -199,11 +218,34 @@ fn Summary.check_reach(self) -> Bool {
       most = schedule.wanted(initial, due - @known_time(done + 1), half_life)
     }
 
-    easiest = limits.step(easiest, least)
+    easiest = limits.step(@rules.ease(easiest, done, @longest_wait(done)), least)
     hardest = limits.step(hardest, most)
   }
 
   easiest <= @next_difficulty <= hardest
+}
+
+// The event at `index` waited at most this long.
+fn Summary.longest_wait(self, index: Count) -> u64 {
+  require index < @count
+
+  claim result == @most_wait_of(index)
+
+  back = @count - index
+  if @samples.get(@samples.size - back) is some(sample) { return sample.gap }
+  if @rules.method is :schedule(_) {
+    time = @recent_times.get(@recent_times.size - back) else @latest_time
+    return u64(max(i128(time) - @known_time(index), 0))
+  }
+
+  var began = i128(@latest_time)
+  for done in 0..@samples.size {
+    invariant began == @time_before(done) and began >= @latest_time - (done << 64)
+
+    began -= @samples[@samples.size - 1 - done].gap
+  }
+
+  u64(max(began - @rules.start, 0))
 }
 
 // The latest time after so many events was at least this.
@@ -233,7 +275,7 @@ fn Summary.check_replay(self) -> Bool {
 
     spec before = tracker
     spec history = history_dated(@rules, @recent_times[..at])
-    event = Event { time, difficulty: tracker.next_difficulty }
+    event = Event { time, difficulty: tracker.difficulty_at(time) }
     proof dated_begins_with(@rules, @recent_times, at + 1)
     prove history_dated(@rules, @recent_times[..at + 1]) == history + [event]
     tracker.add(event, now: Int.max_value()) catch _ {

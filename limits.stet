@@ -31,10 +31,23 @@ pub spec fn Ratio.allows(self, from: Int, to: Int) -> Bool {
 
 pub fn Limits.contains(self, difficulty: Int) -> Bool { @lowest <= difficulty <= @highest }
 
-pub fn Limits.may_step(self, from: Difficulty, to: Difficulty) -> Bool {
-  claim result == @max_step.allows(from, to)
+// Whether one step either way, and then `drops` whole steps down, can end at `to`.
+pub spec fn Limits.leads_to(self, from: Int, drops: Int, to: Int) -> Bool {
+  if drops <= 0 { return @max_step.allows(from, to) }
+  @lowest <= from <= @highest
+    and @lowered(@step(from, 0), drops) <= to <= @lowered(@step(from, Int.max_value()), drops)
+}
 
-  i128(max(from, to)) * @max_step.denominator <= i128(min(from, to)) * @max_step.numerator
+pub fn Limits.may_lead_to(self, from: Difficulty, drops: Int, to: Difficulty) -> Bool {
+  require @contains(from)
+
+  claim result == @leads_to(from, drops, to)
+
+  if drops <= 0 {
+    return i128(max(from, to)) * @max_step.denominator <= i128(min(from, to)) * @max_step.numerator
+  }
+
+  @step_down(@step(from, 0), drops) <= to <= @step_down(@step(from, Int.max_value()), drops)
 }
 
 // Returns the difficulty nearest to `wanted` that may follow `previous`.

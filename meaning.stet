@@ -14,7 +14,7 @@ pub spec fn is_first_wrong(rules: Rules, history: [Event], index: Int, now: Int)
 
 pub spec fn may_follow(rules: Rules, history: [Event], event: Event, now: Int) -> Bool {
   median.follows_most(recent_times_of(rules, history), event.time)
-    and event.difficulty == difficulty_after(rules, history)
+    and event.difficulty == difficulty_due(rules, history, event.time)
     and event.time <= now + rules.allowance()
     and history.size < Int.max_value()
 }
@@ -28,7 +28,7 @@ pub spec fn is_reason(
   now: Int,
 ) -> Bool {
   recent = recent_times_of(rules, history)
-  difficulty = difficulty_after(rules, history)
+  difficulty = difficulty_due(rules, history, event.time)
   is_first_fault(reason, history.size, recent, difficulty, event, now + rules.allowance())
 }
 
@@ -58,6 +58,13 @@ spec fn is_first_fault(
   }
 }
 
+// What the next event must have if it's dated `time`.
+pub spec fn difficulty_due(rules: Rules, history: [Event], time: Int) -> Int {
+  wait = max(time - latest_time_of(rules, history), 0)
+  rules.eased(difficulty_after(rules, history), history.size, wait)
+}
+
+// The next difficulty, before any easing.
 pub spec fn difficulty_after(rules: Rules, history: [Event]) -> Int {
   last = history.last() else return rules.initial
 
@@ -82,7 +89,7 @@ pub spec fn history_dated(rules: Rules, times: [Int]) -> [Event] {
 
   time = times.last() else return []
   earlier = history_dated(rules, times[..times.size - 1])
-  earlier + [Event { time, difficulty: difficulty_after(rules, earlier) }]
+  earlier + [Event { time, difficulty: difficulty_due(rules, earlier, time) }]
 }
 
 // Whether the tracker is where this history would leave it, however it got there.
@@ -179,21 +186,23 @@ spec fn Summary.due_at(self, time: Int) -> Int {
 // The same as `may_follow`, in terms of what a tracker keeps.
 spec fn Tracker.accepts(self, event: Event, now: Int) -> Bool {
   median.follows_most(@recent_times, event.time)
-    and event.difficulty == @next_difficulty
+    and event.difficulty == @due_at(event.time)
     and event.time <= now + @rules.allowance()
     and @count < Int.max_value()
 }
 
 // The same as `is_reason`, in terms of what a tracker keeps.
 spec fn Tracker.rejects_for(self, reason: Reason, event: Event, now: Int) -> Bool {
-  is_first_fault(reason, @count, @recent_times, @next_difficulty, event, now + @rules.allowance())
+  difficulty = @due_at(event.time)
+  is_first_fault(reason, @count, @recent_times, difficulty, event, now + @rules.allowance())
 }
 
 // What accepting an event does to a tracker.
 spec fn advances(before: Summary, event: Event, after: Summary) -> Bool {
   rules = before.rules
   gap = u64(max(event.time - before.latest_time, 0))
-  samples = before.samples + [Sample { difficulty: before.next_difficulty, gap }]
+  difficulty = before.due_at(event.time)
+  samples = before.samples + [Sample { difficulty, gap }]
   wanted = match rules.method {
     :window(_) => window.estimate(after.samples, rules.interval)
     :schedule(half_life) => {
@@ -203,10 +212,10 @@ spec fn advances(before: Summary, event: Event, after: Summary) -> Bool {
   }
 
   after.rules == rules
-    and event.difficulty == before.next_difficulty
+    and event.difficulty == difficulty
     and after.count == before.count + 1
     and after.latest_time == max(before.latest_time, event.time)
     and after.recent_times == (before.recent_times + [event.time]).last_items(rules.median_span)
     and after.samples == samples.last_items(rules.method.samples_kept())
-    and after.next_difficulty == rules.limits.step(before.next_difficulty, wanted)
+    and after.next_difficulty == rules.limits.step(difficulty, wanted)
 }

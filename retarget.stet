@@ -113,7 +113,7 @@ fn Tracker.wait_until(self, time: Int) -> u64 { u64(max(i128(time) - @latest_tim
 // if `now` isn't, as happens when other clocks run fast or many events come at once.
 pub fn Tracker.next_event(self, now: Int) -> Event fails Rejected {
   claim if succeeds {
-    median.follows_most(@recent_times, result.time) and result.difficulty == @next_difficulty
+    median.follows_most(@recent_times, result.time) and result.difficulty == @due_at(result.time)
   }
 
   claim if median.follows_most(@recent_times, now) { succeeds and result.time == now }
@@ -127,7 +127,8 @@ pub fn Tracker.next_event(self, now: Int) -> Event fails Rejected {
     index == @count and reason == :too_early(Int.max_value())
   }
 
-  difficulty = @next_difficulty
+  // No wait has earned a step by just after the median, so this is right for either date.
+  difficulty = @difficulty_at(now)
   middle = median.not_passed_by(@recent_times, now) else return Event { time: now, difficulty }
   time = middle.checked_add(1) else fail Rejected { index: @count, reason: :too_early(middle) }
   Event { time, difficulty }
@@ -143,8 +144,10 @@ pub fn Tracker.add(edit self, event: Event, now: Int) fails Rejected {
   claim if not median.follows_most(old @recent_times, event.time) { fails }
   claim if event.time > now + @rules.allowance() { fails }
   claim if succeeds {
-    @rules.limits.max_step.allows(old @next_difficulty, @next_difficulty)
+    @rules.limits.max_step.allows(event.difficulty, @next_difficulty)
   }
+
+  claim if succeeds and @rules.easing is none { event.difficulty == old @next_difficulty }
 
   // These say exactly what it does, which is what `add_all` and `verify` build on.
   claim succeeds == (old self).accepts(event, now)
@@ -153,7 +156,7 @@ pub fn Tracker.add(edit self, event: Event, now: Int) fails Rejected {
 
   if @objection(event, now) is some(reason) { fail Rejected { index: @count, reason } }
 
-  gap = u64(max(i128(event.time) - @latest_time, 0))
+  gap = @wait_until(event.time)
   @latest_time = max(@latest_time, event.time)
   @count += 1
   if @recent_times.size == @rules.median_span { _ = @recent_times.remove(0) }
@@ -161,7 +164,7 @@ pub fn Tracker.add(edit self, event: Event, now: Int) fails Rejected {
 
   wanted: i128 = match @rules.method {
     :window(size) => {
-      @window.slide(Sample { difficulty: @next_difficulty, gap }, size)
+      @window.slide(Sample { difficulty: event.difficulty, gap }, size)
       @window.wanted(@rules.interval)
     }
     :schedule(half_life) => {
@@ -170,7 +173,7 @@ pub fn Tracker.add(edit self, event: Event, now: Int) fails Rejected {
     }
   }
 
-  @next_difficulty = @rules.limits.step(@next_difficulty, wanted)
+  @next_difficulty = @rules.limits.step(event.difficulty, wanted)
   proof stays_together((old self).state(), event, @state())
 }
 
@@ -209,7 +212,9 @@ pub fn Tracker.add_all(edit self, events: [Event], now: Int) fails Rejected {
 fn Tracker.objection(self, event: Event, now: Int) -> Reason? {
   if @count == Int.max_value() { return :history_full }
   if median.not_passed_by(@recent_times, event.time) is some(middle) { return :too_early(middle) }
-  if event.difficulty != @next_difficulty { return :wrong_difficulty(@next_difficulty) }
+
+  expected = @difficulty_at(event.time)
+  if event.difficulty != expected { return :wrong_difficulty(expected) }
   if event.time <= now { return none }  // Most are, which saves working out the allowance.
 
   not_after = @rules.allowance() + now

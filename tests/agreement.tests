@@ -1,6 +1,6 @@
 // The package and the plain model are offered the same events, and have to agree on every answer.
 import random
-import retarget { Event, Limits, Ratio, Rejected, Rules, Tracker }
+import retarget { Easing, Event, Limits, Ratio, Rejected, Rules, Tracker }
 import ./model
 
 // With no `false_difficulty`, the event has the right one.
@@ -9,9 +9,12 @@ data Offer { time: Int, now: Int? = none, false_difficulty: Int? = none }
 fn expect_agreement(rules: Rules, offers: [Offer]) {
   var tracker = Tracker.new(rules), history = List<Event>()
   for offer in offers {
+    expect tracker.difficulty_at(offer.time) == model.difficulty_at(rules, history, offer.time)
+    expect tracker.next_drop(offer.time) == model.next_drop(rules, history, offer.time)
+
     event = Event {
       time: offer.time,
-      difficulty: offer.false_difficulty else tracker.next_difficulty,
+      difficulty: offer.false_difficulty else tracker.difficulty_at(offer.time),
     }
 
     now = offer.now else Int.max_value()
@@ -84,4 +87,41 @@ test "they agree on long histories with clocks that disagree" {
   }
 
   expect_agreement(rules, List.filled_by(300, i => Offer { time: 55 * i + rng.below(600) - 300 }))
+}
+
+test "they agree on easing at the ends of every range" {
+  most = Int.max_value()
+  rules = Rules {
+    start: each(Int.min_value(), 0),
+    interval: 1,
+    initial: most,
+    method: each(:window(1), :window(1 << 31), :schedule(1), :schedule(most)),
+    limits: Limits { max_step: Ratio { numerator: each(2, most) } },
+    median_span: each(1, most),
+    easing: Easing { after: each(3, most), from: each(0, 3, most) },
+  }
+
+  times = [Int.min_value(), -most, 1 - most, -1, 0, 200, most - 1, most, most]
+  expect_agreement(rules, times.map(time => Offer { time }))
+}
+
+test "they agree on long histories with overdue and backdated events" {
+  var rng = random.new(1)
+  rules = Rules {
+    start: 0,
+    interval: 60,
+    initial: 1_000_000,
+    method: each(:window(1), :window(5), :window(45), :schedule(900)),
+    limits: Limits { max_step: Ratio { numerator: 5, denominator: 4 }, lowest: each(4, 500_000) },
+    median_span: each(1, 11),
+    easing: each(Easing { after: 180 }, Easing { after: 200, max_steps: 2, from: 50 }),
+  }
+
+  var now = 0, offers = List<Offer>()
+  for _ in 0..120 {
+    now += rng.below(if rng.below(12) == 0 { 900 } else { 50 })
+    offers.push(Offer { time: now + rng.below(400) - 250, now })
+  }
+
+  expect_agreement(rules, offers)
 }

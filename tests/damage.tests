@@ -72,7 +72,7 @@ type Times = List<Int> where it.size <= 20
 test "no summary resumes with any one digit wrong" (rules: Rules, times: Times, shift: Shift) {
   var tracker = Tracker.new(rules)
   for time in times.sorted() {
-    event = Event { time, difficulty: tracker.next_difficulty }
+    event = Event { time, difficulty: tracker.difficulty_at(time) }
     tracker.add(event, now: time) catch _ { continue }
   }
 

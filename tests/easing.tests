@@ -1,6 +1,6 @@
 // How the difficulty comes down while an event is overdue.
 import json
-import retarget { Easing, Event, Limits, Ratio, Rules, Tracker }
+import retarget { Easing, Event, Limits, Ratio, Rejected, Rules, Tracker }
 
 const easing = Easing { after: 240 }
 const rules = Rules { start: 0, interval: 60, initial: 1000, method: :window(60), easing }
@@ -121,4 +121,46 @@ test "after a backdated event, the wait still counts from the latest time" {
   tracker.add(Event { time: 130, difficulty: 1000 }, now: 180)
   expect tracker.next_difficulty == 1667
   expect tracker.difficulty_at(419) == 1667 and tracker.difficulty_at(420) == 834
+}
+
+test "an overdue event must have exactly the eased difficulty, and the method carries on from it" {
+  (method, next) = each((rules.method, 172), (:schedule(1800), 500))
+  var tracker = retarget.verify(Rules { ..rules, method }, three_events, now: 180)
+  event = tracker.next_event(now: 700)
+  expect event == Event { time: 700, difficulty: 250 }
+  expect tracker.add(Event { ..event, difficulty: each(1000, 125) }, each(0, 700)) fails Rejected {
+    index: 3,
+    reason: :wrong_difficulty(250),
+  }
+
+  expect tracker.add(event, now: 579) fails Rejected { index: 3, reason: :in_future(699) }
+  tracker.add(event, now: 580)
+  expect tracker.next_difficulty == next
+}
+
+test "a live history adopts easing from an index on" {
+  history = [(300, 1000), (600, 500), (900, 125)].map(((time, difficulty)) => {
+    Event { time, difficulty }
+  })
+
+  adopted = Rules { ..rules, easing: Easing { ..easing, from: 2 } }
+  expect retarget.verify(adopted, history, now: 900).next_difficulty == 79
+  expect retarget.verify(Rules { ..rules, easing: none }, history, now: 900) fails Rejected {
+    index: 2,
+    reason: :wrong_difficulty(250),
+  }
+
+  expect retarget.verify(rules, history, now: 900) fails Rejected {
+    index: 0,
+    reason: :wrong_difficulty(500),
+  }
+}
+
+test "backdating an event can earn the following one a step" {
+  var honest = retarget.verify(Rules { ..rules, method: :schedule(1800) }, three_events, now: 180)
+  var backdated = copy honest
+  honest.add(honest.next_event(now: 240), now: 240)
+  backdated.add(backdated.next_event(now: 180), now: 240)
+  expect honest.next_difficulty == 1000 and backdated.next_difficulty == 1023
+  expect honest.difficulty_at(420) == 1000 and backdated.difficulty_at(420) == 512
 }

@@ -9,7 +9,7 @@ pub fn objection(rules: Rules, history: [Event], event: Event, now: Int) -> Reas
     return :too_early(median)
   }
 
-  expected = next_difficulty(rules, history)
+  expected = difficulty_at(rules, history, event.time)
   if event.difficulty != expected { return :wrong_difficulty(expected) }
   not_after = nearest_int(allowance(rules).add_int(now))
   if event.time > not_after { :in_future(not_after) } else { none }
@@ -30,9 +30,41 @@ pub fn next_difficulty(rules: Rules, history: [Event]) -> Int {
     :schedule(half_life) => by_schedule(rules, history, half_life)
   }
 
+  toward(rules, last.difficulty, wanted)
+}
+
+pub fn difficulty_at(rules: Rules, history: [Event], time: Int) -> Int {
+  var difficulty = next_difficulty(rules, history)
+  for drop in drop_times(rules, history) {
+    if drop <= time { difficulty = toward(rules, difficulty, 0) }
+  }
+
+  difficulty
+}
+
+pub fn next_drop(rules: Rules, history: [Event], time: Int) -> Int? {
+  drop = try drop_times(rules, history).first_where(each => each > time)
+  if difficulty_at(rules, history, drop) < difficulty_at(rules, history, time) {
+    drop
+  } else {
+    none
+  }
+}
+
+// The dates at which the next event's wait has lasted another full `after`.
+fn drop_times(rules: Rules, history: [Event]) -> List<Int> {
+  easing = rules.easing else return []
+  if history.size < easing.from { return [] }
+  began = latest(rules, history)
+  List
+    .filled_by(easing.max_steps, i => began.add(wide(easing.after).mul_int(i + 1)))
+    .filter_map(time => time.to_int())
+}
+
+fn toward(rules: Rules, previous: Int, wanted: Int) -> Int {
   step = rules.limits.max_step
-  most = divide(wide(last.difficulty).mul_int(step.numerator), wide(step.denominator), :floor)
-  least = divide(wide(last.difficulty).mul_int(step.denominator), wide(step.numerator), :ceiling)
+  most = divide(wide(previous).mul_int(step.numerator), wide(step.denominator), :floor)
+  least = divide(wide(previous).mul_int(step.denominator), wide(step.numerator), :ceiling)
   wanted
     .clamp(nearest_int(least), nearest_int(most))
     .clamp(rules.limits.lowest, rules.limits.highest)
