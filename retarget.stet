@@ -83,9 +83,10 @@ pub fn Tracker.new(rules: Rules) -> Tracker {
 
 // Returns the difficulty that the next event must have if it's dated `time`. That's
 // `next_difficulty`, less any easing that the wait until then earns.
-pub fn Tracker.difficulty_at(self, time: Int) -> Difficulty {
+pub inline fn Tracker.difficulty_at(self, time: Int) -> Difficulty {
   claim result == @due_at(time)
 
+  if @rules.easing is none { return @next_difficulty }  // This saves working out the wait.
   @rules.ease(@next_difficulty, @count, @wait_until(time))
 }
 
