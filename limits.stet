@@ -122,3 +122,30 @@ pub proof fn steps_keep_order(
   prove (low * denominator + numerator - 1) / numerator
     <= (high * denominator + numerator - 1) / numerator
 }
+
+// Steps down end no lower if they start higher, or if there are fewer of them.
+pub proof fn drops_keep_order(limits: Limits, low: Int, high: Int, more: Int, fewer: Int) {
+  require limits.lowest <= low <= high <= limits.highest, 0 <= fewer <= more
+  decreases more
+
+  claim limits.lowered(low, more) <= limits.lowered(high, fewer)
+
+  if more > fewer {
+    drops_keep_order(limits, low, high, more - 1, fewer)
+  } else if more > 0 {
+    drops_keep_order(limits, low, high, more - 1, fewer - 1)
+    steps_keep_order(limits, limits.lowered(low, more - 1), limits.lowered(high, more - 1), 0, 0)
+  }
+}
+
+pub proof fn any_step_leads_on(limits: Limits, from: Difficulty, wanted: Int, drops: Int) {
+  require limits.contains(from), 0 <= wanted <= Int.max_value(), drops >= 0
+
+  claim limits.leads_to(from, drops, limits.lowered(limits.step(from, wanted), drops))
+
+  to = limits.step(from, wanted)
+  steps_keep_order(limits, from, from, 0, wanted)
+  steps_keep_order(limits, from, from, wanted, Int.max_value())
+  drops_keep_order(limits, limits.step(from, 0), to, drops, drops)
+  drops_keep_order(limits, to, limits.step(from, Int.max_value()), drops, drops)
+}

@@ -146,6 +146,13 @@ pub spec fn gap_at(rules: Rules, history: [Event], at: Int) -> Int {
   max(history[at].time - latest_time_of(rules, history[..at]), 0)
 }
 
+// How many steps down an event's wait earned it.
+pub spec fn steps_at(rules: Rules, history: [Event], at: Int) -> Int {
+  require 0 <= at < history.size
+
+  easing.steps_earned(rules.easing, at, gap_at(rules, history, at))
+}
+
 // Whether the effort that one event shows would keep the pace at a difficulty that rounds above
 // `level`. For an event at that level, that means that it was early by 1 part in 2 * level + 1.
 pub spec fn calls_for_more(rules: Rules, history: [Event], at: Int, level: Int) -> Bool {

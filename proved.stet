@@ -57,10 +57,11 @@ pub proof fn the_numbers_are_the_whole_summary(a: Summary, b: Summary) {
 
   claim a.contents() == b.contents()
 
-  // The single numbers include the lists' sizes, so the rest line up.
+  // The single numbers include the lists' sizes, so the rest line up, and what's left is easing.
   prove every i in 0..16 { a.single_numbers()[i] == b.single_numbers()[i] }
-  prove a.rules == b.rules
   prove a.recent_times.size == b.recent_times.size and a.samples.size == b.samples.size
+  prove a.easing_numbers() == b.easing_numbers()
+  prove a.rules == b.rules
   prove every i in 0..a.recent_times.size { a.recent_times[i] == b.recent_times[i] }
   prove every i in 0..a.samples.size { a.samples[i] == b.samples[i] }
 }
@@ -79,10 +80,26 @@ pub proof fn histories_read_back(rules: Rules, history: List<Event>, event: Even
   claim json.try_decode<Event>(json.encode(event)) == event
 }
 
+// Between two events there's the method's step, and then each that the wait earned.
 pub proof fn no_step_exceeds_the_ratio(rules: Rules, history: [Event], now: Int, at: Int) {
   require retarget.is_valid(rules, history, now), 1 <= at < history.size
 
-  claim rules.limits.max_step.allows(history[at - 1].difficulty, history[at].difficulty)
+  spec limits = rules.limits
+  spec previous = history[at - 1].difficulty
+  spec uneased = retarget.difficulty_after(rules, history[..at])
+  spec steps = retarget.steps_at(rules, history, at)
+  claim limits.max_step.allows(previous, uneased)
+  claim every done in 0..steps {
+    limits.max_step.allows(limits.lowered(uneased, done), limits.lowered(uneased, done + 1))
+  }
+
+  claim history[at].difficulty == limits.lowered(uneased, steps)
+  claim limits.lowest <= history[at].difficulty <= uneased <= limits.highest
+  claim if rules.easing is none or steps == 0 {
+    limits.max_step.allows(previous, history[at].difficulty)
+  }
+
+  retarget.valid_is_in_range(rules, history[..at], now)
 }
 
 // An honest caller is never locked out by a slow clock, or by anyone else's false times. Its event
@@ -139,21 +156,21 @@ pub proof fn no_time_is_counted_twice(rules: Rules, history: [Event], from: Int,
   retarget.gaps_add_up(rules, history, from, to)
 }
 
-// Of two times that an event could claim, the earlier never makes the next event easier.
+// Of two times that an event could claim, the earlier never lowers the next difficulty.
 pub fn backdating_never_helps(tracker: Tracker, earlier: Int, later: Int, now: Int) -> Bool {
   require earlier <= later
 
   claim if succeeds { result }
 
   var backdated = copy tracker, honest = copy tracker
-  backdated.add(Event { time: earlier, difficulty: tracker.next_difficulty }, now)
-  honest.add(Event { time: later, difficulty: tracker.next_difficulty }, now)
+  backdated.add(Event { time: earlier, difficulty: tracker.difficulty_at(earlier) }, now)
+  honest.add(Event { time: later, difficulty: tracker.difficulty_at(later) }, now)
   proof retarget.earlier_is_no_easier(tracker, earlier, backdated, later, honest)
   backdated.next_difficulty >= honest.next_difficulty
 }
 
-// Under a schedule, backdating any number of events never makes any later one easier. That isn't
-// true of a window, as a test in retarget.tests shows.
+// Under a schedule, backdating any number of events never makes any later one easier, unless it
+// earns one a step. That isn't true of a window, as a test in retarget.tests shows.
 pub proof fn backdating_never_helps_a_schedule(
   rules: Rules,
   backdated: [Event],
@@ -163,6 +180,9 @@ pub proof fn backdating_never_helps_a_schedule(
   require rules.method is :schedule(_), backdated.size == honest.size
   require retarget.is_valid(rules, backdated, now), retarget.is_valid(rules, honest, now)
   require every i in 0..honest.size { backdated[i].time <= honest[i].time }
+  require rules.easing is none or every i in 0..honest.size {
+    retarget.steps_at(rules, backdated, i) <= retarget.steps_at(rules, honest, i)
+  }
 
   claim retarget.difficulty_after(rules, backdated) >= retarget.difficulty_after(rules, honest)
 

@@ -97,6 +97,8 @@ pub fn Tracker.next_drop(self, time: Int) -> Int? {
     if time <= later <= (if result is some(drop) { drop - 1 } else { Int.max_value() }) {
       @due_at(later) == @due_at(time)
     }
+  } by {
+    holds_until_next_step(self, time, later)
   }
 
   Easing { after, max_steps, from } = try @rules.easing

@@ -73,6 +73,25 @@ internal spec fn Rules.eased(self, difficulty: Int, index: Int, wait: Int) -> In
   @limits.lowered(difficulty, easing.steps_earned(@easing, index, wait))
 }
 
+// Easing ends no lower if it starts higher, or if the wait is shorter.
+internal proof fn easing_keeps_order(
+  rules: Rules,
+  index: Int,
+  low: Int,
+  high: Int,
+  longer: Int,
+  shorter: Int,
+) {
+  require rules.limits.lowest <= low <= high <= rules.limits.highest, shorter <= longer
+
+  claim rules.eased(low, index, longer) <= rules.eased(high, index, shorter)
+
+  easing.longer_earns_no_fewer(rules.easing, index, shorter, longer)
+  more = easing.steps_earned(rules.easing, index, longer)
+  fewer = easing.steps_earned(rules.easing, index, shorter)
+  limits.drops_keep_order(rules.limits, low, high, more, fewer)
+}
+
 // Leaving the allowance out is the same as giving the one that it stands for.
 internal fn Rules.is_same_as(self, other: Rules) -> Bool {
   claim if @max_ahead == other.max_ahead { result == (self == other) }

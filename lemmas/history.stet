@@ -29,11 +29,12 @@ proof fn valid_without_last(rules: Rules, history: [Event], now: Int) {
   require is_valid(rules, history, now), history.size > 0
 
   spec earlier = history[..history.size - 1]
+  spec last = history[history.size - 1]
   claim is_valid(rules, earlier, now) and history.size <= Int.max_value()
-  claim history[history.size - 1].difficulty == difficulty_after(rules, earlier)
+  claim last.difficulty == difficulty_due(rules, earlier, last.time)
 }
 
-proof fn valid_is_in_range(rules: Rules, history: [Event], now: Int) {
+internal proof fn valid_is_in_range(rules: Rules, history: [Event], now: Int) {
   require is_valid(rules, history, now)
   decreases history.size
 
@@ -51,6 +52,7 @@ internal proof fn earlier_dates_are_no_easier(
   require rules.method is :schedule(_), backdated.size == honest.size
   require is_valid(rules, backdated, now), is_valid(rules, honest, now)
   require every i in 0..honest.size { backdated[i].time <= honest[i].time }
+  require every i in 0..honest.size { steps_at(rules, backdated, i) <= steps_at(rules, honest, i) }
   decreases honest.size
 
   claim latest_time_of(rules, backdated) <= latest_time_of(rules, honest)
@@ -60,7 +62,16 @@ internal proof fn earlier_dates_are_no_easier(
     last = honest.size - 1
     valid_without_last(rules, honest, now)
     valid_is_in_range(rules, backdated[..last], now)
+    valid_is_in_range(rules, honest[..last], now)
     earlier_dates_are_no_easier(rules, backdated[..last], honest[..last], now)
+    limits.drops_keep_order(
+      rules.limits,
+      difficulty_after(rules, honest[..last]),
+      difficulty_after(rules, backdated[..last]),
+      steps_at(rules, honest, last),
+      steps_at(rules, backdated, last),
+    )
+
     less = lead_of(rules, honest)
     more = lead_of(rules, backdated)
     schedule.more_lead_is_no_easier(rules.initial, less, more, half_life)

@@ -20,6 +20,18 @@ proof fn window_stays(before: Summary, event: Event, after: Summary) {
   require before.is_well_formed(), before.window_agrees(), advances(before, event, after)
 
   claim after.window_agrees()
+
+  if before.samples.last() is some(last) {
+    rules = before.rules
+    wanted = window.estimate(before.samples, rules.interval)
+    drops = easing.steps_earned(rules.easing, before.count, max(event.time - before.latest_time, 0))
+    limits.any_step_leads_on(rules.limits, last.difficulty, wanted, drops)
+    prove every i in 1..after.samples.size { after.step_agrees(i) } by {
+      if i < after.samples.size - 1 {
+        prove before.step_agrees(i + before.samples.size + 1 - after.samples.size)
+      }
+    }
+  }
 }
 
 proof fn window_replay_stays(before: Summary, event: Event, after: Summary) {
@@ -48,6 +60,7 @@ proof fn times_before_stay(before: Summary, event: Event, after: Summary, back: 
 
 proof fn reach_stays(before: Summary, event: Event, after: Summary) {
   require before.is_well_formed(), before.is_within_reach(), advances(before, event, after)
+  require before.gaps_agree()
 
   claim after.is_within_reach()
 
@@ -55,16 +68,20 @@ proof fn reach_stays(before: Summary, event: Event, after: Summary) {
   rules = before.rules
   known = scheduled(rules, after.count, after.latest_time)
   wanted = known else window.estimate(after.samples, rules.interval)
+  least = after.easiest_after(before.count)
+  longest = after.most_wait_of(before.count)
+  wait = max(event.time - before.latest_time, 0)
+  terms.easing_keeps_order(rules, before.count, least, before.next_difficulty, longest, wait)
   limits.steps_keep_order(
     rules.limits,
-    after.easiest_after(before.count),
-    before.next_difficulty,
+    rules.eased(least, before.count, longest),
+    event.difficulty,
     known else 0,
     wanted,
   )
   limits.steps_keep_order(
     rules.limits,
-    before.next_difficulty,
+    event.difficulty,
     after.hardest_after(before.count),
     wanted,
     known else Int.max_value(),
@@ -74,6 +91,7 @@ proof fn reach_stays(before: Summary, event: Event, after: Summary) {
 // The next summary knows no more about the earlier events than this one did.
 proof fn reach_widens(before: Summary, event: Event, after: Summary, events: Int) {
   require before.is_well_formed(), advances(before, event, after), 0 <= events <= before.count
+  require before.gaps_agree()
   decreases events
 
   claim after.easiest_after(events) <= before.easiest_after(events)
@@ -83,10 +101,15 @@ proof fn reach_widens(before: Summary, event: Event, after: Summary, events: Int
     rules = before.rules
     reach_widens(before, event, after, events - 1)
     later_wants_less(rules, events, before.latest_time, after.latest_time)
+    index = events - 1
+    waits_widen(before, event, after, index)
+    (low, longer) = (after.easiest_after(index), after.most_wait_of(index))
+    (high, shorter) = (before.easiest_after(index), before.most_wait_of(index))
+    terms.easing_keeps_order(rules, index, low, high, longer, shorter)
     limits.steps_keep_order(
       rules.limits,
-      after.easiest_after(events - 1),
-      before.easiest_after(events - 1),
+      rules.eased(low, index, longer),
+      rules.eased(high, index, shorter),
       scheduled(rules, events, after.latest_time) else 0,
       scheduled(rules, events, before.latest_time) else 0,
     )
@@ -100,6 +123,15 @@ proof fn reach_widens(before: Summary, event: Event, after: Summary, events: Int
       scheduled(rules, events, after.least_time_after(events)) else Int.max_value(),
     )
   }
+}
+
+proof fn waits_widen(before: Summary, event: Event, after: Summary, index: Int) {
+  require before.is_well_formed(), before.gaps_agree(), advances(before, event, after)
+  require 0 <= index < before.count
+
+  claim after.most_wait_of(index) >= before.most_wait_of(index)
+
+  if after.samples.size > 0 { times_before_stay(before, event, after, after.samples.size) }
 }
 
 proof fn later_wants_less(rules: Rules, events: Int, earlier: Int, later: Int) {

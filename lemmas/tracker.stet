@@ -9,7 +9,7 @@ proof fn stays_in_step(before: Summary, event: Event, after: Summary, history: [
   rules = before.rules
   longer = history + [event]
   gap = u64(max(event.time - before.latest_time, 0))
-  sample = Sample { difficulty: before.next_difficulty, gap }
+  sample = Sample { difficulty: before.due_at(event.time), gap }
   prove samples_of(rules, longer) == samples_of(rules, history) + [sample]
 
   // The window and the recent times slide in the same way.
@@ -64,12 +64,12 @@ internal proof fn earlier_is_no_easier(
   require Int.min_value() <= earlier <= later <= Int.max_value()
   require advances(
     before.state(),
-    Event { time: earlier, difficulty: before.next_difficulty },
+    Event { time: earlier, difficulty: before.due_at(earlier) },
     backdated.state(),
   )
   require advances(
     before.state(),
-    Event { time: later, difficulty: before.next_difficulty },
+    Event { time: later, difficulty: before.due_at(later) },
     honest.state(),
   )
 
@@ -77,17 +77,22 @@ internal proof fn earlier_is_no_easier(
 
   rules = before.rules
   difficulty = before.next_difficulty
+  short = Sample {
+    difficulty: before.due_at(earlier),
+    gap: u64(max(earlier - before.latest_time, 0)),
+  }
+
+  long = Sample { difficulty: before.due_at(later), gap: u64(max(later - before.latest_time, 0)) }
+  terms.easing_keeps_order(rules, before.count, difficulty, difficulty, long.gap, short.gap)
   match rules.method {
     :window(size) => {
       kept = before.window.samples.items().last_items(size - 1)
-      short = Sample { difficulty, gap: u64(max(earlier - before.latest_time, 0)) }
-      long = Sample { difficulty, gap: u64(max(later - before.latest_time, 0)) }
       prove backdated.window.samples.items() == kept + [short]
       prove honest.window.samples.items() == kept + [long]
       window.shorter_gap_is_no_easier(kept, short, long, rules.interval)
       less = window.estimate(kept + [long], rules.interval)
       more = window.estimate(kept + [short], rules.interval)
-      limits.steps_keep_order(rules.limits, difficulty, difficulty, less, more)
+      limits.steps_keep_order(rules.limits, long.difficulty, short.difficulty, less, more)
     }
     :schedule(half_life) => {
       due = rules.start + honest.count * rules.interval
@@ -101,7 +106,30 @@ internal proof fn earlier_is_no_easier(
       // As with a window, wanting more never gives less.
       less = schedule.target(rules.initial, due - honest.latest_time, half_life)
       more = schedule.target(rules.initial, due - backdated.latest_time, half_life)
-      limits.steps_keep_order(rules.limits, difficulty, difficulty, less, more)
+      limits.steps_keep_order(rules.limits, long.difficulty, short.difficulty, less, more)
     }
+  }
+}
+
+// The difficulty never rises during a wait, and only falls when another full `after` has passed.
+proof fn holds_until_next_step(tracker: Tracker, time: Int, later: Int) {
+  spec rules = tracker.rules
+  spec wait = max(time - tracker.latest_time, 0)
+  spec longer = max(later - tracker.latest_time, 0)
+  spec steps = easing.steps_earned(rules.easing, tracker.count, wait)
+  claim if time <= later {
+    rules.limits.lowest <= tracker.due_at(later) <= tracker.due_at(time)
+  }
+
+  claim if time <= later
+      and rules.easing is some(given)
+      and (steps == given.max_steps or longer < (steps + 1) * given.after) {
+    easing.steps_earned(rules.easing, tracker.count, longer) == steps
+  }
+
+  if time <= later {
+    difficulty = tracker.next_difficulty
+    easing.longer_earns_no_fewer(rules.easing, tracker.count, wait, longer)
+    terms.easing_keeps_order(rules, tracker.count, difficulty, difficulty, longer, wait)
   }
 }

@@ -60,17 +60,28 @@ pub proof fn shorter_gap_is_no_easier(
   long: Sample,
   interval: Positive,
 ) {
-  require short.difficulty == long.difficulty, short.gap <= long.gap
+  require short.difficulty >= long.difficulty, short.gap <= long.gap
 
   claim estimate(kept + [long], interval) <= estimate(kept + [short], interval)
 
   sums_with_newest(kept, short)
   sums_with_newest(kept, long)
+  quotient_rises(
+    weighted_sum(difficulties(kept + [long])) * interval,
+    weighted_sum(difficulties(kept + [short])) * interval,
+    weighted_sum(gaps(kept + [long])),
+  )
   quotient_falls(
     weighted_sum(difficulties(kept + [short])) * interval,
     weighted_sum(gaps(kept + [short])),
     weighted_sum(gaps(kept + [long])),
   )
+}
+
+proof fn quotient_rises(less: Int, more: Int, divisor: Int) {
+  require 0 <= less <= more
+
+  claim rounded_quotient(less, divisor) <= rounded_quotient(more, divisor)
 }
 
 proof fn quotient_falls(dividend: Int, less: Int, more: Int) {
