@@ -21,6 +21,13 @@ pub fn steps_for(easing: Easing?, index: Int, wait: u64) -> Int {
 // There's one step for each full `after` in the wait, up to `max_steps`.
 pub spec fn steps_earned(easing: Easing?, index: Int, wait: Int) -> Int {
   claim 0 <= result <= 64
+  claim if easing is some(given) and index >= given.from and wait >= 0 {
+    result * given.after <= wait
+      and result <= given.max_steps
+      and (result == given.max_steps or wait < (result + 1) * given.after)
+  } else {
+    result == 0
+  }
 
   given = easing else return 0
   if index < given.from or wait < given.after { return 0 }

@@ -153,6 +153,16 @@ pub spec fn steps_at(rules: Rules, history: [Event], at: Int) -> Int {
   easing.steps_earned(rules.easing, at, gap_at(rules, history, at))
 }
 
+pub spec fn steps_taken(rules: Rules, history: [Event], from: Int, to: Int) -> Int {
+  require 0 <= from <= to <= history.size
+
+  if from == to {
+    0
+  } else {
+    steps_taken(rules, history, from, to - 1) + steps_at(rules, history, to - 1)
+  }
+}
+
 // Whether the effort that one event shows would keep the pace at a difficulty that rounds above
 // `level`. For an event at that level, that means that it was early by 1 part in 2 * level + 1.
 pub spec fn calls_for_more(rules: Rules, history: [Event], at: Int, level: Int) -> Bool {

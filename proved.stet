@@ -19,6 +19,22 @@ pub fn resuming_changes_nothing(rules: Rules, history: [Event], cut: Size, now: 
   resumed.next_difficulty == at_once.next_difficulty and resumed.summary() == at_once.summary()
 }
 
+// A tracker's difficulty at any date is the one that its whole history calls for, resumed or not.
+pub fn a_date_has_one_difficulty(
+  rules: Rules,
+  history: [Event],
+  now: Int,
+  time: Int,
+) -> (Int, Int) {
+  spec due = retarget.difficulty_due(rules, history, time)
+  claim if retarget.is_valid(rules, history, now) {
+    succeeds and result.0 == due and result.1 == due
+  }
+
+  at_once = retarget.verify(rules, history, now)
+  (at_once.difficulty_at(time), Tracker.resume(rules, at_once.summary()).difficulty_at(time))
+}
+
 // So a resumed tracker also rejects the same events, for the same reasons.
 pub fn resuming_restores(tracker: Tracker) -> Bool {
   claim succeeds and result
@@ -132,6 +148,53 @@ pub proof fn the_allowance_changes_no_difficulty(rules: Rules, other: Rules, his
   require Rules { ..rules, max_ahead: none } == Rules { ..other, max_ahead: none }
 
   claim retarget.difficulty_after(rules, history) == retarget.difficulty_after(other, history)
+  claim every time: Int {
+    retarget.difficulty_due(rules, history, time) == retarget.difficulty_due(other, history, time)
+  }
+}
+
+// With no easing, or before the first eased event, a date makes no difference to its difficulty.
+pub proof fn only_easing_eases(rules: Rules, history: [Event], time: Int) {
+  require if rules.easing is some(easing) { history.size < easing.from }
+
+  spec uneased = Rules { ..rules, easing: none }
+  claim retarget.difficulty_due(rules, history, time) == retarget.difficulty_after(uneased, history)
+}
+
+// However they're dated, any events in a row have waited a full `after` for each of their steps, in
+// time that no other event had. So a history has no more steps than the checker's clock has had
+// time for, and one.
+pub proof fn no_time_earns_two_steps(
+  rules: Rules,
+  history: [Event],
+  after: Int,
+  from: Int,
+  to: Int,
+) {
+  require rules.easing is some(easing) and easing.after == after, 0 <= from <= to <= history.size
+
+  spec steps = retarget.steps_taken(rules, history, from, to)
+  spec began = retarget.latest_time_of(rules, history[..from])
+  claim steps * after <= retarget.latest_time_of(rules, history[..to]) - began
+  claim every now: Int {
+    if retarget.is_valid(rules, history, now) { (steps - 1) * after <= max(now - began, 0) }
+  }
+
+  retarget.steps_add_up(rules, history, after, from, to)
+}
+
+// Dating an event ahead gets it at most one step that the checker's own clock doesn't call for.
+pub fn no_event_is_two_steps_early(edit tracker: Tracker, event: Event, now: Int) {
+  spec ratio = old tracker.rules.limits.max_step
+  claim if succeeds {
+    event.difficulty * ratio.numerator >= (old tracker).difficulty_at(now) * ratio.denominator
+  }
+
+  proof if event.time <= now + tracker.rules.allowance() {
+    retarget.one_step_ahead(tracker, now, event.time)
+  }
+
+  tracker.add(event, now)
 }
 
 // However they're dated, any events in a row take just the time by which they move the latest date
@@ -205,6 +268,9 @@ pub proof fn backdating_further_changes_nothing(
   }
 
   claim retarget.difficulty_after(rules, backdated) == retarget.difficulty_after(rules, other)
+  claim every time: Int {
+    retarget.difficulty_due(rules, backdated, time) == retarget.difficulty_due(rules, other, time)
+  }
 
   retarget.only_the_latest_date_counts(rules, backdated, other, now)
 }

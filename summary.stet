@@ -116,6 +116,20 @@ pub fn Tracker.resume(rules: Rules, summary: Summary) -> Tracker fails BadSummar
     rules.limits.max_step.allows(last.difficulty, result.next_difficulty)
   }
 
+  // Nor can it hide a drop that the window's own times didn't earn.
+  claim if succeeds {
+    every at in 1..summary.samples.size {
+      index = summary.count - summary.samples.size + at
+      steps = easing.steps_earned(rules.easing, index, summary.samples[at].gap)
+      (previous, next) = (summary.samples[at - 1].difficulty, summary.samples[at].difficulty)
+      if steps == 0 {
+        rules.limits.max_step.allows(previous, next)
+      } else {
+        next >= rules.limits.lowered(rules.limits.step(previous, 0), steps)
+      }
+    }
+  }
+
   if not summary.rules.is_same_as(rules) { fail :other_rules }
   if summary.is_damaged() { fail :damaged }
   if not summary.contents().is_consistent() { fail :inconsistent }

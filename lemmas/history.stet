@@ -25,6 +25,19 @@ internal proof fn gaps_add_up(rules: Rules, history: [Event], from: Int, to: Int
   }
 }
 
+internal proof fn steps_add_up(rules: Rules, history: [Event], after: Int, from: Int, to: Int) {
+  require rules.easing is some(given) and given.after == after, 0 <= from <= to <= history.size
+  decreases to
+
+  claim steps_taken(rules, history, from, to) * after
+    <= latest_time_of(rules, history[..to]) - latest_time_of(rules, history[..from])
+
+  if from < to {
+    steps_add_up(rules, history, after, from, to - 1)
+    sample_at(rules, history, to - 1)
+  }
+}
+
 proof fn valid_without_last(rules: Rules, history: [Event], now: Int) {
   require is_valid(rules, history, now), history.size > 0
 

@@ -133,3 +133,17 @@ proof fn holds_until_next_step(tracker: Tracker, time: Int, later: Int) {
     terms.easing_keeps_order(rules, tracker.count, difficulty, difficulty, longer, wait)
   }
 }
+
+// A date that's at most `after` later has earned at most one more step.
+internal proof fn one_step_ahead(tracker: Tracker, now: Int, time: Int) {
+  require time <= now + tracker.rules.allowance()
+
+  claim tracker.due_at(time) >= tracker.rules.limits.step(tracker.due_at(now), 0)
+
+  rules = tracker.rules
+  difficulty = tracker.next_difficulty
+  by_clock = easing.steps_earned(rules.easing, tracker.count, max(now - tracker.latest_time, 0))
+  by_date = easing.steps_earned(rules.easing, tracker.count, max(time - tracker.latest_time, 0))
+  prove by_date <= by_clock + 1
+  limits.drops_keep_order(rules.limits, difficulty, difficulty, by_clock + 1, by_date)
+}
