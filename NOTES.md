@@ -20,7 +20,7 @@ None.
 ## Other rules that a user would notice
 - The median of an even number of times is the later of the two in the middle.
 - The latest time never goes back, even after the caller's own clock was wrong. A date that was wrongly believed stalls a window until it comes, and makes a schedule give away the events up to it.
-- Small windows, tight ratios and a low `highest` are allowed, though honest events may miss the pace under them, and a party that dates most events may quicken it. README.md has to warn of each.
+- Small windows, tight ratios and a low `highest` are allowed, though honest events may miss the pace under them, and a party that dates most events may quicken it. So is easing, which lets such a party quicken a window, and makes honest events a little fast if `after` is short. README.md has to warn of each.
 - Under a window, backdating can make an event after the next one easier, since the time goes to a newer event, which weighs more. With a window of 3, dating two events 120 and 210 in place of 180 and 210 takes the third from 500 to 400.
 - Any `median_span` is allowed, and each event costs time in proportion to it.
 - A difficulty is from 1 to 2^63 - 1. A ledger with more work than that for each event has to count it in larger units.
@@ -35,6 +35,7 @@ None.
 - Rules that leave the allowance out are the same, to `resume`, as rules that give the number that it stands for. The resumed tracker has the rules as its summary wrote them.
 - A summary whose checksum has been removed is treated as an old one, even if its rules give an allowance.
 - Any difference in easing makes other rules, even a `from` that the history has already passed, or hasn't reached.
+- A summary that no longer holds an event's wait gives it the longest that its times leave room for. So under easing, only the checksum may catch a difficulty that's too low because of such events.
 - The first event that's eased counts its whole wait, from the latest time before it.
 - checksum.stet and `Summary.numbers` define the checksum, and rules with no easing add nothing to it. Changing either would make saved summaries `damaged`.
 - An event with several faults is rejected for the first of: a full history, too early, the wrong difficulty, in the future.

@@ -26,13 +26,15 @@ fn main() {
 }
 ```
 
-The lottery itself is yours: give each try a chance of 1 in the difficulty, and check that an event really won. demo/main.stet runs one, and `stet run demo/main.stet` builds and runs it.
+The lottery itself is yours: give each try a chance of 1 in `tracker.difficulty_at(now)`, and check that an event really won. demo/main.stet runs one, and `stet run demo/main.stet` builds and runs it.
 
 | Call | What it does |
 |-|-|
 | `verify(rules, history, now)` | Checks a whole history, and returns a tracker that's at its end. |
 | `Tracker.new(rules)` | Starts an empty history. |
-| `tracker.next_difficulty` | The difficulty that the next event must have. |
+| `tracker.next_difficulty` | The next event's difficulty, before any easing. |
+| `tracker.difficulty_at(time)` | The difficulty that the next event must have if it's dated `time`. |
+| `tracker.next_drop(time)` | The first later date at which that's lower, or none if it will fall no further. |
 | `tracker.next_event(now)` | Makes that event, dated `now`, or just after the median if `now` is too early. |
 | `tracker.add(event, now)` | Checks an event and adds it. One that's rejected changes nothing. |
 | `tracker.add_all(events, now)` | Adds events up to the first wrong one, and fails there. |
@@ -43,9 +45,9 @@ An `Event`, a list of them and `Rules` can each be written and read as JSON or b
 
 A wrong event fails with `Rejected { index, reason }`, where `index` counts from 0. The reason is `:too_early(median)`, `:wrong_difficulty(expected)`, `:in_future(not_after)`, or `:history_full` after 2^63 - 1 events. `not_after` is `now` plus the rules' allowance, so pass your clock as it is, with nothing added. Offer an event that's `:in_future` again later.
 
-`resume` fails with `:other_rules` if the summary was made under other rules, which includes another allowance.
+`resume` fails with `:other_rules` if the summary was made under other rules, which includes another allowance or other easing.
 
-Next it fails with `:damaged` if the summary's checksum doesn't match all else in it. That always catches one wrong digit in a number, and nearly always any other accident. A forger can still work out a checksum, or remove it. A summary from before there were checksums has none, so it skips this check, and its rules count as leaving the allowance out.
+Next it fails with `:damaged` if the summary's checksum doesn't match all else in it. That always catches one wrong digit in a number, and nearly always any other accident. A forger can still work out a checksum, or remove it. A summary from before there were checksums has none, so it skips this check, and its rules count as leaving the allowance out. One from before there was easing has rules with none.
 
 The checksum has at most 13 digits and doesn't depend on spacing or the order of fields, so it survives a JSON tool that keeps numbers as doubles. But such a tool rounds any other number beyond 2^53, as the default `highest` is, and the summary is then refused. If yours will pass through one, set `highest` to 2^53 or less.
 
@@ -53,8 +55,8 @@ Last, it fails with `:inconsistent` unless all of these hold:
 
 - The summary's lists have the sizes that its count and rules give, its difficulties are in range, and neither `start` nor any recent date is after its latest time.
 - If it has no more than `median_span` events, and so still has every date, it's exactly the summary of a valid history.
-- Under a window, each step that it holds is within the ratio, and the next difficulty is exactly what the window calls for. So is every earlier one, until an event leaves the window. The time that each event took fits its date, and together they fit in the time since `start`.
-- The next difficulty is no lower or higher than its steps could have taken it from `initial`. After more than 64 events, only the last 64 steps count, and they may begin anywhere in the range. Under a schedule the steps have to follow it, as far as the summary's dates show.
+- Under a window, each difficulty that it holds is within the ratio of the one before, and then down by just the steps that its own wait earned. The next difficulty is exactly what the window calls for. So is every earlier one, until an event leaves the window. The time that each event took fits its date, and together they fit in the time since `start`.
+- The next difficulty is no lower or higher than its steps could have taken it from `initial`. After more than 64 events, only the last 64 steps count, and they may begin anywhere in the range. Under a schedule the steps have to follow it, as far as the summary's dates show. With easing, an event whose wait the summary no longer holds may have waited as long as its times leave room for.
 
 A longer summary doesn't hold the whole history, so these last checks can pass one that no history leads to, or that's another history's. Under a schedule they often miss even one wrong digit, so replace an old summary with a new one once you've resumed it.
 
@@ -68,6 +70,7 @@ A longer summary doesn't hold the whole history, so these last checks can pass o
 | `method` | `:window(size)` or `:schedule(half_life)`. | |
 | `median_span` | An event has to be later than the median of this many before it. | 11 |
 | `max_ahead` | The allowance: how far ahead of `now` an event may be dated, from 0 up. Under a window, it can't be more than `size × interval / 10`, rounded down. `rules.allowance()` returns it, even if it's left out. | Two intervals, or that bound if it's less |
+| `easing` | Lets the difficulty come down while an event is overdue. See "Easing". | None |
 | `limits.max_step` | The most that one step may multiply or divide by, as in `Ratio { numerator: 5, denominator: 4 }`. | 2 |
 | `limits.lowest`, `limits.highest` | The difficulty's range. `max_step` has to be able to raise `lowest` by 1, so 5 to 4 needs a `lowest` of 4. | 1, 2^63 - 1 |
 
@@ -75,11 +78,39 @@ Both methods tell the time by the latest that any event has claimed, beginning a
 
 A window limits the allowance because, after an event that's dated ahead, honest ones seem to take no time, and the difficulty soars if they fill the window. If your clocks disagree by more than it allows, choose a larger window or the schedule.
 
-**`:window(size)`** wants `interval × Σ(weight × difficulty) / Σ(weight × time taken)` over the last `size` events, with weights 1, 2, 3… from the oldest. It forgets time that was lost before the window, which suits a world. With random waits it runs slow: by under 1% at a size of 144, under 2% at 60 and about 9% at 10, and at half the pace at 1.
+**`:window(size)`** wants `interval × Σ(weight × difficulty) / Σ(weight × time taken)` over the last `size` events, with weights 1, 2, 3… from the oldest. It forgets time that was lost before the window, which suits a world. With random waits and no easing it runs slow: by under 1% at a size of 144, under 2% at 60 and about 9% at 10, and at half the pace at 1.
 
 **`:schedule(half_life)`** wants `initial × 2^(lead / half_life)`, where `lead` is `start + count × interval` less the time. Try a half-life of 30 to 300 intervals. It doesn't drift, because it makes up lost time, so an outage is followed by a rush of easy events.
 
-`verify` takes about a second for ten million events, with a window of 60 or of 100,000 (bench/main.stet). But each event costs time in proportion to `median_span`, so keep that small: a million events take 4 seconds with a span of 10,001, and 40 with 100,001.
+`verify` takes about a second for ten million events, with a window of 60 or of 100,000 (bench/main.stet). But each event costs time in proportion to `median_span`, so keep that small: a million events take 4 seconds with a span of 10,001, and 40 with 100,001. Easing's steps cost time too: if ten million events each take 64, `verify` takes 15 seconds.
+
+## Easing
+
+Without easing, the difficulty only moves when an event comes, so if effort falls to a thousandth, the next event takes about 900 intervals. With `easing: Easing { after: 240 }` in the rules above, it takes about 28, and the nine after it about 56 in all.
+
+| Field | Meaning | Default |
+|-|-|-|
+| `after` | The wait that earns one step down. It's at least three intervals, and at least the allowance. | |
+| `max_steps` | The most steps in one wait, from 1 to 64. | 64 |
+| `from` | The index of the first event that's eased. | 0 |
+
+An event's wait is its own date less the latest time so far, or 0 if it's dated earlier. For each full `after` in that wait, the difficulty takes one step down, as far as `max_step` and `lowest` allow. The event must have exactly the result, whatever the checker's clock says. The method's next step starts from there, and a window counts the event at that difficulty, with all the time that it took. So two events in a row may differ by more than the ratio, but only downward, and only by the steps that the wait earned.
+
+For a live history to adopt easing, set `from` to an index that it hasn't passed, and `verify` it again under the new rules, since its summaries have other rules. Everyone needs this version of the package first: an older one silently ignores `easing` in rules that it reads from JSON.
+
+**False dates.** Backdating an event never lowers the next difficulty. But it lengthens the following wait, so it can earn the following event a step. Dating an event ahead can bring one step forward, and no more.
+
+So a party that dates most events can claim that several came at once, and spend their time on one long wait, which makes that event cheap, and the next few while the difficulty climbs back. Under a schedule that saves it some work, but doesn't quicken the pace for long. Under a window it does, for as long as the party likes. These are the best gains that a search found at a size of 60 and a ratio of 2, and they aren't bounds:
+
+| `after`, in intervals | 3 | 4 | 6 | 10 | 20 |
+|-|-|-|-|-|-|
+| The mean wait is cut by | 15% | 11% | 7% | 4% | nothing |
+
+A larger ratio gains it more: about 20% at an `after` of four intervals and a ratio of 16. A ledger should also choose between forks by their total difficulty and not their length, since a fork with long waits is cheap to make.
+
+**Choosing `after`.** Four intervals suits honest dates. A longer one gains a liar less, but recovers more slowly: with ten, those 28 intervals become nearly 60. If one party could date most of the events, choose the schedule, or ten intervals or more. Easing also quickens a window's honest events a little. At a size of 60, they're within 2% of the pace with four intervals, but about 2% fast with three, and 5% if the ratio is 1000 too.
+
+**Choosing `max_steps`.** Allow enough to follow the largest fall in effort that you expect, which at a ratio of 2 is 10 for a thousandth. More only make events cheaper after an outage or a saved-up wait, and the difficulty needs an event to climb back each step. Fewer are little defense for a window's pace: with a `max_steps` of 1, that 11% is still about 10%.
 
 ## Keeping the pace
 
@@ -88,25 +119,27 @@ The package doesn't enforce any of this advice.
 - **Don't let your own clock jump ahead.** Once a future date is accepted, events seem to take no time until that date comes. One that's a year ahead stalls a window for a year or so, and makes a schedule give away a year's events. To recover, `verify` the history by the right clock, and drop the entry that it names and all after it. `resume` doesn't look for such a date, so compare the summary's `latest_time` with your clock plus the allowance yourself.
 - **Under a schedule, let `max_step` double the difficulty within a half-life.** For 30 intervals, that's 41 to 40 or more. With 1001 to 1000, a day's outage sets off swings between four times the pace and under half of it, which go on for many thousands of events.
 - **Choose a lottery whose usual difficulty is well above 1.** A small whole number can't follow the effort closely: at 1, a window lets events come nearly a third early.
-- **If one party could date most of the events, choose the schedule.** A window lets such a party quicken the pace if `size × (max_step - 1)` is under about 3, as with a size of 10 and a ratio of 11 to 10. It can too if `highest` is within its reach, which cuts the mean wait by 30% when that's twice the usual difficulty, or if the difficulty can fall to single digits, where rounding hides early events.
+- **If one party could date most of the events, choose the schedule.** A window lets such a party quicken the pace if there's easing, as above, or if `size × (max_step - 1)` is under about 3, as with a size of 10 and a ratio of 11 to 10. It can too if `highest` is within its reach, which cuts the mean wait by 30% when that's twice the usual difficulty, or if the difficulty can fall to single digits, where rounding hides early events.
 
 ## What's proved
 
-- A valid history gives the same difficulty whether it's processed at once or resumed from a summary at any point. A summary reads back from JSON or bytes unchanged, and restores the same tracker.
+- A valid history gives the same difficulty, at every date, whether it's processed at once or resumed from a summary at any point. A summary reads back from JSON or bytes unchanged, and restores the same tracker.
 - An event, a history and rules each read back from JSON or bytes unchanged.
 - `resume` accepts exactly the summaries that have your rules and pass the checks above, and otherwise gives the first reason that applies. Every tracker's summary has a checksum, and passes them all.
 - A summary that a tracker makes never resumes, under any rules, once one digit of one of its numbers has changed, or with any other checksum. The checksum covers every field, and has at most 13 digits.
-- No step exceeds the ratio or leaves the range. Within those limits a step goes as far as the method wants, and rounding the ratio never keeps it from moving.
+- No step exceeds the ratio or leaves the range. Within those limits a step goes as far as the method wants, and rounding the ratio never keeps it from moving. Two events in a row differ by the method's step and those that the wait earned, and by no others.
+- `difficulty_at` takes one step down for each full `after` in the wait, up to `max_steps`. With no easing, or before `from`, it's the method's difficulty at every date. `next_drop` gives exactly the first later date at which it's lower, and none only if there's no such date.
+- Easing has to be waited for. However they're dated, any events in a row move the latest date on by a full `after` for each of their steps. No accepted event is more than one step easier than `difficulty_at(now)`.
 - An event at or before the median of its recent predecessors is rejected, and a rejected event changes nothing.
 - No event is accepted that's further ahead of `now` than the allowance. That's `max_ahead` if you give it, is never more than a tenth of a window, and never changes a difficulty.
-- `verify` accepts exactly the histories in which each event is after that median, has the difficulty that the events before it call for, and isn't after `now` plus the allowance. Otherwise it names the first entry that's wrong.
+- `verify` accepts exactly the histories in which each event is after that median, has the difficulty that the events before it call for at its date, and isn't after `now` plus the allowance. Otherwise it names the first entry that's wrong.
 - A rejection's reason is the first fault that the event has, and the median, difficulty or time in it is the right one.
-- `next_event` dates its event `now`, or exactly one after the median if `now` is too early, and fails only if the median is the last time that there is. After a valid history its event is accepted, as long as the checker's clock has moved on, and that clock plus the allowance is neither before the maker's clock nor beyond the last time.
+- `next_event` dates its event `now`, or exactly one after the median if `now` is too early, gives it the difficulty for that date, and fails only if the median is the last time that there is. After a valid history its event is accepted, as long as the checker's clock has moved on, and that clock plus the allowance is neither before the maker's clock nor beyond the last time.
 - A window wants exactly what its formula gives, rounded to the nearest. So does a schedule at every lead, where the power of 2 is the fixed-point one that NOTES.md gives, with each of its roundings.
-- Going by the events' dates, a window never gets stuck. While each event in it calls for more than some difficulty that's below the highest, every step rises until it's above that one, and likewise for less. An event calls for `difficulty × interval / time taken`, to the nearest whole number.
-- Nor does a schedule. Events that keep coming early, by however little, add up to a lead. Once that's n half-lives, every step rises until it reaches `initial × 2^n` or the highest. After late ones, it falls to within 1 of `initial / 2^n`, or to the lowest.
+- Going by the events' dates, a window never gets stuck. While each event in it calls for more than some difficulty that's below the highest, each of the window's steps rises until it's above that one, and likewise for less. An event calls for `difficulty × interval / time taken`, to the nearest whole number.
+- Nor does a schedule. Events that keep coming early, by however little, add up to a lead. Once that's n half-lives, each of the schedule's steps rises until it reaches `initial × 2^n` or the highest. After late ones, it falls to within 1 of `initial / 2^n`, or to the lowest. Under both methods, a step starts from the last event's own difficulty, after any easing.
 - No stretch of time is counted twice. However they're dated, any events in a row take exactly the time by which they move the latest date on.
-- Giving an event an earlier time never makes the next one easier. Under a schedule, backdating any number of events never makes any later one easier. A test shows that under a window it can, since the time goes to a newer event, which weighs more.
+- Giving an event an earlier time never lowers the next difficulty, before easing. Under a schedule, backdating any number of events never lowers a later one either, unless it earns some event an extra step. A test shows that under a window it can even without easing, since the time goes to a newer event, which weighs more.
 - Once an event is dated no later than the latest before it, backdating it further changes no later difficulty.
 - No history or summary makes the package panic.
 
@@ -116,9 +149,9 @@ meaning.stet and consistency.stet define these terms, and proved.stet has the la
 
 - The schedule's power of 2 is tested to be within 0.013% of the true one. Of that, the proofs only say that it's exact on schedule and one half-life to either side, and never falls as the lead grows.
 - That an allowance that's left out is the default in the table is only tested.
-- That the checksum catches damage other than one wrong digit is only tested. So is reading damaged JSON or bytes, and those that the package wrote before it had a checksum.
+- That the checksum catches damage other than one wrong digit is only tested. So is reading damaged JSON or bytes, and those that the package wrote before it had a checksum or easing.
 - The wording of a failure's message is only tested.
 - Keeping the pace is tested in simulated lotteries, with sudden changes of effort, outages and lying clocks. The proofs say which way the difficulty moves, and not how soon random waits settle, or how much a liar can gain from a window.
-- The advice in "Keeping the pace" comes from those simulations, and isn't proved.
-- Both methods, and the reasons for rejections, are also tested against a plain model in big integers.
+- The advice and the figures in "Easing" and "Keeping the pace" come from simulations, and aren't proved.
+- Both methods, easing and the reasons for rejections, are also tested against a plain model in big integers.
 - The rules' own ranges are checked when they're built, where a mistake panics, or when they're read, where it's refused.

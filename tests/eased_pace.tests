@@ -58,6 +58,17 @@ test "when effort falls to a thousandth, the next event takes under 35 intervals
   expect next < 200 * 35 * 60 and nine_more < 200 * 70 * 60
 }
 
+test "with an after of ten intervals, that event takes nearly 60" {
+  var next = 0
+  for seed in 0..200 {
+    var lottery = Lottery.new(Rules { ..rules, easing: Easing { after: 600 } }, seed)
+    _ = lottery.run(100, tries: 1000)
+    next += lottery.run(1, tries: 1)
+  }
+
+  expect 55 <= next / (200 * 60) < 60
+}
+
 const interval = 60_000
 
 // A party dates every event: one after a wait of `long` intervals, and then `quick` close together,
@@ -86,7 +97,7 @@ test "a party that dates every event outruns a window by less as after grows, an
   (chosen, long, quick, percent) = each(
     (waiting(3), 9, 10, 85),
     (waiting(4), 12, 13, 89),
-    (waiting(6), 6, 6, 94),
+    (waiting(6), 6, 6, 93),
     (waiting(10), 10, 10, 96),
     (waiting(4, numerator: 16), 4, 4, 81),
   )
@@ -99,7 +110,7 @@ test "a party that dates every event outruns a window by less as after grows, an
 
 test "one step in each wait gains that party nearly as much" {
   chosen = Rules { ..waiting(4), easing: Easing { after: 4 * interval, max_steps: 1 } }
-  expect can_keep_up(chosen, long: 4, quick: 4, percent: 91)
+  expect can_keep_up(chosen, long: 4, quick: 4, percent: 90)
 }
 
 test "such rounds gain nothing once after is 20 intervals" {
