@@ -31,22 +31,25 @@ pub spec fn Ratio.allows(self, from: Int, to: Int) -> Bool {
 
 pub fn Limits.contains(self, difficulty: Int) -> Bool { @lowest <= difficulty <= @highest }
 
+pub fn Limits.may_step(self, from: Difficulty, to: Difficulty) -> Bool {
+  claim result == @max_step.allows(from, to)
+
+  i128(max(from, to)) * @max_step.denominator <= i128(min(from, to)) * @max_step.numerator
+}
+
 // Whether one step either way, and then `drops` whole steps down, can end at `to`.
-pub spec fn Limits.leads_to(self, from: Int, drops: Int, to: Int) -> Bool {
+internal spec fn Limits.leads_to(self, from: Int, drops: Int, to: Int) -> Bool {
   if drops <= 0 { return @max_step.allows(from, to) }
   @lowest <= from <= @highest
     and @lowered(@step(from, 0), drops) <= to <= @lowered(@step(from, Int.max_value()), drops)
 }
 
-pub fn Limits.may_lead_to(self, from: Difficulty, drops: Int, to: Difficulty) -> Bool {
+internal fn Limits.may_lead_to(self, from: Difficulty, drops: Int, to: Difficulty) -> Bool {
   require @contains(from)
 
   claim result == @leads_to(from, drops, to)
 
-  if drops <= 0 {
-    return i128(max(from, to)) * @max_step.denominator <= i128(min(from, to)) * @max_step.numerator
-  }
-
+  if drops <= 0 { return @may_step(from, to) }
   @step_down(@step(from, 0), drops) <= to <= @step_down(@step(from, Int.max_value()), drops)
 }
 
@@ -78,7 +81,7 @@ pub fn Limits.step(self, previous: Difficulty, wanted: i128) -> Difficulty {
 }
 
 // Takes so many steps down, each as far as it may go.
-pub fn Limits.step_down(self, previous: Difficulty, steps: Int) -> Difficulty {
+internal fn Limits.step_down(self, previous: Difficulty, steps: Int) -> Difficulty {
   require @contains(previous), steps >= 0
 
   claim result == @lowered(previous, steps)
@@ -138,7 +141,7 @@ pub proof fn drops_keep_order(limits: Limits, low: Int, high: Int, more: Int, fe
   }
 }
 
-pub proof fn any_step_leads_on(limits: Limits, from: Difficulty, wanted: Int, drops: Int) {
+internal proof fn any_step_leads_on(limits: Limits, from: Difficulty, wanted: Int, drops: Int) {
   require limits.contains(from), 0 <= wanted <= Int.max_value(), drops >= 0
 
   claim limits.leads_to(from, drops, limits.lowered(limits.step(from, wanted), drops))
