@@ -239,11 +239,7 @@ fn Summary.longest_wait(self, index: Count) -> u64 {
   }
 
   var began = i128(@latest_time)
-  for done in 0..@samples.size {
-    invariant began == @time_before(done) and began >= @latest_time - (done << 64)
-
-    began -= @samples[@samples.size - 1 - done].gap
-  }
+  for done in 0..@samples.size { began -= @samples[@samples.size - 1 - done].gap }
 
   u64(max(began - @rules.start, 0))
 }

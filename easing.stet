@@ -33,9 +33,3 @@ pub spec fn steps_earned(easing: Easing?, index: Int, wait: Int) -> Int {
   if index < given.from or wait < given.after { return 0 }
   min(wait / given.after, given.max_steps)
 }
-
-pub proof fn longer_earns_no_fewer(easing: Easing?, index: Int, shorter: Int, longer: Int) {
-  require shorter <= longer
-
-  claim steps_earned(easing, index, shorter) <= steps_earned(easing, index, longer)
-}

@@ -137,7 +137,6 @@ pub proof fn drops_keep_order(limits: Limits, low: Int, high: Int, more: Int, fe
     drops_keep_order(limits, low, high, more - 1, fewer)
   } else if more > 0 {
     drops_keep_order(limits, low, high, more - 1, fewer - 1)
-    steps_keep_order(limits, limits.lowered(low, more - 1), limits.lowered(high, more - 1), 0, 0)
   }
 }
 
@@ -147,8 +146,6 @@ internal proof fn any_step_leads_on(limits: Limits, from: Difficulty, wanted: In
   claim limits.leads_to(from, drops, limits.lowered(limits.step(from, wanted), drops))
 
   to = limits.step(from, wanted)
-  steps_keep_order(limits, from, from, 0, wanted)
-  steps_keep_order(limits, from, from, wanted, Int.max_value())
   drops_keep_order(limits, limits.step(from, 0), to, drops, drops)
   drops_keep_order(limits, to, limits.step(from, Int.max_value()), drops, drops)
 }

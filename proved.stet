@@ -76,7 +76,6 @@ pub proof fn the_numbers_are_the_whole_summary(a: Summary, b: Summary) {
   // The single numbers include the lists' sizes, so the rest line up, and what's left is easing.
   prove every i in 0..16 { a.single_numbers()[i] == b.single_numbers()[i] }
   prove a.recent_times.size == b.recent_times.size and a.samples.size == b.samples.size
-  prove a.easing_numbers() == b.easing_numbers()
   prove a.rules == b.rules
   prove every i in 0..a.recent_times.size { a.recent_times[i] == b.recent_times[i] }
   prove every i in 0..a.samples.size { a.samples[i] == b.samples[i] }
@@ -114,8 +113,6 @@ pub proof fn no_step_exceeds_the_ratio(rules: Rules, history: [Event], now: Int,
   claim if rules.easing is none or steps == 0 {
     limits.max_step.allows(previous, history[at].difficulty)
   }
-
-  retarget.valid_is_in_range(rules, history[..at], now)
 }
 
 // An honest caller is never locked out by a slow clock, or by anyone else's false times. Its event
@@ -180,6 +177,7 @@ pub proof fn no_time_earns_two_steps(
     if retarget.is_valid(rules, history, now) { (steps - 1) * after <= max(now - began, 0) }
   }
 
+  // Each event's steps fit in its own gap, which begins where the one before it ended.
   retarget.steps_add_up(rules, history, after, from, to)
 }
 

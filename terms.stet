@@ -86,7 +86,6 @@ internal proof fn easing_keeps_order(
 
   claim rules.eased(low, index, longer) <= rules.eased(high, index, shorter)
 
-  easing.longer_earns_no_fewer(rules.easing, index, shorter, longer)
   more = easing.steps_earned(rules.easing, index, longer)
   fewer = easing.steps_earned(rules.easing, index, shorter)
   limits.drops_keep_order(rules.limits, low, high, more, fewer)

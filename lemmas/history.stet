@@ -32,10 +32,7 @@ internal proof fn steps_add_up(rules: Rules, history: [Event], after: Int, from:
   claim steps_taken(rules, history, from, to) * after
     <= latest_time_of(rules, history[..to]) - latest_time_of(rules, history[..from])
 
-  if from < to {
-    steps_add_up(rules, history, after, from, to - 1)
-    sample_at(rules, history, to - 1)
-  }
+  if from < to { steps_add_up(rules, history, after, from, to - 1) }
 }
 
 proof fn valid_without_last(rules: Rules, history: [Event], now: Int) {
@@ -47,7 +44,7 @@ proof fn valid_without_last(rules: Rules, history: [Event], now: Int) {
   claim last.difficulty == difficulty_due(rules, earlier, last.time)
 }
 
-internal proof fn valid_is_in_range(rules: Rules, history: [Event], now: Int) {
+proof fn valid_is_in_range(rules: Rules, history: [Event], now: Int) {
   require is_valid(rules, history, now)
   decreases history.size
 
@@ -75,7 +72,6 @@ internal proof fn earlier_dates_are_no_easier(
     last = honest.size - 1
     valid_without_last(rules, honest, now)
     valid_is_in_range(rules, backdated[..last], now)
-    valid_is_in_range(rules, honest[..last], now)
     earlier_dates_are_no_easier(rules, backdated[..last], honest[..last], now)
     limits.drops_keep_order(
       rules.limits,

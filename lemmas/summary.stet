@@ -26,11 +26,6 @@ proof fn window_stays(before: Summary, event: Event, after: Summary) {
     wanted = window.estimate(before.samples, rules.interval)
     drops = easing.steps_earned(rules.easing, before.count, max(event.time - before.latest_time, 0))
     limits.any_step_leads_on(rules.limits, last.difficulty, wanted, drops)
-    prove every i in 1..after.samples.size { after.step_agrees(i) } by {
-      if i < after.samples.size - 1 {
-        prove before.step_agrees(i + before.samples.size + 1 - after.samples.size)
-      }
-    }
   }
 }
 

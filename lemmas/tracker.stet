@@ -129,7 +129,6 @@ proof fn holds_until_next_step(tracker: Tracker, time: Int, later: Int) {
 
   if time <= later {
     difficulty = tracker.next_difficulty
-    easing.longer_earns_no_fewer(rules.easing, tracker.count, wait, longer)
     terms.easing_keeps_order(rules, tracker.count, difficulty, difficulty, longer, wait)
   }
 }
@@ -144,6 +143,5 @@ internal proof fn one_step_ahead(tracker: Tracker, now: Int, time: Int) {
   difficulty = tracker.next_difficulty
   by_clock = easing.steps_earned(rules.easing, tracker.count, max(now - tracker.latest_time, 0))
   by_date = easing.steps_earned(rules.easing, tracker.count, max(time - tracker.latest_time, 0))
-  prove by_date <= by_clock + 1
   limits.drops_keep_order(rules.limits, difficulty, difficulty, by_clock + 1, by_date)
 }
