@@ -67,12 +67,18 @@ fn Summary.check_window(self) -> Bool {
   last = @samples.last() else return true
   limits = @rules.limits
   @samples.all(sample => limits.contains(sample.difficulty))
-    and (every i in 1..@samples.size {
-      drops = easing.steps_for(@rules.easing, @count - @samples.size + i, @samples[i].gap)
-      limits.may_lead_to(@samples[i - 1].difficulty, drops, @samples[i].difficulty)
-    })
+    and (every i in 1..@samples.size { @check_step(i) })
     and @next_difficulty
       == limits.step(last.difficulty, Window.of(@samples).wanted(@rules.interval))
+}
+
+fn Summary.check_step(self, at: Int) -> Bool {
+  require 1 <= at < @samples.size <= @count, @rules.limits.contains(@samples[at - 1].difficulty)
+
+  claim result == @step_agrees(at)
+
+  drops = easing.steps_for(@rules.easing, @count - @samples.size + at, @samples[at].gap)
+  @rules.limits.may_lead_to(@samples[at - 1].difficulty, drops, @samples[at].difficulty)
 }
 
 // Until an event leaves the window, it also holds all that each of its own difficulties came from.
