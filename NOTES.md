@@ -1,10 +1,10 @@
 # Notes
 
 ## Open questions about the spec
-None.
+- What total should a tracker give after it resumes a summary from before there were totals? The ticket doesn't say. Rule 1 says that the summary has to resume, and rule 13 rules out a guess. So the total is worked out if the summary holds every difficulty or every date. Otherwise the tracker has none, and nor have its later summaries, until the history is verified again.
 
 ## Rules that must always hold
-1. The same history and date always give exactly the same difficulty, whether it's processed at once or resumed from a summary. So `resume` never refuses a summary that a tracker made under the same rules, even one from before there were checksums or easing.
+1. The same history and date always give exactly the same difficulty, whether it's processed at once or resumed from a summary. So `resume` never refuses a summary that a tracker made under the same rules, even one from before there were checksums, easing or totals.
 2. No step exceeds the allowed ratio, up or down. Each easing is a step of its own, so two events in a row may differ by more, but only downward, and only by the steps that the wait earned.
 3. An event dated at or before the median of its recent predecessors is rejected.
 4. Verifying a history names its first wrong entry, and never refuses a history that has none.
@@ -16,6 +16,8 @@ None.
 10. No change to the package gives any history other difficulties than it had under the same rules.
 11. Easing has to be waited for. However events are dated, no stretch of time earns two steps, and no accepted event is more than one step easier than the checker's clock calls for.
 12. With easing, `resume` still refuses a drop that a window's own times didn't earn.
+13. A total that a tracker gives is exactly the sum of its history's difficulties, at once or resumed.
+14. Keeping the total changes no difficulty, and no event's acceptance.
 
 ## Other rules that a user would notice
 - The median of an even number of times is the later of the two in the middle.
@@ -33,9 +35,10 @@ None.
 - The schedule's exponent is rounded down to 1/65,536 of a half-life, and its power of 2 is the cubic of aserti3-2d. Changing any rounding would make existing histories invalid.
 - Two intervals count in full as an allowance, even if that's more than `max_ahead` could hold.
 - Rules that leave the allowance out are the same, to `resume`, as rules that give the number that it stands for. The resumed tracker has the rules as its summary wrote them.
-- A summary whose checksum has been removed is treated as an old one, even if its rules give an allowance.
+- A summary whose checksum has been removed is treated as an old one, even if its rules give an allowance. Any total that it has is still checked.
+- A total is checked by no more than the range in README.md, even where the ratio or `initial` would rule out more. So in a long summary, only the checksum may catch a wrong one.
 - Any difference in easing makes other rules, even a `from` that the history has already passed, or hasn't reached.
 - A summary that no longer holds an event's wait gives it the longest that its times leave room for. So under easing, only the checksum may catch a difficulty that's too low because of such events.
 - The first event that's eased counts its whole wait, from the latest time before it.
-- checksum.stet and `Summary.numbers` define the checksum, and rules with no easing add nothing to it. Changing either would make saved summaries `damaged`.
+- checksum.stet and `Summary.numbers` define the checksum, and neither rules with no easing nor a missing total add anything to it. Changing either would make saved summaries `damaged`.
 - An event with several faults is rejected for the first of: a full history, too early, the wrong difficulty, in the future.
