@@ -8,15 +8,15 @@
 const modulus = 3_141_592_653_601
 const multiplier = 2_718_281_828_459
 
-// Any Int or u64.
-pub type Number = i128 where -(1 << 63) <= it < 1 << 64
+// Any Int, u64 or total.
+pub type Number = i128
 
 pub fn of(numbers: [Number]) -> Int {
   claim result == remainder(numbers) and 0 <= result < 10_000_000_000_000
 
   var sum = 0
   for number in numbers {
-    sum = Int((i128(sum) * multiplier + number).floor_mod(modulus))
+    sum = Int((i128(sum) * multiplier + number.floor_mod(modulus)).floor_mod(modulus))
   }
 
   sum
@@ -29,8 +29,8 @@ pub spec fn remainder(numbers: [Number]) -> Int {
   (remainder(numbers[..numbers.size - 1]) * multiplier + Int(last)).floor_mod(modulus)
 }
 
-// A number has at most 20 digits, and `place` counts them from the units.
-pub type Place = Int where 0 <= it < 20
+// A number has at most 39 digits, and `place` counts them from the units.
+pub type Place = Int where 0 <= it < 39
 
 // Whether the lists are alike except at `at`, where one digit has gone up or down by `shift`.
 pub spec fn differ_in_one_digit(
@@ -43,8 +43,12 @@ pub spec fn differ_in_one_digit(
   a.size == b.size
     and 0 <= at < a.size
     and 1 <= shift <= 9
-    and (a[at] - b[at]).abs() == shift * i128(u64(10).pow(place))
+    and (a[at] - b[at]).abs() == shift * ten_to_the(place)
     and every i in 0..a.size { i == at or a[i] == b[i] }
+}
+
+spec fn ten_to_the(place: Int) -> Int {
+  if place <= 0 { 1 } else { 10 * ten_to_the(place - 1) }
 }
 
 pub proof fn one_digit_shows(a: [Number], b: [Number], at: Int, place: Place, shift: Int) {

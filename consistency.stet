@@ -288,5 +288,6 @@ fn Summary.check_replay(self) -> Bool {
     proof stays_in_step(before.state(), event, tracker.state(), history)
   }
 
-  tracker.summary().contents() == @contents()
+  replayed = tracker.summary().contents()
+  replayed == Summary { ..@contents(), total_work: @total_work else replayed.total_work }
 }

@@ -111,6 +111,7 @@ spec fn Tracker.state(self) -> Summary {
     latest_time: @latest_time,
     recent_times: @recent_times,
     samples: @window.samples.items(),
+    total_work: @total_work,
     checksum: none,
   }
 }

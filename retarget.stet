@@ -56,6 +56,9 @@ pub type Tracker {
   pub readonly rules: Rules,
   pub readonly count: Count,
   pub readonly next_difficulty: Difficulty,  // This is before any easing.
+  // The sum of every event's difficulty. It's none only after resuming a summary from before there
+  // were totals, if that had too little of the history to work it out.
+  pub readonly total_work: i128?,
   // The latest time that any event has claimed. Both methods measure by this, which never goes
   // back, so that dating events back and forth can't make the same time pass twice.
   latest_time: Int,
@@ -75,6 +78,7 @@ pub fn Tracker.new(rules: Rules) -> Tracker {
     rules,
     count: 0,
     next_difficulty: rules.initial,
+    total_work: 0,
     latest_time: rules.start,
     recent_times: [],
     window: Window.of([]),
@@ -162,6 +166,7 @@ pub fn Tracker.add(edit self, event: Event, now: Int) fails Rejected {
   gap = @wait_until(event.time)
   @latest_time = max(@latest_time, event.time)
   @count += 1
+  if @total_work is some(total) { @total_work = total + event.difficulty }
   if @recent_times.size == @rules.median_span { _ = @recent_times.remove(0) }
   @recent_times.push(event.time)
 

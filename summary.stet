@@ -1,8 +1,9 @@
 // Saving a tracker, and carrying on later without the history.
 part of retarget
 
-// All that later difficulties depend on. Its size is set by the rules, and not by the history's.
-// It's no evidence that the history was valid, so only resume from one that you trust.
+// All that later difficulties depend on, and the total work. Its size is set by the rules, and not
+// by the history's. It's no evidence that the history was valid, so only resume from one that you
+// trust.
 pub data Summary is Json, Bytes {
   rules: Rules,
   count: Count,
@@ -10,7 +11,8 @@ pub data Summary is Json, Bytes {
   latest_time: Int,
   recent_times: List<Int>,
   samples: List<Sample>,
-  checksum: Int? = none,  // Only summaries from before there were checksums have none.
+  total_work: i128? = none,  // Summaries from before there were totals have none.
+  checksum: Int? = none,     // Only summaries from before there were checksums have none.
 }
 
 // Every number in a summary but its checksum, with enough to tell which field each came from.
@@ -22,12 +24,18 @@ internal fn Summary.numbers(self) -> List<checksum.Number> {
     + @samples.map(sample => checksum.Number(sample.difficulty))
     + @samples.map(sample => checksum.Number(sample.gap))
     + @easing_numbers()
+    + @total_numbers()
 }
 
 // Rules with no easing add nothing, so that checksums from before there was easing still match.
 internal fn Summary.easing_numbers(self) -> List<checksum.Number> {
   Easing { after, max_steps, from } = @rules.easing else return []
   [after, max_steps, from]
+}
+
+// Nor does a missing total, for the same reason.
+internal fn Summary.total_numbers(self) -> List<checksum.Number> {
+  if @total_work is some(total) { [total] } else { [] }
 }
 
 // Those that every summary has. No allowance is negative, so -1 stands for one that's left out.
@@ -88,6 +96,7 @@ pub fn Tracker.summary(self) -> Summary {
     latest_time: @latest_time,
     recent_times: @recent_times,
     samples: @window.samples.into_list(),
+    total_work: @total_work,
   }
 
   summary.checksum = checksum.of(summary.numbers())
@@ -138,8 +147,21 @@ pub fn Tracker.resume(rules: Rules, summary: Summary) -> Tracker fails BadSummar
     rules: summary.rules,
     count: summary.count,
     next_difficulty: summary.next_difficulty,
+    total_work: summary.total_work else summary.recount_work(),
     latest_time: summary.latest_time,
     recent_times: summary.recent_times,
     window: Window.of(summary.samples),
   }
+}
+
+// Works the total out, if the summary has every event's difficulty.
+fn Summary.recount_work(self) -> i128? {
+  if @count == @samples.size { @held_work() } else { none }
+}
+
+fn Summary.held_work(self) -> i128 {
+  var total: i128 = 0
+  for sample in @samples { total += sample.difficulty }
+
+  total
 }

@@ -28,6 +28,7 @@ fn expect_agreement(rules: Rules, offers: [Offer]) {
     // Resuming now and then must make no difference.
     if history.size % 3 == 0 { tracker = Tracker.resume(rules, tracker.summary()) }
     expect tracker.next_difficulty == model.next_difficulty(rules, history)
+    expect tracker.total_work == model.total_work(history)
   }
 
   at_once = retarget.verify(rules, history, now: Int.max_value())

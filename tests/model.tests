@@ -97,6 +97,12 @@ fn by_schedule(rules: Rules, history: [Event], half_life: Int) -> Int {
   nearest_int(divide(product.shl(1000 + doublings), wide(65_536).shl(1000), :half_up))
 }
 
+pub fn total_work(history: [Event]) -> i128 {
+  var total = wide(0)
+  for event in history { total = total.add_int(event.difficulty) }
+  total.to_i128() else panic("no history is that long")
+}
+
 // What a forger would work out. Saved summaries hold it, so it must never change.
 pub fn checksum(summary: Summary) -> Int {
   rules = summary.rules
@@ -118,6 +124,8 @@ pub fn checksum(summary: Summary) -> Int {
   if rules.easing is some(easing) {
     all += [wide(easing.after), wide(easing.max_steps), wide(easing.from)]
   }
+
+  if summary.total_work is some(total) { all.push(Integer.from_i128(total)) }
 
   var sum = wide(0)
   for number in all { sum = sum.mul_int(2_718_281_828_459).add(number) }

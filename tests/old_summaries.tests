@@ -1,8 +1,9 @@
-// Summaries that the package wrote before it had an allowance, a checksum or easing.
+// Summaries that the package wrote before it had an allowance, a checksum, easing or a total.
 import bytes
 import codec
 import json
 import retarget { Easing, Event, Rules, Summary, Tracker }
+import ./model
 
 const rules = Rules { start: 0, interval: 60, initial: 1000, method: :window(60) }
 
@@ -45,10 +46,13 @@ fn checked_summary() -> Summary? {
   each(json.try_decode<Summary>(checked_json), bytes.try_decode<Summary>(saved))
 }
 
-test "a summary with a checksum from before there was easing resumes, and is written the same" {
+test "a summary with a checksum from before there was easing resumes, and only gains a total" {
   tracker = Tracker.resume(rules, try checked_summary())
   expect tracker.next_difficulty == 1500
-  expect json.encode(tracker.summary()) == checked_json
+  expect tracker.total_work == 1000
+
+  without = Summary { ..tracker.summary(), total_work: none }
+  expect json.encode(Summary { ..without, checksum: model.checksum(without) }) == checked_json
 }
 
 test "an old summary's rules have no easing" {

@@ -17,7 +17,7 @@ const saved_json = `{"rules":{"start":0,"interval":60,"initial":1000,"method":{"
   + `"median_span":3},"count":4,"next_difficulty":1000,"latest_time":240,`
   + `"recent_times":[120,180,240],`
   + `"samples":[{"difficulty":1000,"gap":60},{"difficulty":1000,"gap":60}],`
-  + `"checksum":1351655904758}`
+  + `"total_work":"4000","checksum":1873252859000}`
 
 fn saved() -> Summary {
   history = [60, 120, 180, 240].map(time => Event { time, difficulty: 1000 })
@@ -155,7 +155,7 @@ test "a schedule's count and latest time have to fit its difficulty" {
 }
 
 // So no check of its parts could refuse either, which is why a summary has a checksum.
-test "two histories' summaries under a schedule can differ in nothing but their difficulty" {
+test "two histories' summaries under a schedule can differ in nothing but their difficulty and total" {
   steady = on_pace(hard, 2000)
   var rushed = Tracker.new(hard)
   for number in 1..=2000 {
@@ -164,7 +164,12 @@ test "two histories' summaries under a schedule can differ in nothing but their 
   }
 
   expect rushed.next_difficulty > 1_000_000 * steady.next_difficulty
-  swapped = Summary { ..steady, next_difficulty: rushed.next_difficulty }
+  swapped = Summary {
+    ..steady,
+    next_difficulty: rushed.next_difficulty,
+    total_work: rushed.total_work,
+  }
+
   expect rushed.summary() == Summary { ..swapped, checksum: model.checksum(swapped) }
   expect Tracker.resume(hard, swapped) fails :damaged
 }
