@@ -270,6 +270,12 @@ fn Summary.check_replay(self) -> Bool {
 
   if @count > @rules.median_span { return true }
 
+  replayed = (@replay() else return false).summary().contents()
+  replayed == Summary { ..@contents(), total_work: @total_work else replayed.total_work }
+}
+
+// Returns the tracker of a history that has just the summary's dates, if that's valid.
+fn Summary.replay(self) -> Tracker? {
   var tracker = Tracker.new(@rules)
   for at, time in @recent_times {
     invariant tracker.is_after(history_dated(@rules, @recent_times[..at]))
@@ -282,12 +288,11 @@ fn Summary.check_replay(self) -> Bool {
     prove history_dated(@rules, @recent_times[..at + 1]) == history + [event]
     tracker.add(event, now: Int.max_value()) catch _ {
       prove not may_follow(@rules, history, event, Int.max_value())
-      return false
+      return none
     }
 
     proof stays_in_step(before.state(), event, tracker.state(), history)
   }
 
-  replayed = tracker.summary().contents()
-  replayed == Summary { ..@contents(), total_work: @total_work else replayed.total_work }
+  tracker
 }

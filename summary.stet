@@ -154,9 +154,11 @@ pub fn Tracker.resume(rules: Rules, summary: Summary) -> Tracker fails BadSummar
   }
 }
 
-// Works the total out, if the summary has every event's difficulty.
+// Works the total out, if the summary has every event's difficulty or every date.
 fn Summary.recount_work(self) -> i128? {
-  if @count == @samples.size { @held_work() } else { none }
+  if @count == @samples.size { return @held_work() }
+  if @count > @rules.median_span { return none }
+  (try @replay()).total_work
 }
 
 fn Summary.held_work(self) -> i128 {

@@ -1,6 +1,6 @@
 // The package and the plain model are offered the same events, and have to agree on every answer.
 import random
-import retarget { Easing, Event, Limits, Ratio, Rejected, Rules, Tracker }
+import retarget { Easing, Event, Limits, Ratio, Rejected, Rules, Summary, Tracker }
 import ./model
 
 // With no `false_difficulty`, the event has the right one.
@@ -29,11 +29,24 @@ fn expect_agreement(rules: Rules, offers: [Offer]) {
     if history.size % 3 == 0 { tracker = Tracker.resume(rules, tracker.summary()) }
     expect tracker.next_difficulty == model.next_difficulty(rules, history)
     expect tracker.total_work == model.total_work(history)
+    expect_only_the_total_is_lost(tracker)
   }
 
   at_once = retarget.verify(rules, history, now: Int.max_value())
   expect at_once.summary() == tracker.summary()
   expect at_once.summary().checksum == model.checksum(at_once.summary())
+}
+
+// A summary from before there were totals gets its own back, if it has enough of the history.
+fn expect_only_the_total_is_lost(tracker: Tracker) {
+  rules = tracker.rules
+  has_every_difficulty = rules.method is :window(size) and tracker.count <= size
+  has_enough = has_every_difficulty or tracker.count <= rules.median_span
+
+  without = Summary { ..tracker.summary(), total_work: none }
+  saved = Summary { ..without, checksum: model.checksum(without) }
+  expect Tracker.resume(rules, saved).summary()
+    == if has_enough { tracker.summary() } else { saved }
 }
 
 fn rejection(edit tracker: Tracker, event: Event, now: Int) -> Rejected? {

@@ -59,3 +59,44 @@ test "an old summary's rules have no easing" {
   eased = Rules { ..rules, easing: Easing { after: 240 } }
   expect Tracker.resume(eased, try each(old_summary(), checked_summary())) fails :other_rules
 }
+
+const by_schedule = Rules {
+  ..rules,
+  method: :schedule(1800),
+  median_span: 3,
+  easing: Easing { after: 240 },
+}
+
+// These are of the events (60, 1000), (400, 500) and (420, 898), and then of (480, 912) too.
+const every_date_bytes = "872f2787ab9aaf30d55ade45e476f2881308c636a54b755c415ff4617ea6b5f683b815a7"
+  + "6621c50018f0184019e803183cc1ea65190807830b23a685ece6011fffffffffffffff7f824e4a4cad020100e003"
+  + "1d8bb6b271a3016019a401e9033c009001a40103199003"
+
+const longer_bytes = "872f2787ab9aaf30d55ade45e476f2881308c636a54b755c415ff4617ea6b5f683b815a76621"
+  + "c50018f0184019e803183cc1ea65190807830b23a685ece6011fffffffffffffff7f824e4a4cad020100e0031cda"
+  + "1f4bac626019e001e9039001a401e00104199003"
+
+const longer_json = `{"rules":{"start":0,"interval":60,"initial":1000,"method":{"schedule":1800},`
+  + `"limits":{"max_step":{"numerator":2,"denominator":1},"lowest":1,`
+  + `"highest":9223372036854775807},"median_span":3,"easing":{"after":240,"max_steps":64,"from":0}},`
+  + `"count":4,"next_difficulty":912,"latest_time":480,"recent_times":[400,420,480],"samples":[],`
+  + `"checksum":423797399514}`
+
+fn from_hex(saved: Str) -> Summary? { bytes.try_decode<Summary>(try codec.from_hex(saved)) }
+
+test "an old summary that has every date gets its total" {
+  expect Tracker.resume(by_schedule, try from_hex(every_date_bytes)).total_work == 2398
+}
+
+test "a longer one resumes with no total, is written the same, and never gains one" {
+  var tracker = Tracker.resume(
+    by_schedule,
+    try each(from_hex(longer_bytes), json.try_decode<Summary>(longer_json)),
+  )
+  expect tracker.total_work is none
+  expect json.encode(tracker.summary()) == longer_json
+
+  tracker.add(Event { time: 540, difficulty: 912 }, now: 540)
+  expect tracker.total_work is none
+  expect Tracker.resume(by_schedule, tracker.summary()) == tracker
+}
