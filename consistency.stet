@@ -11,6 +11,7 @@ pub spec fn Summary.holds_together(self) -> Bool {
     and @gaps_agree()
     and @is_within_reach()
     and @replays()
+    and @total_agrees()
 }
 
 fn Summary.is_consistent(self) -> Bool {
@@ -22,6 +23,7 @@ fn Summary.is_consistent(self) -> Bool {
     and @check_gaps()
     and @check_reach()
     and @check_replay()
+    and @check_total()
 }
 
 spec fn Summary.is_well_formed(self) -> Bool {
@@ -295,4 +297,23 @@ fn Summary.replay(self) -> Tracker? {
   }
 
   tracker
+}
+
+// Each event whose difficulty the summary lacks may have had any in the range. If the summary has
+// every date, `replays` leaves it only one total.
+spec fn Summary.total_agrees(self) -> Bool {
+  total = @total_work else return true
+  lacking = @count - @samples.size
+  lacking * @rules.limits.lowest <= total - work_in(@samples) <= lacking * @rules.limits.highest
+}
+
+fn Summary.check_total(self) -> Bool {
+  require @samples.size <= @count
+
+  claim result == @total_agrees()
+
+  total = @total_work else return true
+  held = @held_work()
+  lacking = i128(@count - @samples.size)
+  held + lacking * @rules.limits.lowest <= total <= held + lacking * @rules.limits.highest
 }

@@ -83,6 +83,10 @@ pub spec fn difficulty_after(rules: Rules, history: [Event]) -> Int {
   }
 }
 
+pub spec fn work_of(history: [Event]) -> Int { history.sum(event => event.difficulty) }
+
+spec fn work_in(samples: [Sample]) -> Int { samples.sum(sample => Int(sample.difficulty)) }
+
 // The events at these times, each with the difficulty that it should have.
 pub spec fn history_dated(rules: Rules, times: [Int]) -> [Event] {
   claim result.map(event => event.time) == times
@@ -101,6 +105,7 @@ pub spec fn Summary.is_after(self, history: [Event]) -> Bool {
     and @latest_time == latest_time_of(@rules, history)
     and @recent_times == recent_times_of(@rules, history)
     and @samples == samples_of(@rules, history).last_items(@rules.method.samples_kept())
+    and (@total_work is none or @total_work == work_of(history))
 }
 
 spec fn Tracker.state(self) -> Summary {

@@ -21,7 +21,9 @@ fn overdue() -> Summary {
 }
 
 // Resumes a summary with no checksum and with a forged one, so that only its parts can refuse it.
-fn resume_edited(summary: Summary) -> Tracker {
+// It's tried with no total too, so that the total's check can't stand in for another.
+fn resume_edited(edited: Summary) -> Tracker {
+  summary = Summary { ..edited, total_work: each(edited.total_work, none) }
   Tracker.resume(summary.rules, Summary {
     ..summary,
     checksum: each(none, model.checksum(summary)),

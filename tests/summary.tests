@@ -53,7 +53,9 @@ test "the allowance is one of a summary's rules, whether it's given or left out"
 }
 
 // Resumes a summary with no checksum and with a forged one, so that only its parts can refuse it.
-fn resume_edited(chosen: Rules, summary: Summary) -> Tracker {
+// It's tried with no total too, so that the total's check can't stand in for another.
+fn resume_edited(chosen: Rules, edited: Summary) -> Tracker {
+  summary = Summary { ..edited, total_work: each(edited.total_work, none) }
   Tracker.resume(chosen, Summary { ..summary, checksum: each(none, model.checksum(summary)) })
 }
 
@@ -216,7 +218,8 @@ test "numbers out of range are refused as they're read" {
 }
 
 test "a count that can't grow is refused, and doesn't overflow" {
-  var tracker = resume_edited(rules, Summary { ..saved(), count: Int.max_value() })
+  full = Summary { ..saved(), count: Int.max_value(), total_work: 1000 * i128(Int.max_value()) }
+  var tracker = resume_edited(rules, full)
   expect tracker.add(tracker.next_event(now: 300), now: 300) fails Rejected {
     reason: :history_full,
     ..,

@@ -1,7 +1,8 @@
 // A history's total work, in a tracker and in its summary.
 import bytes
 import json
-import retarget { Easing, Event, Rejected, Rules, Summary, Tracker }
+import retarget { Easing, Event, Limits, Rejected, Rules, Summary, Tracker }
+import ./model
 
 const by_window = Rules { start: 0, interval: 60, initial: 1000, method: :window(60) }
 const by_schedule = Rules { ..by_window, method: :schedule(1800) }
@@ -83,4 +84,53 @@ test "a summary whose total was changed or removed is damaged" {
   total_work: i128? =
     each(100_001, 100_000 + (i128(1) << 64), i128.min_value(), i128.max_value(), none)
   expect save_and_resume(Summary { ..summary, total_work }) fails :damaged
+}
+
+// It has no checksum or a forged one, so that only its parts can refuse it.
+fn resume_with_total(summary: Summary, total_work: i128) -> Tracker {
+  edited = Summary { ..summary, total_work }
+  save_and_resume(Summary { ..edited, checksum: each(none, model.checksum(edited)) })
+}
+
+test "each event whose difficulty a summary lacks counts as at least the lowest" {
+  (rules, least) = each(
+    (by_window, 60_040),
+    (by_schedule, 100),
+    (Rules { ..by_window, limits: Limits { lowest: 10 } }, 60_400),
+  )
+
+  summary = on_pace(rules, 100).summary()
+  expect resume_with_total(summary, least).total_work == least
+  expect resume_with_total(summary, each(least - 1, 0, -1, i128.min_value())) fails :inconsistent
+}
+
+test "and as at most the highest" {
+  (rules, most) = each((by_window, 140_000), (by_schedule, 200_000))
+  summary = on_pace(Rules { ..rules, limits: Limits { highest: 2000 } }, 100).summary()
+  expect resume_with_total(summary, most).total_work == most
+  expect resume_with_total(summary, each(most + 1, i128.max_value())) fails :inconsistent
+}
+
+test "a summary that has every difficulty or every date has only one total" {
+  (rules, count) = each(
+    (by_window, each(0, 3, 60)),
+    (by_schedule, each(0, 3, 11)),
+    (Rules { ..by_window, method: :window(2) }, each(3, 11)),
+  )
+
+  summary = on_pace(rules, count).summary()
+  expect resume_with_total(summary, 1000 * count).total_work == 1000 * count
+  expect resume_with_total(summary, 1000 * count + each(-1, 1)) fails :inconsistent
+}
+
+test "the longest history of the hardest events doesn't overflow the total" {
+  most = Int.max_value()
+  summary = Summary {
+    ..on_pace(Rules { ..by_window, initial: most }, 100).summary(),
+    count: most - 1,
+  }
+
+  var tracker = resume_with_total(summary, i128(most - 1) * most)
+  tracker.add(Event { time: 6060, difficulty: most }, now)
+  expect Tracker.resume(tracker.rules, tracker.summary()).total_work == i128(most) * most
 }
