@@ -43,7 +43,7 @@ pub spec fn differ_in_one_digit(
   a.size == b.size
     and 0 <= at < a.size
     and 1 <= shift <= 9
-    and (a[at] - b[at]).abs() == shift * ten_to_the(place)
+    and (Int(a[at]) - Int(b[at])).abs() == shift * ten_to_the(place)
     and every i in 0..a.size { i == at or a[i] == b[i] }
 }
 
@@ -60,9 +60,19 @@ pub proof fn one_digit_shows(a: [Number], b: [Number], at: Int, place: Place, sh
   last = a.size - 1
   if at == last {
     // The two sums differ by the change, which isn't a multiple of the prime.
+    digit_is_no_multiple(shift, place)
     prove (Int(a[at]) - Int(b[at])).floor_mod(modulus) != 0
   } else {
     // Nor is the multiplier, so sums that differ still do after one more number.
     one_digit_shows(a[..last], b[..last], at, place, shift)
   }
+}
+
+proof fn digit_is_no_multiple(shift: Int, place: Place) {
+  require 1 <= shift <= 9
+  decreases place
+
+  claim (shift * ten_to_the(place)).floor_mod(modulus) != 0
+
+  if place > 0 { digit_is_no_multiple(shift, place - 1) }
 }

@@ -278,10 +278,17 @@ fn Summary.check_replay(self) -> Bool {
 
 // Returns the tracker of a history that has just the summary's dates, if that's valid.
 fn Summary.replay(self) -> Tracker? {
+  spec dated = history_dated(@rules, @recent_times)
+  claim (result is not none) == is_valid(@rules, dated, Int.max_value())
+  claim if result is some(found) {
+    found.rules == @rules and found.is_after(dated) and found.total_work is not none
+  }
+
   var tracker = Tracker.new(@rules)
   for at, time in @recent_times {
     invariant tracker.is_after(history_dated(@rules, @recent_times[..at]))
     invariant is_valid(@rules, history_dated(@rules, @recent_times[..at]), Int.max_value())
+    invariant tracker.rules == @rules and tracker.total_work is not none
 
     spec before = tracker
     spec history = history_dated(@rules, @recent_times[..at])

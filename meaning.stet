@@ -108,7 +108,12 @@ pub spec fn Summary.is_after(self, history: [Event]) -> Bool {
     and (@total_work is none or @total_work == work_of(history))
 }
 
-spec fn Tracker.state(self) -> Summary {
+// Whether it has every event's difficulty or every date, either of which settles the total.
+pub spec fn Summary.has_every_event(self) -> Bool {
+  @count <= max(@rules.method.samples_kept(), @rules.median_span)
+}
+
+internal spec fn Tracker.state(self) -> Summary {
   Summary {
     rules: @rules,
     count: @count,
@@ -207,7 +212,7 @@ spec fn Summary.due_at(self, time: Int) -> Int {
 }
 
 // The same as `may_follow`, in terms of what a tracker keeps.
-spec fn Tracker.accepts(self, event: Event, now: Int) -> Bool {
+internal spec fn Tracker.accepts(self, event: Event, now: Int) -> Bool {
   median.follows_most(@recent_times, event.time)
     and event.difficulty == @due_at(event.time)
     and event.time <= now + @rules.allowance()
@@ -221,7 +226,7 @@ spec fn Tracker.rejects_for(self, reason: Reason, event: Event, now: Int) -> Boo
 }
 
 // What accepting an event does to a tracker.
-spec fn advances(before: Summary, event: Event, after: Summary) -> Bool {
+internal spec fn advances(before: Summary, event: Event, after: Summary) -> Bool {
   rules = before.rules
   gap = u64(max(event.time - before.latest_time, 0))
   difficulty = before.due_at(event.time)
@@ -241,4 +246,10 @@ spec fn advances(before: Summary, event: Event, after: Summary) -> Bool {
     and after.recent_times == (before.recent_times + [event.time]).last_items(rules.median_span)
     and after.samples == samples.last_items(rules.method.samples_kept())
     and after.next_difficulty == rules.limits.step(difficulty, wanted)
+    and after.adds_work(before, difficulty)
+}
+
+// Whether the total has grown by `work`. One that was unknown stays so.
+spec fn Summary.adds_work(self, before: Summary, work: Int) -> Bool {
+  if before.total_work is some(total) { @total_work == total + work } else { @total_work is none }
 }

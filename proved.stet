@@ -42,6 +42,72 @@ pub fn resuming_restores(tracker: Tracker) -> Bool {
   Tracker.resume(tracker.rules, tracker.summary()) == tracker
 }
 
+// The total is exactly the sum of the history's difficulties, at once or resumed at any point.
+pub fn the_total_is_the_sum(rules: Rules, history: [Event], cut: Size, now: Int) -> (i128?, i128?) {
+  require cut <= history.size
+
+  spec sum = history.sum(event => event.difficulty)
+  claim if retarget.is_valid(rules, history, now) {
+    succeeds and result.0 == sum and result.1 == sum
+  }
+
+  earlier = copy history[..cut]
+  var resumed = Tracker.resume(rules, retarget.verify(rules, earlier, now).summary())
+  prove resumed.is_after(earlier)
+  resumed.add_all(history[cut..], now)
+  prove resumed.is_after(history)
+  (retarget.verify(rules, history, now).total_work, resumed.total_work)
+}
+
+// A summary from before there were totals still resumes, with its checksum or with none. It loses
+// at most the total, and never gets a wrong one.
+pub fn an_old_summary_resumes(tracker: Tracker, saved: Summary) -> Tracker {
+  require saved.contents() == Summary { ..tracker.summary().contents(), total_work: none }
+  require not saved.is_damaged()
+
+  claim succeeds
+  claim if succeeds {
+    Summary { ..result.summary().contents(), total_work: none } == saved.contents()
+      and result.total_work == if saved.has_every_event() { tracker.total_work } else { none }
+  }
+
+  made = tracker.summary().contents()
+  proof retarget.total_may_be_lost(made)
+  Tracker.resume(tracker.rules, saved)
+}
+
+// Trackers that differ only in their totals, or in having one, accept the same events. They still
+// differ in nothing else afterward, so they always have the same difficulties.
+pub fn the_total_changes_nothing_else(
+  edit a: Tracker,
+  edit b: Tracker,
+  event: Event,
+  now: Int,
+) -> Bool {
+  proved require differ_only_in_total(a, b)
+
+  claim result and differ_only_in_total(a, b)
+  claim every time: Int { a.due_at(time) == b.due_at(time) }
+
+  is_added(edit a, event, now) == is_added(edit b, event, now)
+}
+
+spec fn differ_only_in_total(a: Tracker, b: Tracker) -> Bool {
+  Summary { ..a.state(), total_work: b.total_work } == b.state()
+}
+
+fn is_added(edit tracker: Tracker, event: Event, now: Int) -> Bool {
+  claim result == (old tracker).accepts(event, now)
+  claim if result {
+    retarget.advances((old tracker).state(), event, tracker.state())
+  } else {
+    tracker.state() == (old tracker).state()
+  }
+
+  tracker.add(event, now) catch _ { return false }
+  true
+}
+
 // A summary that matched its checksum never resumes with one wrong digit, under any rules.
 pub fn a_wrong_digit_is_refused(
   made: Summary,
@@ -73,7 +139,8 @@ pub proof fn the_numbers_are_the_whole_summary(a: Summary, b: Summary) {
 
   claim a.contents() == b.contents()
 
-  // The single numbers include the lists' sizes, so the rest line up, and what's left is easing.
+  // The single numbers include the lists' sizes, so the rest line up, and what's left is easing
+  // and the total. Those are three numbers and one, so how many are left says which are there.
   prove every i in 0..16 { a.single_numbers()[i] == b.single_numbers()[i] }
   prove a.recent_times.size == b.recent_times.size and a.samples.size == b.samples.size
   prove a.rules == b.rules

@@ -16,7 +16,7 @@ import ./terms
 import ./schedule
 import ./window { Window }
 
-part summary, consistency, meaning, lemmas/tracker, lemmas/history, lemmas/summary
+part summary, consistency, meaning, lemmas/tracker, lemmas/history, lemmas/summary, lemmas/total
 
 pub type Easing = easing.Easing
 pub type Index = easing.Index
@@ -41,6 +41,7 @@ pub type Count = Int where it >= 0
 pub fn verify(rules: Rules, history: [Event], now: Int) -> Tracker fails Rejected {
   claim succeeds == is_valid(rules, history, now)
   claim if succeeds { result.rules == rules and result.is_after(history) }
+  claim if succeeds { result.total_work == work_of(history) }
   claim if fails Rejected { index, reason } {
     is_first_wrong(rules, history, index, now)
       and is_reason(reason, rules, history[..index], history[index], now)
@@ -70,9 +71,10 @@ pub type Tracker {
   claim @window.samples.size == min(@count, @rules.method.samples_kept())
   claim @rules.start <= @latest_time and every time in @recent_times { time <= @latest_time }
   claim @state().holds_together()
+  claim @total_work is not none or not @state().has_every_event()
 
 pub fn Tracker.new(rules: Rules) -> Tracker {
-  claim result.rules == rules and result.is_after([])
+  claim result.rules == rules and result.is_after([]) and result.total_work == 0
 
   Tracker {
     rules,
@@ -163,6 +165,7 @@ pub fn Tracker.add(edit self, event: Event, now: Int) fails Rejected {
 
   if @objection(event, now) is some(reason) { fail Rejected { index: @count, reason } }
 
+  proof total_fits(@state())
   gap = @wait_until(event.time)
   @latest_time = max(@latest_time, event.time)
   @count += 1
@@ -189,6 +192,7 @@ pub fn Tracker.add(edit self, event: Event, now: Int) fails Rejected {
 pub fn Tracker.add_all(edit self, events: [Event], now: Int) fails Rejected {
   claim @rules == old @rules and 0 <= @count - old @count <= events.size
   claim succeeds == (@count == old @count + events.size)
+  claim @state().adds_work((old self).state(), work_of(events[..@count - old @count]))
   claim if fails Rejected { index, reason } {
     index == @count
       and not @accepts(events[@count - old @count], now)
@@ -201,6 +205,7 @@ pub fn Tracker.add_all(edit self, events: [Event], now: Int) fails Rejected {
 
   for at, event in events {
     invariant @rules == old @rules and @count == old @count + at
+    invariant @state().adds_work((old self).state(), work_of(events[..at]))
 
     // Whatever history the tracker began after, it's now after that and the events so far.
     invariant every history: List<Event> {

@@ -109,7 +109,19 @@ pub fn Tracker.resume(rules: Rules, summary: Summary) -> Tracker fails BadSummar
   spec has_same_rules = summary.rules.is_same_as(rules)
   claim succeeds
     == (has_same_rules and not summary.is_damaged() and summary.contents().holds_together())
-  claim if succeeds { result.state() == summary.contents() }
+  claim if succeeds {
+    result.state()
+      == Summary { ..summary.contents(), total_work: summary.total_work else result.total_work }
+  }
+
+  claim if succeeds and summary.total_work is none {
+    if summary.has_every_event() {
+      result.total_work == summary.only_total()
+    } else {
+      result.total_work is none
+    }
+  }
+
   claim if fails BadSummary.other_rules { not has_same_rules }
   claim if fails BadSummary.damaged { has_same_rules and summary.is_damaged() }
   claim if fails BadSummary.inconsistent { has_same_rules and not summary.is_damaged() }
@@ -143,27 +155,50 @@ pub fn Tracker.resume(rules: Rules, summary: Summary) -> Tracker fails BadSummar
   if summary.is_damaged() { fail :damaged }
   if not summary.contents().is_consistent() { fail :inconsistent }
 
+  total_work = summary.total_work else summary.contents().recount_work()
+  proof if summary.total_work is none and total_work is some(total) {
+    recount_agrees(summary.contents(), total)
+  }
+
   Tracker {
     rules: summary.rules,
     count: summary.count,
     next_difficulty: summary.next_difficulty,
-    total_work: summary.total_work else summary.recount_work(),
+    total_work,
     latest_time: summary.latest_time,
     recent_times: summary.recent_times,
     window: Window.of(summary.samples),
   }
 }
 
+spec fn Summary.only_total(self) -> Int {
+  if @count == @samples.size {
+    work_in(@samples)
+  } else {
+    work_of(history_dated(@rules, @recent_times))
+  }
+}
+
 // Works the total out, if the summary has every event's difficulty or every date.
 fn Summary.recount_work(self) -> i128? {
+  proved require @holds_together()
+
+  claim if @has_every_event() { result == @only_total() } else { result is none }
+
   if @count == @samples.size { return @held_work() }
   if @count > @rules.median_span { return none }
   (try @replay()).total_work
 }
 
 fn Summary.held_work(self) -> i128 {
+  claim result == work_in(@samples) and 0 <= result <= @samples.size << 63
+
   var total: i128 = 0
-  for sample in @samples { total += sample.difficulty }
+  for at, sample in @samples {
+    invariant total == work_in(@samples[..at]) and 0 <= total <= at << 63
+
+    total += sample.difficulty
+  }
 
   total
 }

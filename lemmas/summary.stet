@@ -14,6 +14,7 @@ proof fn stays_together(before: Summary, event: Event, after: Summary) {
   gaps_stay(before, event, after)
   reach_stays(before, event, after)
   replay_stays(before, event, after)
+  total_stays(before, event, after)
 }
 
 proof fn window_stays(before: Summary, event: Event, after: Summary) {
