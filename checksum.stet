@@ -61,7 +61,6 @@ pub proof fn one_digit_shows(a: [Number], b: [Number], at: Int, place: Place, sh
   if at == last {
     // The two sums differ by the change, which isn't a multiple of the prime.
     digit_is_no_multiple(shift, place)
-    prove (Int(a[at]) - Int(b[at])).floor_mod(modulus) != 0
   } else {
     // Nor is the multiplier, so sums that differ still do after one more number.
     one_digit_shows(a[..last], b[..last], at, place, shift)

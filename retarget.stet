@@ -205,6 +205,8 @@ pub fn Tracker.add_all(edit self, events: [Event], now: Int) fails Rejected {
 
   for at, event in events {
     invariant @rules == old @rules and @count == old @count + at
+
+    // The total has grown by just the events so far.
     invariant @state().adds_work((old self).state(), work_of(events[..at]))
 
     // Whatever history the tracker began after, it's now after that and the events so far.

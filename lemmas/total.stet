@@ -12,7 +12,6 @@ proof fn total_stays(before: Summary, event: Event, after: Summary) {
   all = before.samples + [Sample { difficulty: event.difficulty, gap }]
   dropped = all.size - after.samples.size
   prove all == all[..dropped] + after.samples
-  prove work_in(all) == work_in(before.samples) + event.difficulty
   prove work_in(all) == work_in(all[..dropped]) + work_in(after.samples)
 }
 
@@ -62,7 +61,6 @@ proof fn reach_ignores_total(summary: Summary, other: Summary, events: Int) {
   claim other.easiest_after(events) == summary.easiest_after(events)
   claim other.hardest_after(events) == summary.hardest_after(events)
 
-  times_ignore_total(summary, other, summary.samples.size)
   if events > 0 { reach_ignores_total(summary, other, events - 1) }
 }
 
@@ -111,5 +109,6 @@ internal proof fn total_may_be_lost(summary: Summary) {
     total == without.only_total()
   }
 
+  // The two checks that read the total pass if there's none.
   other_checks_ignore_total(summary, Summary { ..summary, total_work: none })
 }
