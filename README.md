@@ -33,12 +33,13 @@ The lottery itself is yours: give each try a chance of 1 in `tracker.difficulty_
 | `verify(rules, history, now)` | Checks a whole history, and returns a tracker that's at its end. |
 | `Tracker.new(rules)` | Starts an empty history. |
 | `tracker.next_difficulty` | The next event's difficulty, before any easing. |
+| `tracker.total_work` | The sum of all the events' difficulties, for choosing between forks. See "Total work". |
 | `tracker.difficulty_at(time)` | The difficulty that the next event must have if it's dated `time`. |
 | `tracker.next_drop(time)` | The first later date at which that's lower, or none if it will fall no further. |
 | `tracker.next_event(now)` | Makes that event, dated `now`, or just after the median if `now` is too early. |
 | `tracker.add(event, now)` | Checks an event and adds it. One that's rejected changes nothing. |
 | `tracker.add_all(events, now)` | Adds events up to the first wrong one, and fails there. |
-| `tracker.summary()` | What's needed to carry on, with a checksum, which you can write as JSON or bytes. |
+| `tracker.summary()` | What's needed to carry on, with the total and a checksum, which you can write as JSON or bytes. |
 | `Tracker.resume(rules, summary)` | Carries on, or fails if the summary has other rules, is damaged or contradicts itself. It can miss a forgery, so use a summary that you trust. |
 
 An `Event`, a list of them and `Rules` can each be written and read as JSON or bytes too, as in `json.encode(history)` and `json.decode<List<Event>>(saved)`. Bad rules are refused as they're read, but events aren't checked until you `verify` or `add` them.
@@ -49,7 +50,7 @@ A wrong event fails with `Rejected { index, reason }`, where `index` counts from
 
 Next it fails with `:damaged` if the summary's checksum doesn't match all else in it. That always catches one wrong digit in a number, and nearly always any other accident. A forger can still work out a checksum, or remove it. A summary from before there were checksums has none, so it skips this check, and its rules count as leaving the allowance out. One from before there was easing has rules with none.
 
-The checksum has at most 13 digits and doesn't depend on spacing or the order of fields, so it survives a JSON tool that keeps numbers as doubles. But such a tool rounds any other number beyond 2^53, as the default `highest` is, and the summary is then refused. If yours will pass through one, set `highest` to 2^53 or less.
+The checksum has at most 13 digits and doesn't depend on spacing or the order of fields, so it survives a JSON tool that keeps numbers as doubles. But such a tool rounds any other number beyond 2^53, as the default `highest` is, and the summary is then refused. If yours will pass through one, set `highest` to 2^53 or less. The total is safe at any size, since JSON has it in quotes.
 
 Last, it fails with `:inconsistent` unless all of these hold:
 
@@ -57,8 +58,19 @@ Last, it fails with `:inconsistent` unless all of these hold:
 - If it has no more than `median_span` events, and so still has every date, it's exactly the summary of a valid history.
 - Under a window, each difficulty that it holds is within the ratio of the one before, and then down by just the steps that its own wait earned. The next difficulty is exactly what the window calls for. So is every earlier one, until an event leaves the window. The time that each event took fits its date, and together they fit in the time since `start`.
 - The next difficulty is no lower or higher than its steps could have taken it from `initial`. After more than 64 events, only the last 64 steps count, and they may begin anywhere in the range. Under a schedule the steps have to follow it, as far as the summary's dates show. With easing, an event whose wait the summary no longer holds may have waited as long as its times leave room for.
+- Its total, if it has one, is possible. If it holds every event's difficulty or every date, only one is. Otherwise each event whose difficulty it lacks counts as anything from `lowest` to `highest`.
 
 A longer summary doesn't hold the whole history, so these last checks can pass one that no history leads to, or that's another history's. Under a schedule they often miss even one wrong digit, so replace an old summary with a new one once you've resumed it.
+
+## Total work
+
+A ledger should choose between forks by `tracker.total_work` and not by their length, since a fork with long waits is cheap to make, above all with easing. Follow each fork with its own copy of the tracker, and compare their totals yourself. Don't take a fork's total from someone else's summary, since a forger can choose it.
+
+The total is the sum of every accepted event's difficulty, after any easing, and is 0 for an empty history. Backdated events count in full, and so do those that have left the window. It's an `i128?`, which is exact for any history.
+
+It's none in just one case. A summary from before there were totals still resumes, and gets its total if it holds every event's difficulty or every date. If it holds neither, the total can't be known, so that tracker has none, and nor have its later summaries. Don't count that as 0: `verify` the whole history once, and save a new summary.
+
+An older version of the package refuses a summary that has a total, so upgrade whatever reads your summaries first.
 
 ## Rules
 
@@ -106,7 +118,7 @@ So a party that dates most events can claim that several came at once, and spend
 |-|-|-|-|-|-|
 | The mean wait is cut by | 15% | 11% | 7% | 4% | nothing |
 
-A larger ratio gains it more: about 20% at an `after` of four intervals and a ratio of 16. A ledger should also choose between forks by their total difficulty and not their length, since a fork with long waits is cheap to make.
+A larger ratio gains it more: about 20% at an `after` of four intervals and a ratio of 16. A ledger should also choose between forks by `tracker.total_work` and not their length, since a fork with long waits is cheap to make.
 
 **Choosing `after`.** Four intervals suits honest dates. A longer one gains a liar less, but recovers more slowly: with ten, those 28 intervals become nearly 60. If one party could date most of the events, choose the schedule, or ten intervals or more. Easing also quickens a window's honest events a little. At a size of 60, they're within 2% of the pace with four intervals, but about 2% fast with three, and 5% if the ratio is 1000 too.
 
@@ -125,6 +137,9 @@ The package doesn't enforce any of this advice.
 
 - A valid history gives the same difficulty, at every date, whether it's processed at once or resumed from a summary at any point. A summary reads back from JSON or bytes unchanged, and restores the same tracker.
 - An event, a history and rules each read back from JSON or bytes unchanged.
+- The total is exactly the sum of a valid history's difficulties, at once or resumed at any point. A rejected event adds nothing, and a batch that fails adds just the events before the wrong one.
+- Trackers that differ only in their totals, or in having one, accept the same events and give the same difficulties.
+- A tracker's summary still resumes with no total, as an old one has, if its checksum is right or missing. It gets its own total back if it holds every difficulty or every date, and otherwise has none. Nothing else in it changes.
 - `resume` accepts exactly the summaries that have your rules and pass the checks above, and otherwise gives the first reason that applies. Every tracker's summary has a checksum, and passes them all.
 - A summary that a tracker makes never resumes, under any rules, once one digit of one of its numbers has changed, or with any other checksum. The checksum covers every field, and has at most 13 digits.
 - No step exceeds the ratio or leaves the range. Within those limits a step goes as far as the method wants, and rounding the ratio never keeps it from moving. Two events in a row differ by the method's step and those that the wait earned, and by no others.
@@ -149,9 +164,9 @@ meaning.stet and consistency.stet define these terms, and proved.stet has the la
 
 - The schedule's power of 2 is tested to be within 0.013% of the true one. Of that, the proofs only say that it's exact on schedule and one half-life to either side, and never falls as the lead grows.
 - That an allowance that's left out is the default in the table is only tested.
-- That the checksum catches damage other than one wrong digit is only tested. So is reading damaged JSON or bytes, and those that the package wrote before it had a checksum or easing.
+- That the checksum catches damage other than one wrong digit is only tested. So is reading damaged JSON or bytes, and those that the package wrote before it had a checksum, easing or a total.
 - The wording of a failure's message is only tested.
 - Keeping the pace is tested in simulated lotteries, with sudden changes of effort, outages and lying clocks. The proofs say which way the difficulty moves, and not how soon random waits settle, or how much a liar can gain from a window.
 - The advice and the figures in "Easing" and "Keeping the pace" come from simulations, and aren't proved.
-- Both methods, easing and the reasons for rejections, are also tested against a plain model in big integers.
+- Both methods, easing, the total and the reasons for rejections, are also tested against a plain model in big integers.
 - The rules' own ranges are checked when they're built, where a mistake panics, or when they're read, where it's refused.
