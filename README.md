@@ -135,28 +135,46 @@ The package doesn't enforce any of this advice.
 
 ## What's proved
 
-- A valid history gives the same difficulty, at every date, whether it's processed at once or resumed from a summary at any point. A summary reads back from JSON or bytes unchanged, and restores the same tracker.
-- An event, a history and rules each read back from JSON or bytes unchanged.
-- The total is exactly the sum of a valid history's difficulties, at once or resumed at any point. A rejected event adds nothing, and a batch that fails adds just the events before the wrong one.
-- Trackers that differ only in their totals, or in having one, accept the same events and give the same difficulties.
-- A tracker's summary still resumes with no total, as an old one has, if its checksum is right or missing. It gets its own total back if it holds every difficulty or every date, and otherwise has none. Nothing else in it changes.
-- `resume` accepts exactly the summaries that have your rules and pass the checks above, and otherwise gives the first reason that applies. Every tracker's summary has a checksum, and passes them all.
-- A summary that a tracker makes never resumes, under any rules, once one digit of one of its numbers has changed, or with any other checksum. The checksum covers every field, and has at most 13 digits.
-- No step exceeds the ratio or leaves the range. Within those limits a step goes as far as the method wants, and rounding the ratio never keeps it from moving. Two events in a row differ by the method's step and those that the wait earned, and by no others.
-- `difficulty_at` takes one step down for each full `after` in the wait, up to `max_steps`. With no easing, or before `from`, it's the method's difficulty at every date. `next_drop` gives exactly the first later date at which it's lower, and none only if there's no such date.
-- Easing has to be waited for. However they're dated, any events in a row move the latest date on by a full `after` for each of their steps. No accepted event is more than one step easier than `difficulty_at(now)`.
-- An event at or before the median of its recent predecessors is rejected, and a rejected event changes nothing.
-- No event is accepted that's further ahead of `now` than the allowance. That's `max_ahead` if you give it, is never more than a tenth of a window, and never changes a difficulty.
-- `verify` accepts exactly the histories in which each event is after that median, has the difficulty that the events before it call for at its date, and isn't after `now` plus the allowance. Otherwise it names the first entry that's wrong.
+**Checking events**
+
+- `verify` accepts exactly the histories in which each event is after the median of its recent predecessors, has the difficulty that the events before it call for at its date, and isn't after `now` plus the allowance. Otherwise it names the first entry that's wrong.
+- `add` rejects an event that's at or before that median, or further ahead of `now` than the allowance. A rejected event changes nothing.
+- The allowance is `max_ahead` if you give it, is never more than a tenth of a window, and never changes a difficulty.
 - A rejection's reason is the first fault that the event has, and the median, difficulty or time in it is the right one.
-- `next_event` dates its event `now`, or exactly one after the median if `now` is too early, gives it the difficulty for that date, and fails only if the median is the last time that there is. After a valid history its event is accepted, as long as the checker's clock has moved on, and that clock plus the allowance is neither before the maker's clock nor beyond the last time.
-- A window wants exactly what its formula gives, rounded to the nearest. So does a schedule at every lead, where the power of 2 is the fixed-point one that NOTES.md gives, with each of its roundings.
-- Going by the events' dates, a window never gets stuck. While each event in it calls for more than some difficulty that's below the highest, each of the window's steps rises until it's above that one, and likewise for less. An event calls for `difficulty × interval / time taken`, to the nearest whole number.
-- Nor does a schedule. Events that keep coming early, by however little, add up to a lead. Once that's n half-lives, each of the schedule's steps rises until it reaches `initial × 2^n` or the highest. After late ones, it falls to within 1 of `initial / 2^n`, or to the lowest. Under both methods, a step starts from the last event's own difficulty, after any easing.
-- No stretch of time is counted twice. However they're dated, any events in a row take exactly the time by which they move the latest date on.
-- Giving an event an earlier time never lowers the next difficulty, before easing. Under a schedule, backdating any number of events never lowers a later one either, unless it earns some event an extra step. A test shows that under a window it can even without easing, since the time goes to a newer event, which weighs more.
-- Once an event is dated no later than the latest before it, backdating it further changes no later difficulty.
+- `next_event` dates its event `now`, or exactly one after the median if `now` is too early, and gives it the difficulty for that date. It fails only if the median is the last time that there is.
+- That event is accepted if the checker's clock has moved on since it checked the history, and `now` wasn't further ahead of that clock than the allowance. Within one tick it may be `:in_future`. The proof leaves out a clock that's within the allowance of the last time that there is.
 - No history or summary makes the package panic.
+
+**The difficulty**
+
+- A window wants exactly what its formula gives, rounded to the nearest. So does a schedule, with the fixed-point power of 2 and the roundings that NOTES.md gives.
+- No step exceeds the ratio or leaves the range. Within those limits a step goes as far as the method wants, and rounding the ratio never keeps it from moving.
+- Two events in a row differ by the method's step and those that the wait earned, and by no others. The method's step starts from the last event's own difficulty, after any easing.
+- `difficulty_at` takes one step down for each full `after` in the wait, up to `max_steps`. With no easing, or before `from`, it's the method's difficulty at every date. `next_drop` gives exactly the first later date at which it's lower, and none only if there's no such date.
+- A window's difficulty never gets stuck. An event calls for `difficulty × interval / time taken`, to the nearest whole number. While every event in the window calls for more than some level, each of its steps rises, until it's above that level or at the highest. Likewise it falls while they all call for less.
+- Nor does a schedule's. Events that keep coming early, by however little, add up to a lead. Once that's n half-lives, each of its steps rises until it reaches `initial × 2^n` or the highest. After late ones, it falls to within 1 of `initial / 2^n`, or to the lowest.
+
+**False dates**
+
+- No stretch of time is counted twice. However they're dated, any events in a row take exactly the time by which they move the latest date on.
+- Easing has to be waited for. However they're dated, any events in a row move the latest date on by a full `after` for each of their steps. No accepted event is more than one step easier than `difficulty_at(now)`.
+- Giving an event an earlier date never lowers the next difficulty, before easing.
+- Under a schedule, backdating any number of events never lowers any later difficulty, unless it earns some event an extra step. Under a window it can, even without easing, since the time goes to a newer event, which weighs more.
+- Once an event is dated no later than the latest before it, backdating it further changes no later difficulty.
+
+All of these go by the dates that events claim, so none proves that events keep the pace by the true time. A date that's within the allowance can still stall a window that has few events yet, if `max_ahead` is many intervals. And with easing, a party that dates its events ahead wins more than its share. REVIEWS.md has figures for both.
+
+**Summaries and the total**
+
+- A valid history gives the same difficulty at every date, whether it's processed at once or resumed from its summary at any point. Either way, the total is exactly the sum of its difficulties.
+- A batch that fails adds to the total just the events before the wrong one.
+- Trackers that differ only in their totals, or in having one, accept the same events and give the same difficulties.
+- A summary, an event, a history and rules each read back from JSON or bytes unchanged. A tracker's summary restores the same tracker.
+- `resume` accepts exactly the summaries that have your rules and pass the checks above, and otherwise gives the first reason that applies. Every tracker's summary has a checksum, and passes them all.
+- A tracker's summary never resumes, under any rules, once one digit of one of its numbers has changed, or with any other checksum. The checksum covers every field, and has at most 13 digits.
+- A summary that lacks only its total, as an old one does, still resumes, with the right checksum or with none. It gets its exact total if it holds every difficulty or every date, and otherwise has none. Nothing else in it changes.
+
+A resumed difficulty and total are only proved right if the summary is as its tracker made it. One that was forged, or has lost its checksum, can resume with either of them wrong.
 
 meaning.stet and consistency.stet define these terms, and proved.stet has the laws that span several calls.
 
