@@ -1,6 +1,6 @@
 // How far ahead of the caller's clock an event may be dated.
 import json
-import retarget { Event, Rejected, Rules, Tracker }
+import retarget { Event, Rejected, Rules, Summary, Tracker }
 
 const rules = Rules { start: 0, interval: 60, initial: 1000, method: :window(60) }
 const by_schedule = Rules { ..rules, method: :schedule(1800) }
@@ -37,6 +37,45 @@ test "a window allows up to a tenth of itself, and a schedule allows anything" {
   expect Rules { ..base, max_ahead }.allowance() == max_ahead
 }
 
+const large_window = Rules { ..rules, initial: 60_000, method: :window(1200), max_ahead: 7200 }
+
+test "under a window, a max_ahead of over six intervals counts as six" {
+  (max_ahead, allowance): (Int?, Int) = each((7200, 360), (360, 360), (359, 359), (none, 120))
+  expect Rules { ..large_window, max_ahead }.allowance() == allowance
+}
+
+test "a large window's rules are still saved as they're given, and refused beyond a tenth of it" {
+  saved = json.encode(large_window)
+  expect json.decode<Rules>(saved).max_ahead == 7200
+  expect json.try_decode<Rules>(saved.replace("7200", "7201")) is none
+}
+
+test "a history with a date beyond the limit verifies once the clock is within the limit of it" {
+  history = [Event { time: 7260, difficulty: 60_000 }]
+  expect retarget.verify(large_window, history, now: 6899) fails Rejected {
+    index: 0,
+    reason: :in_future(7259),
+  }
+
+  expect retarget.verify(large_window, history, now: 6900).next_difficulty == 30_000
+}
+
+// The package wrote this before it had the limit.
+const saved_far_ahead =
+  `{"rules":{"start":0,"interval":60,"initial":60000,"method":{"window":1200},`
+    + `"limits":{"max_step":{"numerator":2,"denominator":1},"lowest":1,`
+    + `"highest":9223372036854775807},"median_span":11,"max_ahead":7200},"count":1,`
+    + `"next_difficulty":30000,"latest_time":7260,"recent_times":[7260],`
+    + `"samples":[{"difficulty":60000,"gap":7260}],"total_work":"60000","checksum":1931671285060}`
+
+test "that history's summary resumes under any max_ahead that counts as the limit" {
+  summary = json.decode<Summary>(saved_far_ahead)
+  tracker = Tracker.resume(Rules { ..large_window, max_ahead: each(7200, 360) }, summary)
+  expect tracker.count == 1 and tracker.next_difficulty == 30_000 and tracker.total_work == 60_000
+  expect json.encode(tracker.summary()) == saved_far_ahead
+  expect Tracker.resume(Rules { ..large_window, max_ahead: 359 }, summary) fails :other_rules
+}
+
 test "rules that allow less than nothing, or over a tenth of their window, are refused" {
   saved = json.encode(Rules { ..rules, max_ahead: 360 })
   changed = saved.replace(`"max_ahead":360`, `"max_ahead":` + each("-1", "361", "7200"))
@@ -64,24 +103,4 @@ test "two intervals count in full, even if they don't fit in an Int" {
     [Event { time: most, difficulty: 1000 }],
     now: Int.min_value(),
   ) fails Rejected { index: 0, reason: :in_future(9_223_372_036_854_775_806) }
-}
-
-// Returns the first 300 waits at a steady effort, with no luck. The 101st event, which comes at
-// 6060, is dated `lie`.
-fn waits_with_one_lie(lie: Int) -> List<Int> {
-  var tracker = Tracker.new(Rules { ..rules, initial: 60_000, max_ahead: 360 })
-  var now = 0, waits = List<Int>()
-  for index in 0..300 {
-    wait = tracker.next_difficulty.ceil_div(1000)
-    waits.push(wait)
-    now += wait
-    tracker.add(tracker.next_event(if index == 100 { lie } else { now }), now)
-  }
-
-  waits
-}
-
-test "one event dated ahead doesn't stall a window" {
-  expect waits_with_one_lie(13_260) fails Rejected { index: 100, reason: :in_future(6420) }
-  expect waits_with_one_lie(6420).all(wait => 51 <= wait <= 61)
 }

@@ -1,0 +1,60 @@
+// What one event that's dated ahead does to the pace, at a steady effort and with no luck.
+import retarget { Rejected, Rules, Tracker }
+
+const rules = Rules { start: 0, interval: 60, initial: 60_000, method: :window(60), max_ahead: 360 }
+const large_window = Rules { ..rules, method: :window(1200), max_ahead: 7200 }
+const week = 604_800
+
+// The event at `index` is dated this far ahead of the true time.
+data Lie { index: Int, ahead: Int }
+
+// Nobody tries for this long before the event at `index`.
+data Outage { index: Int = 0, length: Int = 0 }
+
+fn wait_at(difficulty: Int) -> Int { difficulty.ceil_div(1000) }
+
+// Returns each event's difficulty.
+fn run(chosen: Rules, count: Int, lie: Lie, outage: Outage = Outage {}) -> List<Int> {
+  var tracker = Tracker.new(chosen), now = 0, difficulties = List<Int>()
+  for index in 0..count {
+    difficulties.push(tracker.next_difficulty)
+    now += wait_at(tracker.next_difficulty)
+    if index == outage.index { now += outage.length }
+    tracker.add(tracker.next_event(if index == lie.index { now + lie.ahead } else { now }), now)
+  }
+
+  difficulties
+}
+
+// Returns each event's wait, less any outage.
+fn waits(chosen: Rules, count: Int, lie: Lie, outage: Outage = Outage {}) -> List<Int> {
+  run(chosen, count, lie, outage).map(wait_at)
+}
+
+test "one event dated ahead doesn't stall a window" {
+  expect waits(rules, 300, Lie { index: 100, ahead: 7200 }) fails Rejected {
+    index: 100,
+    reason: :in_future(6420),
+  }
+
+  expect waits(rules, 300, Lie { index: 100, ahead: 360 }).all(wait => 51 <= wait <= 61)
+}
+
+test "nor does it stall a large window that has no events yet" {
+  expect waits(large_window, 3000, Lie { index: 0, ahead: each(7200, 361) }) fails Rejected {
+    index: 0,
+    reason: :in_future(420),
+  }
+
+  expect waits(large_window, 3000, Lie { index: 0, ahead: 360 }).max() == 232
+}
+
+test "nor a large window that's full, after a week's outage" {
+  outage = Outage { index: 2400, length: week }
+  expect waits(large_window, 5000, Lie { index: 2400, ahead: 7200 }, outage) fails Rejected {
+    index: 2400,
+    reason: :in_future(749_220),
+  }
+
+  expect waits(large_window, 5000, Lie { index: 2400, ahead: 360 }, outage).max() == 60
+}
