@@ -195,11 +195,12 @@ pub fn honest_events_are_accepted(rules: Rules, history: [Event], made_at: Int, 
 }
 
 // An event that's dated far ahead makes the honest ones after it take no time, which stalls a
-// window. Whatever the rules allow, none gets in that's over a tenth of a window ahead of the
-// clock.
+// window. Whatever `max_ahead` says, none gets in that's over six intervals ahead of the clock, or
+// over a tenth of the window.
 pub fn no_event_is_far_ahead(edit tracker: Tracker, event: Event, now: Int) {
   claim if succeeds and tracker.rules.method is :window(size) {
-    10 * (event.time - now) <= size * tracker.rules.interval
+    event.time - now <= 6 * tracker.rules.interval
+      and 10 * (event.time - now) <= size * tracker.rules.interval
   }
 
   tracker.add(event, now)

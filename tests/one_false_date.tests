@@ -58,3 +58,24 @@ test "nor a large window that's full, after a week's outage" {
 
   expect waits(large_window, 5000, Lie { index: 2400, ahead: 360 }, outage).max() == 60
 }
+
+type DrawnSize = Int where 1 <= it <= 1500
+type DrawnIndex = Int where 0 <= it <= 1500
+type DrawnLength = Int where 0 <= it <= 1_000_000_000
+type Percent = Int where 0 <= it <= 100
+
+// A finer unit of time is harsher, since rounding a wait up does less to slow a rush.
+test "no date that a window accepts leads to a wait of eight intervals" (
+  size: DrawnSize,
+  share_of_tenth: Percent,
+  outage_index: DrawnIndex,
+  outage_length: DrawnLength,
+  delay: DrawnIndex,
+) {
+  interval = each(60, 60_000)
+  max_ahead = size * interval / 10 * share_of_tenth / 100
+  chosen = Rules { ..rules, interval, initial: 1000 * interval, method: :window(size), max_ahead }
+  lie = Lie { index: outage_index + delay, ahead: Int(chosen.allowance()) }
+  outage = Outage { index: outage_index, length: outage_length }
+  expect (try waits(chosen, lie.index + 2 * size + 100, lie, outage).max()) < 8 * interval
+}
