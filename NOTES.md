@@ -11,7 +11,7 @@
 5. Events keep the target pace however many people take part, and the difficulty never gets stuck. The exceptions are a caller's own wrong clock and the rules that README.md warns of, both below.
 6. False timestamps buy little: backdating an event never lowers the next difficulty, and no stretch of time is counted twice. With easing it does lengthen the following wait, which can earn the following event a step. README.md has to say so, and what a party that dates most events gains by it.
 7. No history or summary, however hostile, crashes the program that checks it.
-8. No event is accepted that's dated further ahead of the caller's clock than the rules allow, and no window's rules allow more than a tenth of it. Neither the allowance nor the checker's clock ever changes a difficulty.
+8. No event is accepted that's dated further ahead of the caller's clock than the rules allow. Whatever `max_ahead` says, a window allows no more than six intervals, or a tenth of itself. Neither the allowance nor the checker's clock ever changes a difficulty.
 9. A summary that has a checksum never resumes with one wrong digit in a number. Every summary that a tracker makes has one.
 10. No change to the package gives any history other difficulties than it had under the same rules.
 11. Easing has to be waited for. However events are dated, no stretch of time earns two steps, and no accepted event is more than one step easier than the checker's clock calls for.
@@ -34,7 +34,7 @@
 - A window ignores events that are so slightly early or late that they round to the same difficulty. At a difficulty of 1, they can be nearly a third early.
 - The schedule's exponent is rounded down to 1/65,536 of a half-life, and its power of 2 is the cubic of aserti3-2d. Changing any rounding would make existing histories invalid.
 - Two intervals count in full as an allowance, even if that's more than `max_ahead` could hold.
-- Rules that leave the allowance out are the same, to `resume`, as rules that give the number that it stands for. The resumed tracker has the rules as its summary wrote them.
+- Rules that leave `max_ahead` out, or give one beyond the limit, are the same to `resume` as rules that give the number that it stands for. They're still saved as they were given, and `==` compares them so. The resumed tracker has the rules as its summary wrote them.
 - A summary whose checksum has been removed is treated as an old one, even if its rules give an allowance. Any total that it has is still checked.
 - A total is checked by no more than the range in README.md, even where the ratio or `initial` would rule out more. So in a long summary, only the checksum may catch a wrong one.
 - Any difference in easing makes other rules, even a `from` that the history has already passed, or hasn't reached.

@@ -47,15 +47,24 @@ fn waits_at_least(easing: Easing?, least: i128) -> Bool {
   if easing is some(given) { given.after >= least } else { true }
 }
 
-// Returns `max_ahead`, or if that's left out, two intervals or a tenth of the window, whichever is
-// less. Two intervals may not fit in an Int.
+// Returns `max_ahead`, up to the method's limit. If that's left out, it's two intervals or a tenth
+// of the window, whichever is less. Two intervals may not fit in an Int.
 pub fn Rules.allowance(self) -> i128 {
   claim result >= 0
-  claim if @max_ahead is some(given) { result == given }
+  claim if @max_ahead is some(given) {
+    result == match @method {
+      :window(_) => min(given, 6 * @interval)
+      :schedule(_) => given
+    }
+  }
+
   claim if @method is :window(size) { 10 * result <= size * @interval }
   claim if @easing is some(easing) { result <= easing.after }
 
-  if @max_ahead is some(given) { return given }
+  if @max_ahead is some(given) {
+    return if @method is :window(_) { min(given, 6 * i128(@interval)) } else { given }
+  }
+
   usual = 2 * i128(@interval)
   if @method is :window(size) { min(usual, tenth_of_window(size, @interval)) } else { usual }
 }

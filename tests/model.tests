@@ -16,11 +16,15 @@ pub fn objection(rules: Rules, history: [Event], event: Event, now: Int) -> Reas
 }
 
 fn allowance(rules: Rules) -> Integer {
-  if rules.max_ahead is some(given) { return wide(given) }
   two_intervals = wide(rules.interval).mul_int(2)
-  :window(size) = rules.method else return two_intervals
-  bound = divide(wide(rules.interval).mul_int(size), wide(10), :floor)
-  if bound.sub(two_intervals).negative { bound } else { two_intervals }
+  wanted = if rules.max_ahead is some(given) { wide(given) } else { copy two_intervals }
+  :window(size) = rules.method else return wanted
+  tenth = divide(wide(rules.interval).mul_int(size), wide(10), :floor)
+  lesser(wanted, lesser(tenth, wide(rules.interval).mul_int(6)))
+}
+
+fn lesser(a: Integer, b: Integer) -> Integer {
+  if a.sub(b).negative { a } else { b }
 }
 
 pub fn next_difficulty(rules: Rules, history: [Event]) -> Int {

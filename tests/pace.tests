@@ -122,11 +122,12 @@ fn World.run_dating_ahead(take self, period: Int) -> Int {
   world.run(20_000, (number, now) => if number % period == 0 { now + drift } else { now })
 }
 
+// A tenth of the largest is beyond any allowance, so it's the checker's clock that lets these in.
 test "dating events ahead by a tenth of a window moves its pace by no more than 1%" {
   size = each(10, 60, 144)
   period = each(2, size / 2, size, 2 * size)
-  world = World.new(:window(size), max_ahead: size * interval / 10)
-  strict = World { ..world, tracker: Tracker.new(Rules { ..world.tracker.rules, max_ahead: 0 }) }
+  strict = World.new(:window(size), max_ahead: 0)
+  world = World { ..strict, clock_error: size * interval / 10 }
   expect (world.run_dating_ahead(period) - strict.run_dating_ahead(period)).abs() <= 10
 }
 
