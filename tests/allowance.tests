@@ -1,6 +1,6 @@
 // How far ahead of the caller's clock an event may be dated.
 import json
-import retarget { Event, Rejected, Rules, Summary, Tracker }
+import retarget { Easing, Event, Rejected, Rules, Summary, Tracker }
 
 const rules = Rules { start: 0, interval: 60, initial: 1000, method: :window(60) }
 const by_schedule = Rules { ..rules, method: :schedule(1800) }
@@ -42,6 +42,31 @@ const large_window = Rules { ..rules, initial: 60_000, method: :window(1200), ma
 test "under a window, a max_ahead of over six intervals counts as six" {
   (max_ahead, allowance): (Int?, Int) = each((7200, 360), (360, 360), (359, 359), (none, 120))
   expect Rules { ..large_window, max_ahead }.allowance() == allowance
+}
+
+test "under a schedule, it counts as at most a half-life, or two intervals if that's more" {
+  (method, max_ahead, allowance) = each(
+    (by_schedule.method, 1799, 1799),
+    (by_schedule.method, each(1800, 86_400, most), 1800),
+    (:schedule(60), 7200, 120),
+    (:schedule(60), 100, 100),
+  )
+
+  expect Rules { ..rules, method, max_ahead }.allowance() == allowance
+}
+
+test "a schedule's summary resumes under any max_ahead that counts as the same" {
+  summary = Tracker.new(Rules { ..by_schedule, max_ahead: 86_400 }).summary()
+  same = Rules { ..by_schedule, max_ahead: each(1800, 86_400, most) }
+  expect Tracker.resume(same, summary).summary() == summary
+  expect Tracker.resume(Rules { ..by_schedule, max_ahead: 1799 }, summary) fails :other_rules
+}
+
+test "easing's after still has to be at least max_ahead, and not just the limit" {
+  base = each(large_window, Rules { ..by_schedule, max_ahead: 7200 })
+  saved = json.encode(Rules { ..base, easing: Easing { after: 7200 } })
+  expect json.try_decode<Rules>(saved) is not none
+  expect json.try_decode<Rules>(saved.replace(`"after":7200`, `"after":7199`)) is none
 }
 
 test "a large window's rules are still saved as they're given, and refused beyond a tenth of it" {

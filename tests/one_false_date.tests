@@ -3,6 +3,7 @@ import retarget { Rejected, Rules, Tracker }
 
 const rules = Rules { start: 0, interval: 60, initial: 60_000, method: :window(60), max_ahead: 360 }
 const large_window = Rules { ..rules, method: :window(1200), max_ahead: 7200 }
+const by_schedule = Rules { ..rules, method: :schedule(1800), max_ahead: 86_400 }
 const week = 604_800
 
 // The event at `index` is dated this far ahead of the true time.
@@ -57,6 +58,17 @@ test "nor a large window that's full, after a week's outage" {
   }
 
   expect waits(large_window, 5000, Lie { index: 2400, ahead: 360 }, outage).max() == 60
+}
+
+test "one event dated ahead doesn't make a schedule give away a day" {
+  expect run(by_schedule, 3000, Lie { index: 100, ahead: each(86_400, 1801) }) fails Rejected {
+    index: 100,
+    reason: :in_future(7860),
+  }
+
+  difficulties = run(by_schedule, 3000, Lie { index: 100, ahead: 1800 })
+  expect difficulties.min() == 30_000
+  expect difficulties.all(difficulty => 30 <= wait_at(difficulty) <= 72)
 }
 
 type DrawnSize = Int where 1 <= it <= 1500
