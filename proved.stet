@@ -195,12 +195,16 @@ pub fn honest_events_are_accepted(rules: Rules, history: [Event], made_at: Int, 
 }
 
 // An event that's dated far ahead makes the honest ones after it take no time, which stalls a
-// window. Whatever `max_ahead` says, none gets in that's over six intervals ahead of the clock, or
-// over a tenth of the window.
+// window. It makes a schedule give away the events up to its date. Whatever `max_ahead` says, none
+// gets in that's further ahead of the clock than the method's limit.
 pub fn no_event_is_far_ahead(edit tracker: Tracker, event: Event, now: Int) {
   claim if succeeds and tracker.rules.method is :window(size) {
     event.time - now <= 6 * tracker.rules.interval
       and 10 * (event.time - now) <= size * tracker.rules.interval
+  }
+
+  claim if succeeds and tracker.rules.method is :schedule(half_life) {
+    event.time - now <= half_life or event.time - now <= 2 * tracker.rules.interval
   }
 
   tracker.add(event, now)

@@ -91,3 +91,20 @@ test "no date that a window accepts leads to a wait of eight intervals" (
   outage = Outage { index: outage_index, length: outage_length }
   expect (try waits(chosen, lie.index + 2 * size + 100, lie, outage).max()) < 8 * interval
 }
+
+type DrawnHalfLife = Int where 1 <= it <= 86_400
+
+test "no date that a schedule accepts gives events away, or leads to a long wait" (
+  half_life: DrawnHalfLife,
+  max_ahead: DrawnLength,
+  index: DrawnIndex,
+) {
+  chosen = Rules { ..rules, method: :schedule(half_life), max_ahead }
+  difficulties = run(chosen, index + 3000, Lie { index, ahead: Int(chosen.allowance()) })
+  (lowest, longest) = (try difficulties.min(), wait_at(try difficulties.max()))
+  if half_life >= 2 * rules.interval {
+    expect lowest >= rules.initial / 2 and longest < rules.interval * 3 / 2
+  } else {
+    expect lowest >= rules.initial / 64 and longest < 8 * rules.interval
+  }
+}
