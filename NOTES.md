@@ -11,7 +11,7 @@
 5. Events keep the target pace however many people take part, and the difficulty never gets stuck. The exceptions are a caller's own wrong clock and the rules that README.md warns of, both below.
 6. False timestamps buy little: backdating an event never lowers the next difficulty, and no stretch of time is counted twice. With easing it does lengthen the following wait, which can earn the following event a step. README.md has to say so, and what a party that dates most events gains by it.
 7. No history or summary, however hostile, crashes the program that checks it.
-8. No event is accepted that's dated further ahead of the caller's clock than the rules allow. Whatever `max_ahead` says, a window allows no more than six intervals, or a tenth of itself. Neither the allowance nor the checker's clock ever changes a difficulty.
+8. No event is accepted that's dated further ahead of the caller's clock than the rules allow. Whatever `max_ahead` says, a window allows no more than six intervals, or a tenth of itself, and a schedule no more than a half-life, or two intervals if that's more. Neither the allowance nor the checker's clock ever changes a difficulty.
 9. A summary that has a checksum never resumes with one wrong digit in a number. Every summary that a tracker makes has one.
 10. No change to the package gives any history other difficulties than it had under the same rules.
 11. Easing has to be waited for. However events are dated, no stretch of time earns two steps, and no accepted event is more than one step easier than the checker's clock calls for.

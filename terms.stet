@@ -27,6 +27,16 @@ fn Method.tolerates(self, allowance: Allowance, interval: Positive) -> Bool {
 
 fn tenth_of_window(size: WindowSize, interval: Positive) -> i128 { i128(size) * interval / 10 }
 
+// The most that `max_ahead` counts as. One date that's further ahead could stall even a large
+// window, or make a schedule give its events away. Rules that ask for more are still good, since
+// saved summaries hold them.
+fn Method.most_ahead(self, interval: Positive) -> i128 {
+  match self {
+    :window(_) => 6 * i128(interval)
+    :schedule(half_life) => max(half_life, 2 * i128(interval))
+  }
+}
+
 // Times can be in any one unit, such as seconds or a game's ticks.
 pub data Rules is Json, Bytes {
   start: Int,           // When the wait for the first event began.
@@ -35,7 +45,7 @@ pub data Rules is Json, Bytes {
   method: Method,
   limits: Limits = Limits {},
   median_span: Positive = 11,    // How many of an event's predecessors count as recent.
-  max_ahead: Allowance? = none,  // How far ahead of the caller's clock an event may be dated.
+  max_ahead: Allowance? = none,  // How far ahead an event may be dated. See `allowance`.
   easing: Easing? = none,
 }
   where limits.contains(initial), "initial must be within the limits",
@@ -47,24 +57,23 @@ fn waits_at_least(easing: Easing?, least: i128) -> Bool {
   if easing is some(given) { given.after >= least } else { true }
 }
 
-// Returns `max_ahead`, up to the method's limit. If that's left out, it's two intervals or a tenth
-// of the window, whichever is less. Two intervals may not fit in an Int.
+// Returns how far ahead of the caller's clock an event may be dated. That's `max_ahead`, up to six
+// intervals under a window, and under a schedule up to a half-life or two intervals, whichever is
+// more. If `max_ahead` is left out, it's two intervals or a tenth of the window, whichever is less.
+// Two intervals may not fit in an Int.
 pub fn Rules.allowance(self) -> i128 {
   claim result >= 0
   claim if @max_ahead is some(given) {
     result == match @method {
       :window(_) => min(given, 6 * @interval)
-      :schedule(_) => given
+      :schedule(half_life) => min(given, max(half_life, 2 * @interval))
     }
   }
 
   claim if @method is :window(size) { 10 * result <= size * @interval }
   claim if @easing is some(easing) { result <= easing.after }
 
-  if @max_ahead is some(given) {
-    return if @method is :window(_) { min(given, 6 * i128(@interval)) } else { given }
-  }
-
+  if @max_ahead is some(given) { return min(given, @method.most_ahead(@interval)) }
   usual = 2 * i128(@interval)
   if @method is :window(size) { min(usual, tenth_of_window(size, @interval)) } else { usual }
 }
@@ -100,7 +109,8 @@ internal proof fn easing_keeps_order(
   limits.drops_keep_order(rules.limits, low, high, more, fewer)
 }
 
-// Leaving the allowance out is the same as giving the one that it stands for.
+// A `max_ahead` that's left out, or over the limit, is the same as the allowance that it stands
+// for.
 internal fn Rules.is_same_as(self, other: Rules) -> Bool {
   claim if @max_ahead == other.max_ahead { result == (self == other) }
   claim if result { @allowance() == other.allowance() }

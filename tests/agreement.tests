@@ -1,6 +1,6 @@
 // The package and the plain model are offered the same events, and have to agree on every answer.
 import random
-import retarget { Easing, Event, Limits, Ratio, Rejected, Rules, Summary, Tracker }
+import retarget { Easing, Event, Limits, Method, Ratio, Rejected, Rules, Summary, Tracker }
 import ./model
 
 // With no `false_difficulty`, the event has the right one.
@@ -86,6 +86,20 @@ test "they agree on what's in the future, at the ends of every range" {
 
   now = each(Int.min_value(), -1, 0, most - 1, most)
   times = [Int.min_value(), -most, -1, 0, 1, 2, 17, 18, 19, most - 2, most - 1, most]
+  expect_agreement(rules, times.map(time => Offer { time, now }))
+}
+
+test "they agree on a max_ahead beyond the limit, at the ends of every range" {
+  most = Int.max_value()
+  (method, interval, max_ahead) = each<(Method, Int, Int)>(
+    (:window(1 << 31), each(1, 3), 1 << 27),
+    (:window(1 << 31), each(most / 6, most / 6 + 1, most), most),
+    (:schedule(each(1, 18, most - 1, most)), each(1, 9, most / 2, most), most),
+  )
+
+  rules = Rules { start: 0, interval, initial: 1000, method, max_ahead }
+  now = each(Int.min_value(), -1, 0, most - 1, most)
+  times = [Int.min_value(), -most, -2, -1, 0, 1, 2, 3, 6, 7, 17, 18, 19, most - 2, most - 1, most]
   expect_agreement(rules, times.map(time => Offer { time, now }))
 }
 

@@ -32,8 +32,8 @@ test "a later clock or a larger allowance lets a history in, with the same diffi
   expect retarget.verify(larger, history, now: 180).next_difficulty == 652
 }
 
-test "a window allows up to a tenth of itself, and a schedule allows anything" {
-  (base, max_ahead) = each((rules, 0), (rules, 360), (by_schedule, 7200), (by_schedule, most))
+test "within the limit, the allowance is max_ahead" {
+  (base, max_ahead) = each((rules, 0), (rules, 360), (by_schedule, 0), (by_schedule, 1800))
   expect Rules { ..base, max_ahead }.allowance() == max_ahead
 }
 
@@ -47,7 +47,7 @@ test "under a window, a max_ahead of over six intervals counts as six" {
 test "under a schedule, it counts as at most a half-life, or two intervals if that's more" {
   (method, max_ahead, allowance) = each(
     (by_schedule.method, 1799, 1799),
-    (by_schedule.method, each(1800, 86_400, most), 1800),
+    (by_schedule.method, each(1800, 7200, 86_400, most), 1800),
     (:schedule(60), 7200, 120),
     (:schedule(60), 100, 100),
   )

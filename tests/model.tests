@@ -18,13 +18,23 @@ pub fn objection(rules: Rules, history: [Event], event: Event, now: Int) -> Reas
 fn allowance(rules: Rules) -> Integer {
   two_intervals = wide(rules.interval).mul_int(2)
   wanted = if rules.max_ahead is some(given) { wide(given) } else { copy two_intervals }
-  :window(size) = rules.method else return wanted
-  tenth = divide(wide(rules.interval).mul_int(size), wide(10), :floor)
-  lesser(wanted, lesser(tenth, wide(rules.interval).mul_int(6)))
+  limit = match rules.method {
+    :window(size) => {
+      tenth = divide(wide(rules.interval).mul_int(size), wide(10), :floor)
+      lesser(tenth, wide(rules.interval).mul_int(6))
+    }
+    :schedule(half_life) => greater(wide(half_life), two_intervals)
+  }
+
+  lesser(wanted, limit)
 }
 
 fn lesser(a: Integer, b: Integer) -> Integer {
   if a.sub(b).negative { a } else { b }
+}
+
+fn greater(a: Integer, b: Integer) -> Integer {
+  if a.sub(b).negative { b } else { a }
 }
 
 pub fn next_difficulty(rules: Rules, history: [Event]) -> Int {

@@ -104,7 +104,18 @@ test "no date that a schedule accepts gives events away, or leads to a long wait
   (lowest, longest) = (try difficulties.min(), wait_at(try difficulties.max()))
   if half_life >= 2 * rules.interval {
     expect lowest >= rules.initial / 2 and longest < rules.interval * 3 / 2
+  } else if half_life >= rules.interval {
+    expect lowest >= rules.initial * 49 / 100 and longest <= 2 * rules.interval
   } else {
-    expect lowest >= rules.initial / 64 and longest < 8 * rules.interval
+    // These swing whatever the dates, as the next test shows, so only their mean is steady.
+    expect (difficulties.sum(wait_at) - difficulties.size * rules.interval).abs() < 1800
   }
+}
+
+test "a half-life far below the interval swings after one false date, or one honest late event" {
+  chosen = Rules { ..rules, method: :schedule(2), max_ahead: 1 }
+  expect run(chosen, 3000, Lie { index: 0, ahead: 1 }).min() == 332
+
+  truth = Lie { index: 0, ahead: 0 }
+  expect any length in 1..120 { run(chosen, 3000, truth, Outage { length }).min() == 15 }
 }

@@ -138,8 +138,9 @@ test "dating 1 event in 100 ahead by two windows makes the waits three times as 
   expect world.run_dating_ahead(period: 100) > 3000
 }
 
+// No rules allow more than one half-life, so it's the checker's clock that lets these in.
 test "a schedule keeps its pace when events are dated four half-lives ahead" {
-  world = World.new(by_schedule, max_ahead: 120 * interval)
+  world = World { ..World.new(by_schedule, max_ahead: 0), clock_error: 120 * interval }
   expect 990 <= world.run_dating_ahead(period: each(2, 100)) <= 1010
 }
 
