@@ -21,7 +21,9 @@
 
 ## Other rules that a user would notice
 - The median of an even number of times is the later of the two in the middle.
+- `resume` doesn't look at the clock, so a summary resumes even if its dates are further ahead than the limit.
 - The latest time never goes back, even after the caller's own clock was wrong. A date that was wrongly believed stalls a window until it comes, and makes a schedule give away the events up to it.
+- A large ratio is allowed under a window, though one date within the limit can then cause a long wait after an outage. So is a half-life of under an interval, though the difficulty swings under it. README.md has to warn of both.
 - Small windows, tight ratios and a low `highest` are allowed, though honest events may miss the pace under them, and a party that dates most events may quicken it. So is easing, which lets such a party quicken a window, and makes honest events a little fast if `after` is short. README.md has to warn of each.
 - Under a window, backdating can make an event after the next one easier, since the time goes to a newer event, which weighs more. With a window of 3, dating two events 120 and 210 in place of 180 and 210 takes the third from 500 to 400.
 - Any `median_span` is allowed, and each event costs time in proportion to it.

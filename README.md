@@ -81,14 +81,12 @@ An older version of the package refuses a summary that has a total, so upgrade w
 | `initial` | The first event's difficulty. | |
 | `method` | `:window(size)` or `:schedule(half_life)`. | |
 | `median_span` | An event has to be later than the median of this many before it. | 11 |
-| `max_ahead` | The allowance: how far ahead of `now` an event may be dated, from 0 up. Under a window, it can't be more than `size × interval / 10`, rounded down. `rules.allowance()` returns it, even if it's left out. | Two intervals, or that bound if it's less |
+| `max_ahead` | How far ahead of `now` an event may be dated, from 0 up. Under a window, it can't be more than `size × interval / 10`, rounded down. It only counts up to a limit: see "The allowance". | Two intervals, or that tenth if it's less |
 | `easing` | Lets the difficulty come down while an event is overdue. See "Easing". | None |
 | `limits.max_step` | The most that one step may multiply or divide by, as in `Ratio { numerator: 5, denominator: 4 }`. | 2 |
 | `limits.lowest`, `limits.highest` | The difficulty's range. `max_step` has to be able to raise `lowest` by 1, so 5 to 4 needs a `lowest` of 4. | 1, 2^63 - 1 |
 
 Both methods tell the time by the latest that any event has claimed, beginning at `start`. So a backdated event takes no time, and no time passes twice.
-
-A window limits the allowance because, after an event that's dated ahead, honest ones seem to take no time, and the difficulty soars if they fill the window. If your clocks disagree by more than it allows, choose a larger window or the schedule.
 
 **`:window(size)`** wants `interval × Σ(weight × difficulty) / Σ(weight × time taken)` over the last `size` events, with weights 1, 2, 3… from the oldest. It forgets time that was lost before the window, which suits a world. With random waits and no easing it runs slow: by under 1% at a size of 144, under 2% at 60 and about 9% at 10, and at half the pace at 1.
 
@@ -96,13 +94,31 @@ A window limits the allowance because, after an event that's dated ahead, honest
 
 `verify` takes about a second for ten million events, with a window of 60 or of 100,000 (bench/main.stet). But each event costs time in proportion to `median_span`, so keep that small: a million events take 4 seconds with a span of 10,001, and 40 with 100,001. Easing's steps cost time too: if ten million events each take 64, `verify` takes 15 seconds.
 
+## The allowance
+
+The allowance is how far ahead of `now` an event may be dated, and `rules.allowance()` returns it. Nobody can tell which dates are false, so it has a limit:
+
+- Under a window, it's at most six intervals.
+- Under a schedule, it's at most one half-life, or two intervals if that's more.
+
+A larger `max_ahead` counts as that limit when events are checked, in `:in_future`, and when `resume` compares rules. It's still saved as you gave it.
+
+**What one date within the limit can still do.** These figures are for a steady effort with no luck, so random waits come on top. They aren't bounds.
+
+- Under a window, the honest events after it seem to take no time. A full window that's on pace barely notices. But if it has few events yet, or is in the rush after an outage, there are some quick events and then a long wait. At the default ratio, the longest that a search found is nearly seven intervals. A larger `max_step` makes that far worse after an outage: 66 intervals at a ratio of 16, and over 4000 at 1000. So keep the ratio small if dates may be false.
+- Under a schedule, it can halve the difficulty, so that a half-life's events come early. At a half-life of 30 intervals, the waits stay from half an interval to 1.2. A half-life of under two intervals does worse, and one of under one can set off swings even with honest dates.
+
+**If your clocks disagree by more,** a larger `max_ahead` won't help, and nor will a window of over 60. Set the clocks right, or choose a longer interval, or a schedule whose half-life and `max_ahead` are both at least the disagreement. Otherwise a fast clock's events are `:in_future` to everyone else, who have to offer them again later.
+
+An older version of the package has no such limit, so it may accept an event sooner than this one does. The difficulties are the same.
+
 ## Easing
 
 Without easing, the difficulty only moves when an event comes, so if effort falls to a thousandth, the next event takes about 900 intervals. With `easing: Easing { after: 240 }` in the rules above, it takes about 28, and the nine after it about 56 in all.
 
 | Field | Meaning | Default |
 |-|-|-|
-| `after` | The wait that earns one step down. It's at least three intervals, and at least the allowance. | |
+| `after` | The wait that earns one step down. It's at least three intervals, and at least `max_ahead`, even if that's over the limit. | |
 | `max_steps` | The most steps in one wait, from 1 to 64. | 64 |
 | `from` | The index of the first event that's eased. | 0 |
 
@@ -139,7 +155,8 @@ The package doesn't enforce any of this advice.
 
 - `verify` accepts exactly the histories in which each event is after the median of its recent predecessors, has the difficulty that the events before it call for at its date, and isn't after `now` plus the allowance. Otherwise it names the first entry that's wrong.
 - `add` rejects an event that's at or before that median, or further ahead of `now` than the allowance. A rejected event changes nothing.
-- The allowance is `max_ahead` if you give it, is never more than a tenth of a window, and never changes a difficulty.
+- Whatever `max_ahead` says, no event is accepted that's further ahead of `now` than the limit in "The allowance", or than a tenth of a window.
+- If you give `max_ahead`, the allowance is that or the limit, whichever is less. It never changes a difficulty.
 - A rejection's reason is the first fault that the event has, and the median, difficulty or time in it is the right one.
 - `next_event` dates its event `now`, or exactly one after the median if `now` is too early, and gives it the difficulty for that date. It fails only if the median is the last time that there is.
 - That event is accepted if the checker's clock has moved on since it checked the history, and `now` wasn't further ahead of that clock than the allowance. Within one tick it may be `:in_future`. The proof leaves out a clock that's within the allowance of the last time that there is.
@@ -162,7 +179,7 @@ The package doesn't enforce any of this advice.
 - Under a schedule, backdating any number of events never lowers any later difficulty, unless it earns some event an extra step. Under a window it can, even without easing, since the time goes to a newer event, which weighs more.
 - Once an event is dated no later than the latest before it, backdating it further changes no later difficulty.
 
-All of these go by the dates that events claim, so none proves that events keep the pace by the true time. A date that's within the allowance can still stall a window that has few events yet, if `max_ahead` is many intervals. And with easing, a party that dates its events ahead wins more than its share. REVIEWS.md has figures for both.
+All of these go by the dates that events claim, so none proves that events keep the pace by the true time. "The allowance" says what one date can still do to it. And with easing, a party that dates its events ahead wins more than its share, for which REVIEWS.md has figures.
 
 **Summaries and the total**
 
@@ -185,6 +202,6 @@ meaning.stet and consistency.stet define these terms, and proved.stet has the la
 - That the checksum catches damage other than one wrong digit is only tested. So is reading damaged JSON or bytes, and those that the package wrote before it had a checksum, easing or a total.
 - The wording of a failure's message is only tested.
 - Keeping the pace is tested in simulated lotteries, with sudden changes of effort, outages and lying clocks. The proofs say which way the difficulty moves, and not how soon random waits settle, or how much a liar can gain from a window.
-- The advice and the figures in "Easing" and "Keeping the pace" come from simulations, and aren't proved.
+- The advice and the figures in "The allowance", "Easing" and "Keeping the pace" come from simulations, and aren't proved.
 - Both methods, easing, the total and the reasons for rejections, are also tested against a plain model in big integers.
 - The rules' own ranges are checked when they're built, where a mistake panics, or when they're read, where it's refused.

@@ -16,7 +16,7 @@ test "left out, max_steps is 64 and from is 0" {
   expect read_easing(rules, `"after":240`) == Easing { after: 240, max_steps: 64, from: 0 }
 }
 
-test "after has to be at least three intervals, and at least the allowance" {
+test "after has to be at least three intervals, and at least max_ahead" {
   (base, least) = each((rules, 180), (Rules { ..rules, max_ahead: 360, easing: none }, 360))
   chosen = Rules { ..base, method: each(:window(60), :schedule(1800)) }
   expect read_easing(chosen, `"after":` + "{least}") == Easing { after: least }

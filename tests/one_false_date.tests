@@ -1,10 +1,10 @@
 // What one event that's dated ahead does to the pace, at a steady effort and with no luck.
-import retarget { Rejected, Rules, Tracker }
+import retarget { Limits, Ratio, Rejected, Rules, Tracker }
 
 const rules = Rules { start: 0, interval: 60, initial: 60_000, method: :window(60), max_ahead: 360 }
 const large_window = Rules { ..rules, method: :window(1200), max_ahead: 7200 }
 const by_schedule = Rules { ..rules, method: :schedule(1800), max_ahead: 86_400 }
-const week = 604_800
+const day = 86_400
 
 // The event at `index` is dated this far ahead of the true time.
 data Lie { index: Int, ahead: Int }
@@ -51,13 +51,33 @@ test "nor does it stall a large window that has no events yet" {
 }
 
 test "nor a large window that's full, after a week's outage" {
-  outage = Outage { index: 2400, length: week }
+  outage = Outage { index: 2400, length: 7 * day }
   expect waits(large_window, 5000, Lie { index: 2400, ahead: 7200 }, outage) fails Rejected {
     index: 2400,
     reason: :in_future(749_220),
   }
 
   expect waits(large_window, 5000, Lie { index: 2400, ahead: 360 }, outage).max() == 60
+}
+
+// The honest events that follow take no time, so each step is as large as the ratio allows. These
+// are among the worst that a search found with times in seconds.
+test "in the rush after an outage, a larger ratio lets one date do a window more harm" {
+  (numerator, outage, index, longest) = each(
+    (2, Outage { index: 60, length: 365 * day }, 81, 344),
+    (16, Outage { index: 60, length: 365 * day }, 64, 3987),
+    (1000, Outage { index: 1, length: 7 * day }, 5, 249_488),
+  )
+
+  chosen = Rules { ..rules, limits: Limits { max_step: Ratio { numerator } } }
+  expect waits(chosen, 700, Lie { index, ahead: 360 }, outage).max() == longest
+  expect waits(chosen, 700, Lie { index, ahead: 0 }, outage).max() == 60
+}
+
+test "with times in thousandths, one date can lead to a wait of nearly seven intervals" {
+  fine = Rules { ..rules, interval: 60_000, initial: 60_000_000, max_ahead: 360_000 }
+  outage = Outage { index: 1, length: 9_385_889_612 }
+  expect (try waits(fine, 400, Lie { index: 18, ahead: 356_911 }, outage).max()) / 6000 == 67
 }
 
 test "one event dated ahead doesn't make a schedule give away a day" {
