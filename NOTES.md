@@ -9,7 +9,7 @@
 3. An event dated at or before the median of its recent predecessors is rejected.
 4. Verifying a history names its first wrong entry, and never refuses a history that has none.
 5. Events keep the target pace however many people take part, and the difficulty never gets stuck. The exceptions are a caller's own wrong clock and the rules that README.md warns of, both below.
-6. False timestamps buy little: backdating an event never lowers the next difficulty, and no stretch of time is counted twice. With easing it does lengthen the following wait, which can earn the following event a step. README.md has to say so, and what a party that dates most events gains by it.
+6. False timestamps buy little: backdating an event never lowers the next difficulty, and no stretch of time is counted twice. With easing it does lengthen the following wait, which can earn the following event a step. README.md has to say so, and what a party that dates most events gains by it. The exception is a choice between forks by their totals: under a window or a short half-life, a minority that backdates its own fork can beat honest work by luck. README.md has to warn of that beside its advice on forks, and tell a ledger to choose the schedule.
 7. No history or summary, however hostile, crashes the program that checks it.
 8. No event is accepted that's dated further ahead of the caller's clock than the rules allow. Whatever `max_ahead` says, a window allows no more than six intervals, or a tenth of itself, and a schedule no more than a half-life, or two intervals if that's more. Neither the allowance nor the checker's clock ever changes a difficulty.
 9. A summary that has a checksum never resumes with one wrong digit in a number. Every summary that a tracker makes has one.

@@ -33,7 +33,7 @@ The lottery itself is yours: give each try a chance of 1 in `tracker.difficulty_
 | `verify(rules, history, now)` | Checks a whole history, and returns a tracker that's at its end. |
 | `Tracker.new(rules)` | Starts an empty history. |
 | `tracker.next_difficulty` | The next event's difficulty, before any easing. |
-| `tracker.total_work` | The sum of all the events' difficulties, for choosing between forks. See "Total work". |
+| `tracker.total_work` | The sum of all the events' difficulties, for choosing between forks. See the warning in "Total work". |
 | `tracker.difficulty_at(time)` | The difficulty that the next event must have if it's dated `time`. |
 | `tracker.next_drop(time)` | The first later date at which that's lower, or none if it will fall no further. |
 | `tracker.next_event(now)` | Makes that event, dated `now`, or just after the median if `now` is too early. |
@@ -66,6 +66,20 @@ A longer summary doesn't hold the whole history, so these last checks can pass o
 
 A ledger should choose between forks by `tracker.total_work` and not by their length, since a fork with long waits is cheap to make, above all with easing. Follow each fork with its own copy of the tracker, and compare their totals yourself. Don't take a fork's total from someone else's summary, since a forger can choose it.
 
+**A ledger should use the schedule, with a half-life of 30 intervals or more, and not a window.** Under a window, a minority's fork can have the larger total, even against a week of honest work. The party dates each event as early as is allowed, so that its difficulty soon doubles each time, and a few lucky wins make most of its total. Under a window of 60, just 49 such events outweigh a week's 10,080. A schedule's difficulty only doubles for each half-life of events, which leaves far less to luck.
+
+This is how many of 2000 such forks beat a week of honest one-minute events, in a simulation with the default limits:
+
+| The party's share of all effort | A fifth | A third | 40% | 45% |
+|-|-|-|-|-|
+| `:window(60)` | 5 | 189 | 499 | 777 |
+| `:window(1200)` | 0 | 0 | 13 | 168 |
+| A schedule with a half-life of 1 interval | 4 | 88 | 205 | 347 |
+| Of 30 intervals | 0 | 0 | 0 | 48 |
+| Of 300 intervals | 0 | 0 | 0 | 0 |
+
+So a longer half-life is safer, though it follows a change of effort more slowly. Under any rules, luck can still win a short fork.
+
 The total is the sum of every accepted event's difficulty, after any easing, and is 0 for an empty history. Backdated events count in full, and so do those that have left the window. It's an `i128?`, which is exact for any history.
 
 It's none in just one case. A summary from before there were totals still resumes, and gets its total if it holds every event's difficulty or every date. If it holds neither, the total can't be known, so that tracker has none, and nor have its later summaries. Don't count that as 0: `verify` the whole history once, and save a new summary.
@@ -88,7 +102,7 @@ An older version of the package refuses a summary that has a total, so upgrade w
 
 Both methods tell the time by the latest that any event has claimed, beginning at `start`. So a backdated event takes no time, and no time passes twice.
 
-**`:window(size)`** wants `interval × Σ(weight × difficulty) / Σ(weight × time taken)` over the last `size` events, with weights 1, 2, 3… from the oldest. It forgets time that was lost before the window, which suits a world. With random waits and no easing it runs slow: by under 1% at a size of 144, under 2% at 60 and about 9% at 10, and at half the pace at 1.
+**`:window(size)`** wants `interval × Σ(weight × difficulty) / Σ(weight × time taken)` over the last `size` events, with weights 1, 2, 3… from the oldest. It forgets time that was lost before the window, which suits a world. It doesn't suit a ledger: see "Total work". With random waits and no easing it runs slow: by under 1% at a size of 144, under 2% at 60 and about 9% at 10, and at half the pace at 1.
 
 **`:schedule(half_life)`** wants `initial × 2^(lead / half_life)`, where `lead` is `start + count × interval` less the time. Try a half-life of 30 to 300 intervals. It doesn't drift, because it makes up lost time, so an outage is followed by a rush of easy events.
 
@@ -134,7 +148,7 @@ So a party that dates most events can claim that several came at once, and spend
 |-|-|-|-|-|-|
 | The mean wait is cut by | 15% | 11% | 7% | 4% | nothing |
 
-A larger ratio gains it more: about 20% at an `after` of four intervals and a ratio of 16. A ledger should also choose between forks by `tracker.total_work` and not their length, since a fork with long waits is cheap to make.
+A larger ratio gains it more: about 20% at an `after` of four intervals and a ratio of 16. A ledger should also choose between forks by `tracker.total_work` and not their length, since a fork with long waits is cheap to make, but see the warning in "Total work".
 
 **Choosing `after`.** Four intervals suits honest dates. A longer one gains a liar less, but recovers more slowly: with ten, those 28 intervals become nearly 60. If one party could date most of the events, choose the schedule, or ten intervals or more. Easing also quickens a window's honest events a little. At a size of 60, they're within 2% of the pace with four intervals, but about 2% fast with three, and 5% if the ratio is 1000 too.
 
@@ -202,6 +216,6 @@ meaning.stet and consistency.stet define these terms, and proved.stet has the la
 - That the checksum catches damage other than one wrong digit is only tested. So is reading damaged JSON or bytes, and those that the package wrote before it had a checksum, easing or a total.
 - The wording of a failure's message is only tested.
 - Keeping the pace is tested in simulated lotteries, with sudden changes of effort, outages and lying clocks. The proofs say which way the difficulty moves, and not how soon random waits settle, or how much a liar can gain from a window.
-- The advice and the figures in "The allowance", "Easing" and "Keeping the pace" come from simulations, and aren't proved.
+- The advice and the figures in "Total work", "The allowance", "Easing" and "Keeping the pace" come from simulations, and aren't proved.
 - Both methods, easing, the total and the reasons for rejections, are also tested against a plain model in big integers.
 - The rules' own ranges are checked when they're built, where a mistake panics, or when they're read, where it's refused.
