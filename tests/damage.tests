@@ -2,6 +2,7 @@
 import bytes
 import json
 import retarget { Easing, Event, Rules, Summary, Tracker }
+import ./model
 
 const by_schedule = Rules { start: 0, interval: 60, initial: 1000, method: :schedule(1800) }
 
@@ -41,6 +42,38 @@ test "dates that are swapped, lost or doubled are damage, and so is any other ch
   }
 
   expect Tracker.resume(by_schedule, damaged) fails :damaged
+}
+
+test "a summary whose checksum has run into its total is damaged" {
+  saved = json.encode(on_pace(by_schedule, 100))
+  expect saved.ends_with(`"total_work":"100000","checksum":2359809471426}`)
+  expect resume_json(by_schedule, saved.replace(`"100000","checksum":`, "")) fails :damaged
+}
+
+fn read_back(summary: Summary) -> Summary? {
+  each(
+    json.try_decode<Summary>(json.encode(summary)),
+    bytes.try_decode<Summary>(bytes.encode(summary)),
+  )
+}
+
+test "a summary with a total and no checksum is damaged, unless it has other rules" {
+  summary = try read_back(Summary { ..on_pace(by_schedule, each(100, 3, 0)), checksum: none })
+  expect Tracker.resume(by_schedule, summary) fails :damaged
+  expect Tracker.resume(Rules { ..by_schedule, interval: 70 }, summary) fails :other_rules
+}
+
+test "a summary with neither counts as old" {
+  summary = try read_back(Summary { ..on_pace(by_schedule, 100), total_work: none, checksum: none })
+  tracker = Tracker.resume(by_schedule, summary)
+  expect tracker.count == 100 and tracker.total_work is none
+}
+
+test "an impossible total is damaged with no checksum, and inconsistent with a forged one" {
+  edited = Summary { ..on_pace(by_schedule, 100), total_work: 99, checksum: none }
+  forged = Summary { ..edited, checksum: model.checksum(edited) }
+  expect Tracker.resume(by_schedule, try read_back(edited)) fails :damaged
+  expect Tracker.resume(by_schedule, try read_back(forged)) fails :inconsistent
 }
 
 test "a summary still resumes once a JSON tool has sorted and indented it" {
