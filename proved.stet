@@ -131,6 +131,15 @@ pub fn a_wrong_checksum_is_refused(tracker: Tracker, rules: Rules, stated: Int) 
   _ = Tracker.resume(rules, Summary { ..tracker.summary(), checksum: stated })
 }
 
+// Nor can losing the checksum let a total through unchecked.
+pub fn a_total_needs_its_checksum(rules: Rules, summary: Summary) {
+  claim if succeeds and summary.total_work is not none {
+    summary.checksum == checksum.remainder(summary.numbers())
+  }
+
+  _ = Tracker.resume(rules, summary)
+}
+
 // So no field can be left out of the checksum, even one that's added later.
 pub proof fn the_numbers_are_the_whole_summary(a: Summary, b: Summary) {
   require a.numbers() == b.numbers()

@@ -139,3 +139,28 @@ test "a long history's summary is refused with any one bit of its bytes wrong" {
     expect resumes(found) == (found == summary)
   }
 }
+
+// If it has lost its total along with its checksum, it can't be told from an old one.
+fn expect_no_wrong_total(found: Summary?, made: Summary) {
+  summary = found else return
+  tracker = Tracker.resume(summary.rules, summary) catch _ { return }
+  expect tracker.total_work is none or tracker.total_work == made.total_work
+}
+
+test "no summary resumes with a wrong total, whatever run of its JSON or bytes is lost" {
+  set_time_limit(120s)
+  summary = long_summary()
+  text = json.encode(summary)
+  for to in 1..=text.size {
+    for from in 0..to {
+      expect_no_wrong_total(json.try_decode<Summary>(text[..from] + text[to..]), summary)
+    }
+  }
+
+  saved = bytes.encode(summary)
+  for to in 1..=saved.size {
+    for from in 0..to {
+      expect_no_wrong_total(bytes.try_decode<Summary>(saved[..from] + saved[to..]), summary)
+    }
+  }
+}
