@@ -12,7 +12,7 @@
 6. False timestamps buy little: backdating an event never lowers the next difficulty, and no stretch of time is counted twice. With easing it does lengthen the following wait, which can earn the following event a step. README.md has to say so, and what a party that dates most events gains by it. The exception is a choice between forks by their totals: under a window or a short half-life, a minority that backdates its own fork can beat honest work by luck. README.md has to warn of that beside its advice on forks, and tell a ledger to choose the schedule.
 7. No history or summary, however hostile, crashes the program that checks it.
 8. No event is accepted that's dated further ahead of the caller's clock than the rules allow. Whatever `max_ahead` says, a window allows no more than six intervals, or a tenth of itself, and a schedule no more than a half-life, or two intervals if that's more. Neither the allowance nor the checker's clock ever changes a difficulty.
-9. A summary that has a checksum never resumes with one wrong digit in a number. Every summary that a tracker makes has one.
+9. A summary that has a checksum never resumes with one wrong digit in a number. Every summary that a tracker makes has one, and one that has a total never resumes without a matching checksum.
 10. No change to the package gives any history other difficulties than it had under the same rules.
 11. Easing has to be waited for. However events are dated, no stretch of time earns two steps, and no accepted event is more than one step easier than the checker's clock calls for.
 12. With easing, `resume` still refuses a drop that a window's own times didn't earn.
@@ -37,7 +37,7 @@
 - The schedule's exponent is rounded down to 1/65,536 of a half-life, and its power of 2 is the cubic of aserti3-2d. Changing any rounding would make existing histories invalid.
 - Two intervals count in full as an allowance, even if that's more than `max_ahead` could hold.
 - Rules that leave `max_ahead` out, or give one beyond the limit, are the same to `resume` as rules that give the number that it stands for. They're still saved as they were given, and `==` compares them so. The resumed tracker has the rules as its summary wrote them.
-- A summary whose checksum has been removed is treated as an old one, even if its rules give an allowance. Any total that it has is still checked.
+- A summary that has neither a checksum nor a total is treated as an old one, even if its rules give an allowance or easing.
 - A total is checked by no more than the range in README.md, even where the ratio or `initial` would rule out more. So in a long summary, only the checksum may catch a wrong one.
 - Any difference in easing makes other rules, even a `from` that the history has already passed, or hasn't reached.
 - A summary that no longer holds an event's wait gives it the longest that its times leave room for. So under easing, only the checksum may catch a difficulty that's too low because of such events.

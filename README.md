@@ -48,7 +48,7 @@ A wrong event fails with `Rejected { index, reason }`, where `index` counts from
 
 `resume` fails with `:other_rules` if the summary was made under other rules, which includes another allowance or other easing.
 
-Next it fails with `:damaged` if the summary's checksum doesn't match all else in it. That always catches one wrong digit in a number, and nearly always any other accident. A forger can still work out a checksum, or remove it. A summary from before there were checksums has none, so it skips this check, and its rules count as leaving the allowance out. One from before there was easing has rules with none.
+Next it fails with `:damaged` if the summary's checksum doesn't match all else in it, or if it has a total and no checksum. That always catches one wrong digit in a number, and nearly always any other accident. A forger can still work out a checksum, or remove both it and the total. A summary from before there were checksums has neither, so it skips this check, and its rules count as leaving the allowance out. One from before there was easing has rules with none.
 
 The checksum has at most 13 digits and doesn't depend on spacing or the order of fields, so it survives a JSON tool that keeps numbers as doubles. But such a tool rounds any other number beyond 2^53, as the default `highest` is, and the summary is then refused. If yours will pass through one, set `highest` to 2^53 or less. The total is safe at any size, since JSON has it in quotes.
 
@@ -203,9 +203,10 @@ All of these go by the dates that events claim, so none proves that events keep 
 - A summary, an event, a history and rules each read back from JSON or bytes unchanged. A tracker's summary restores the same tracker.
 - `resume` accepts exactly the summaries that have your rules and pass the checks above, and otherwise gives the first reason that applies. Every tracker's summary has a checksum, and passes them all.
 - A tracker's summary never resumes, under any rules, once one digit of one of its numbers has changed, or with any other checksum. The checksum covers every field, and has at most 13 digits.
+- A summary that has a total never resumes without a matching checksum.
 - A summary that lacks only its total, as an old one does, still resumes, with the right checksum or with none. It gets its exact total if it holds every difficulty or every date, and otherwise has none. Nothing else in it changes.
 
-A resumed difficulty and total are only proved right if the summary is as its tracker made it. One that was forged, or has lost its checksum, can resume with either of them wrong.
+A resumed difficulty and total are only proved right if the summary is as its tracker made it. One that was forged, or has lost both its checksum and its total, can resume with either of them wrong.
 
 meaning.stet and consistency.stet define these terms, and proved.stet has the laws that span several calls.
 

@@ -61,7 +61,7 @@ pub fn the_total_is_the_sum(rules: Rules, history: [Event], cut: Size, now: Int)
 // at most the total, and never gets a wrong one.
 pub fn an_old_summary_resumes(tracker: Tracker, saved: Summary) -> Tracker {
   require saved.contents() == Summary { ..tracker.summary().contents(), total_work: none }
-  require not saved.is_damaged()
+  proved require saved.checksum is none or saved.checksum == checksum.remainder(saved.numbers())
 
   claim succeeds
   claim if succeeds {

@@ -66,8 +66,10 @@ internal fn Summary.single_numbers(self) -> [checksum.Number; 16] {
   ]
 }
 
+// Checksums are older than totals, so a summary with just a total has lost its checksum.
 internal fn Summary.is_damaged(self) -> Bool {
-  @checksum is some(stated) and stated != checksum.of(@numbers())
+  stated = @checksum else return @total_work is not none
+  stated != checksum.of(@numbers())
 }
 
 // The checks of whether a summary's parts agree are made on this, so they can't lean on a checksum.

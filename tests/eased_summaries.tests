@@ -20,14 +20,13 @@ fn overdue() -> Summary {
   retarget.verify(rules, history + [Event { time: 6520, difficulty: 250 }], now: 6520).summary()
 }
 
-// Resumes a summary with no checksum and with a forged one, so that only its parts can refuse it.
-// It's tried with no total too, so that the total's check can't stand in for another.
+// Resumes a summary with a forged checksum, so that only its parts can refuse it. It's tried with
+// no total too, so that the total's check can't stand in for another, and then with no checksum
+// either.
 fn resume_edited(edited: Summary) -> Tracker {
   summary = Summary { ..edited, total_work: each(edited.total_work, none) }
-  Tracker.resume(summary.rules, Summary {
-    ..summary,
-    checksum: each(none, model.checksum(summary)),
-  })
+  forged = Summary { ..summary, checksum: model.checksum(summary) }
+  Tracker.resume(edited.rules, each(forged, Summary { ..edited, total_work: none, checksum: none }))
 }
 
 fn with_easing(summary: Summary, other: Easing?) -> Summary {

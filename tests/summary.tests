@@ -52,11 +52,13 @@ test "the allowance is one of a summary's rules, whether it's given or left out"
   expect Tracker.resume(Rules { ..rules, max_ahead: each(0, 11) }, summary) fails :other_rules
 }
 
-// Resumes a summary with no checksum and with a forged one, so that only its parts can refuse it.
-// It's tried with no total too, so that the total's check can't stand in for another.
+// Resumes a summary with a forged checksum, so that only its parts can refuse it. It's tried with
+// no total too, so that the total's check can't stand in for another, and then with no checksum
+// either.
 fn resume_edited(chosen: Rules, edited: Summary) -> Tracker {
   summary = Summary { ..edited, total_work: each(edited.total_work, none) }
-  Tracker.resume(chosen, Summary { ..summary, checksum: each(none, model.checksum(summary)) })
+  forged = Summary { ..summary, checksum: model.checksum(summary) }
+  Tracker.resume(chosen, each(forged, Summary { ..edited, total_work: none, checksum: none }))
 }
 
 test "a summary that contradicts itself is refused" {

@@ -86,10 +86,10 @@ test "a summary whose total was changed or removed is damaged" {
   expect save_and_resume(Summary { ..summary, total_work }) fails :damaged
 }
 
-// It has no checksum or a forged one, so that only its parts can refuse it.
+// It has a forged checksum, so that only its parts can refuse it.
 fn resume_with_total(summary: Summary, total_work: i128) -> Tracker {
   edited = Summary { ..summary, total_work }
-  save_and_resume(Summary { ..edited, checksum: each(none, model.checksum(edited)) })
+  save_and_resume(Summary { ..edited, checksum: model.checksum(edited) })
 }
 
 test "each event whose difficulty a summary lacks counts as at least the lowest" {
