@@ -8,17 +8,26 @@ Add it with `stet add PATH/TO/THIS/FOLDER pace/retarget`, and then:
 import json
 import pace/retarget { Event, Rules, Summary, Tracker }
 
-// One event every 60 seconds, from time 0. Any unit of time will do.
-const rules = Rules { start: 0, interval: 60, initial: 1000, method: :window(60) }
+const launch = 1_767_225_600  // This is in Unix seconds, but any unit of time will do.
+
+// One event every 60 seconds. These rules believe dates up to two intervals ahead of our clock.
+const rules = Rules { start: launch, interval: 60, initial: 1000, method: :window(60) }
+
+fn read_clock() -> Int { Clock.now().seconds() }
+
+// Adds an event for a try of our own that has just won.
+fn add_win(edit tracker: Tracker) {
+  now = read_clock()
+  tracker.add(tracker.next_event(now), now)
+}
 
 fn main() {
-  now = 100  // Our own clock. These rules believe dates up to two intervals ahead of it.
-  history = [Event { time: 40, difficulty: 1000 }]
+  history = [Event { time: launch + 40, difficulty: 1000 }]
 
-  var tracker = retarget.verify(rules, history, now)  // Fails with the first wrong entry.
-  Console.print("{tracker.next_difficulty}")  // 1500, since that event came early.
+  var tracker = retarget.verify(rules, history, read_clock())  // Fails with the first wrong entry.
+  Console.print("{tracker.next_difficulty}")                   // 1500, since that event came early.
 
-  tracker.add(tracker.next_event(now), now)
+  add_win(edit tracker)
 
   saved = json.encode(tracker.summary())
   resumed = Tracker.resume(rules, json.decode<Summary>(saved))
