@@ -203,6 +203,18 @@ pub fn honest_events_are_accepted(rules: Rules, history: [Event], made_at: Int, 
   tracker.count == history.size + 1
 }
 
+// However far ahead its date is, an honest event only has to be held until the clock allows it.
+// That goes for any tracker, even one that was resumed or whose clock has gone back.
+pub fn a_held_event_is_accepted(edit tracker: Tracker, made_at: Int, now: Int) -> Bool {
+  require tracker.count < Int.max_value()
+
+  claim if succeeds { result }
+
+  event = tracker.next_event(made_at)
+  is_allowed = event.time <= now + tracker.rules.allowance()
+  is_added(edit tracker, event, now) == is_allowed
+}
+
 // An event that's dated far ahead makes the honest ones after it take no time, which stalls a
 // window. It makes a schedule give away the events up to its date. Whatever `max_ahead` says, none
 // gets in that's further ahead of the clock than the method's limit.

@@ -57,3 +57,31 @@ test "the example keeps running through that rush, and gets back on pace"
     with Clock = FakeClock { ms: 0 } {
   expect (run_until(3000).next_difficulty - 60_000).abs() <= 100
 }
+
+type Seconds = Int where 0 <= it <= 300
+type Span = Int where 1 <= it <= 11
+type Step = win | rival_dates_ahead | wait(Seconds) | clock_set_back(Seconds)
+
+test "whatever came before, a win is added, and only once the real clock allows it" (
+  max_ahead: Seconds,
+  median_span: Span,
+  steps: List<Step>,
+) {
+  var tracker = Tracker.new(Rules { ..each(rules, by_schedule), max_ahead, median_span })
+  for step in steps {
+    match step {
+      :win => {
+        (count, made) = (tracker.count, tracker.next_event(read_clock()))
+        add_win(edit tracker)
+        expect tracker.count == count + 1 and tracker.summary().recent_times.last() == made.time
+        expect made.time <= read_clock() + max_ahead
+      }
+      :rival_dates_ahead => {
+        // It's rejected if the median is already that far ahead.
+        tracker.add(tracker.next_event(read_clock() + max_ahead), read_clock()) catch _ {}
+      }
+      :wait(seconds) => _ = Timer.sleep(Duration.from_seconds(seconds))
+      :clock_set_back(seconds) => Clock.ms -= 1000 * seconds
+    }
+  }
+}
