@@ -17,8 +17,15 @@ fn read_clock() -> Int { Clock.now().seconds() }
 
 // Adds an event for a try of our own that has just won.
 fn add_win(edit tracker: Tracker) {
-  now = read_clock()
-  tracker.add(tracker.next_event(now), now)
+  var now = read_clock()
+  event = tracker.next_event(now)
+
+  // In a rush, even an honest event can be dated too far ahead. Hold it until the clock allows it.
+  while event.time > now + tracker.rules.allowance() and Timer.sleep(1s) is :woke {
+    now = read_clock()
+  }
+
+  tracker.add(event, now)
 }
 
 fn main() {
@@ -37,6 +44,14 @@ fn main() {
 
 The lottery itself is yours: give each try a chance of 1 in `tracker.difficulty_at(now)`, and check that an event really won. demo/main.stet runs one, and `stet run demo/main.stet` builds and runs it.
 
+**Your own honest event can be `:in_future`, so hold it as `add_win` does.** An event has to be dated after the recent median, and once that median is a whole allowance ahead of your clock, no date is good yet. That happens:
+
+- In a rush, such as the one after a schedule's outage. With the default `median_span`, the dates move on by 1 for every six events, so events that keep coming faster than that outrun the clock.
+- When most of the recent events were dated as far ahead as is allowed. With an allowance of 0, two events in one unit of time can be enough.
+- After your clock was set back, or after resuming a summary whose dates are further ahead than the allowance.
+
+In the first two, the wait is one unit of time. In the last, it lasts until your clock catches up. Make no tries while you hold an event, and never pass a later `now` than your clock gives. If you add someone else's event meanwhile, yours has lost the race, since it was made to follow the one before.
+
 | Call | What it does |
 |-|-|
 | `verify(rules, history, now)` | Checks a whole history, and returns a tracker that's at its end. |
@@ -45,7 +60,7 @@ The lottery itself is yours: give each try a chance of 1 in `tracker.difficulty_
 | `tracker.total_work` | The sum of all the events' difficulties, for choosing between forks. See the warning in "Total work". |
 | `tracker.difficulty_at(time)` | The difficulty that the next event must have if it's dated `time`. |
 | `tracker.next_drop(time)` | The first later date at which that's lower, or none if it will fall no further. |
-| `tracker.next_event(now)` | Makes that event, dated `now`, or just after the median if `now` is too early. |
+| `tracker.next_event(now)` | Makes that event, dated `now`, or just after the median if `now` is too early. You may have to hold it, as above. |
 | `tracker.add(event, now)` | Checks an event and adds it. One that's rejected changes nothing. |
 | `tracker.add_all(events, now)` | Adds events up to the first wrong one, and fails there. |
 | `tracker.summary()` | What's needed to carry on, with the total and a checksum, which you can write as JSON or bytes. |
@@ -113,7 +128,7 @@ Both methods tell the time by the latest that any event has claimed, beginning a
 
 **`:window(size)`** wants `interval × Σ(weight × difficulty) / Σ(weight × time taken)` over the last `size` events, with weights 1, 2, 3… from the oldest. It forgets time that was lost before the window, which suits a world. It doesn't suit a ledger: see "Total work". With random waits and no easing it runs slow: by under 1% at a size of 144, under 2% at 60 and about 9% at 10, and at half the pace at 1.
 
-**`:schedule(half_life)`** wants `initial × 2^(lead / half_life)`, where `lead` is `start + count × interval` less the time. Try a half-life of 30 to 300 intervals. It doesn't drift, because it makes up lost time, so an outage is followed by a rush of easy events.
+**`:schedule(half_life)`** wants `initial × 2^(lead / half_life)`, where `lead` is `start + count × interval` less the time. Try a half-life of 30 to 300 intervals. It doesn't drift, because it makes up lost time, so an outage is followed by a rush of easy events, in which you may have to hold your own.
 
 `verify` takes about a second for ten million events, with a window of 60 or of 100,000 (bench/main.stet). But each event costs time in proportion to `median_span`, so keep that small: a million events take 4 seconds with a span of 10,001, and 40 with 100,001. Easing's steps cost time too: if ten million events each take 64, `verify` takes 15 seconds.
 
@@ -183,6 +198,7 @@ The package doesn't enforce any of this advice.
 - A rejection's reason is the first fault that the event has, and the median, difficulty or time in it is the right one.
 - `next_event` dates its event `now`, or exactly one after the median if `now` is too early, and gives it the difficulty for that date. It fails only if the median is the last time that there is.
 - That event is accepted if the checker's clock has moved on since it checked the history, and `now` wasn't further ahead of that clock than the allowance. Within one tick it may be `:in_future`. The proof leaves out a clock that's within the allowance of the last time that there is.
+- Whatever came before, that event is accepted as soon as the clock is within the allowance of its date, if no other was added meanwhile and the history isn't full.
 - No history or summary makes the package panic.
 
 **The difficulty**
@@ -224,6 +240,7 @@ meaning.stet and consistency.stet define these terms, and proved.stet has the la
 - The schedule's power of 2 is tested to be within 0.013% of the true one. Of that, the proofs only say that it's exact on schedule and one half-life to either side, and never falls as the lead grows.
 - That an allowance that's left out is the default in the table is only tested.
 - That the checksum catches damage other than one wrong digit is only tested. So is reading damaged JSON or bytes, and those that the package wrote before it had a checksum, easing or a total.
+- That the example and the demo hold an event as they should is only tested. The example is example/main.stet.
 - The wording of a failure's message is only tested.
 - Keeping the pace is tested in simulated lotteries, with sudden changes of effort, outages and lying clocks. The proofs say which way the difficulty moves, and not how soon random waits settle, or how much a liar can gain from a window.
 - The advice and the figures in "Total work", "The allowance", "Easing" and "Keeping the pace" come from simulations, and aren't proved.

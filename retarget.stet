@@ -119,7 +119,8 @@ pub fn Tracker.next_drop(self, time: Int) -> Int? {
 fn Tracker.wait_until(self, time: Int) -> u64 { u64(max(i128(time) - @latest_time, 0)) }
 
 // Returns the event to record for something that happens at `now`. It's dated just after the median
-// if `now` isn't, as happens when other clocks run fast or many events come at once.
+// if `now` isn't, as happens when other clocks run fast or many events come at once. That can be
+// beyond the allowance, so hold the event until your clock allows it, as README.md's example does.
 pub fn Tracker.next_event(self, now: Int) -> Event fails Rejected {
   claim if succeeds {
     median.follows_most(@recent_times, result.time) and result.difficulty == @due_at(result.time)

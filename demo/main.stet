@@ -14,15 +14,42 @@ fn seconds_until_find(edit rng: random.Rng, players: Int, difficulty: retarget.D
   seconds
 }
 
+// Adds a find that's made at `now`, and moves the world's clock on if it has to wait.
+fn add_find(edit tracker: Tracker, edit now: Int) -> Event {
+  event = tracker.next_event(now)
+
+  // In a rush, even an honest find can be dated too far ahead. Hold it until the clock allows it.
+  // A program with a real clock sleeps here, and then reads that clock again.
+  while event.time > now + tracker.rules.allowance() { now += 1 }
+
+  tracker.add(event, now)
+  event
+}
+
+// A schedule makes up lost time, so after a month's closure, many finds come in each second.
+fn show_rush(edit rng: random.Rng) {
+  var tracker = Tracker.new(Rules { ..rules, method: :schedule(18_000) })
+  var now = 30 * 24 * 3600, held = 0
+  while tracker.count < 4000 {
+    now += 1
+    for _player in 0..50 {
+      if rng.below(tracker.next_difficulty) != 0 { continue }
+      found_at = now
+      _ = add_find(edit tracker, edit now)
+      if now > found_at { held += 1 }
+    }
+  }
+
+  Console.print("On a schedule, after a month's closure: {held} of {tracker.count} finds were held")
+}
+
 fn main() {
   var tracker = Tracker.new(rules), history = List<Event>(), rng = random.new(1), now = 0
   for players in [10, 10, 500, 500, 500, 50, 50] {
     began = now
     for _ in 0..finds_per_row {
       now += seconds_until_find(edit rng, players, tracker.next_difficulty)
-      event = tracker.next_event(now)
-      tracker.add(event, now)
-      history.push(event)
+      history.push(add_find(edit tracker, edit now))
     }
 
     pace = (now - began) / finds_per_row
@@ -40,4 +67,6 @@ fn main() {
   _ = retarget.verify(rules, history, now) catch rejected {
     Console.print("With one find backdated by a day: {rejected}")
   }
+
+  show_rush(edit rng)
 }

@@ -1,6 +1,6 @@
 import system { FakeLog, FakeStdout }
 
-test "the pace returns after each change, and everyone agrees on the difficulty" {
+test "the pace returns after each change, everyone agrees on the difficulty, and a rush is held" {
   var stdout = FakeStdout.new()
   code = with Console = edit stdout, Log = FakeLog.new() { main() }
   expect code == 0
@@ -15,5 +15,6 @@ test "the pace returns after each change, and everyone agrees on the difficulty"
     From the whole history: difficulty 32181
     From a summary: difficulty 32181
     With one find backdated by a day: event 700 must be dated after 397397, the recent median
+    On a schedule, after a month's closure: 465 of 4003 finds were held
     """
 }

@@ -10,8 +10,15 @@ fn read_clock() -> Int { Clock.now().seconds() }
 
 // Adds an event for a try of our own that has just won.
 fn add_win(edit tracker: Tracker) {
-  now = read_clock()
-  tracker.add(tracker.next_event(now), now)
+  var now = read_clock()
+  event = tracker.next_event(now)
+
+  // In a rush, even an honest event can be dated too far ahead. Hold it until the clock allows it.
+  while event.time > now + tracker.rules.allowance() and Timer.sleep(1s) is :woke {
+    now = read_clock()
+  }
+
+  tracker.add(event, now)
 }
 
 fn main() {
