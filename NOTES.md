@@ -1,7 +1,7 @@
 # Notes
 
 ## Open questions about the spec
-- What total should a tracker give after it resumes a summary from before there were totals? The ticket doesn't say. Rule 1 says that the summary has to resume, and rule 13 rules out a guess. So the total is worked out if the summary holds every difficulty or every date. Otherwise the tracker has none, and nor have its later summaries, until the history is verified again.
+None.
 
 ## Rules that must always hold
 1. The same history and date always give exactly the same difficulty, whether it's processed at once or resumed from a summary. So `resume` never refuses a summary that a tracker made under the same rules, even one from before there were checksums, easing or totals.
@@ -18,6 +18,8 @@
 12. With easing, `resume` still refuses a drop that a window's own times didn't earn.
 13. A total that a tracker gives is exactly the sum of its history's difficulties, at once or resumed.
 14. Keeping the total changes no difficulty, and no event's acceptance.
+15. A summary from before there were totals gets its total worked out if it holds every difficulty or every date. Otherwise the tracker has none, and nor have its later summaries, until the history is verified again.
+16. A program that follows README.md's example keeps running when its own honest event is in the future. It holds that event until its clock allows it.
 
 ## Other rules that a user would notice
 - The median of an even number of times is the later of the two in the middle.
