@@ -1,3 +1,5 @@
+import ./tests/helpers { history_on_pace, tracker_after }
+
 const by_window = Rules {
   start: 0,
   interval: 60,
@@ -9,16 +11,6 @@ const by_window = Rules {
 
 const by_schedule = Rules { ..by_window, method: :schedule(600) }
 const any_time = Int.max_value()
-
-// Adds an event at each time, with the difficulty that it should have.
-fn tracker_after(rules: Rules, times: [Int]) -> Tracker {
-  var tracker = Tracker.new(rules)
-  for time in times {
-    tracker.add(Event { time, difficulty: tracker.next_difficulty }, any_time)
-  }
-
-  tracker
-}
 
 test "events exactly on pace leave the difficulty alone" {
   rules = each(by_window, by_schedule)
@@ -134,16 +126,12 @@ test "a rejection says which event is wrong, and why" {
     == "event 4 is one more than a history can count"
 }
 
-fn on_pace(count: Size) -> List<Event> {
-  List.filled_by(count, i => Event { time: 60 * (i + 1), difficulty: 1000 })
-}
-
 test "an empty history has the initial difficulty" {
   expect verify(each(by_window, by_schedule), [], now: 0).next_difficulty == 1000
 }
 
 test "verifying names the first of several wrong entries" {
-  var history = on_pace(10)
+  var history = history_on_pace(by_window, 10)
   history[4].difficulty = 999
   history[7].time = 0
   expect verify(each(by_window, by_schedule), history, now: 540) fails Rejected {
@@ -153,7 +141,7 @@ test "verifying names the first of several wrong entries" {
 }
 
 test "a batch is added up to its wrong entry, which is numbered within the whole history" {
-  var history = on_pace(10)
+  var history = history_on_pace(by_window, 10)
   history[7].time = 0
   var tracker = verify(by_window, history[..5], any_time)
   expect tracker.add_all(history[5..], any_time) fails Rejected { index: 7, .. }

@@ -2,21 +2,15 @@
 import bytes
 import json
 import retarget { Easing, Event, Rules, Summary, Tracker }
+import ./helpers { by_schedule, tracker_on_pace }
 import ./model
-
-const by_schedule = Rules { start: 0, interval: 60, initial: 1000, method: :schedule(1800) }
-
-fn on_pace(rules: Rules, count: Size) -> Summary {
-  history = List.filled_by(count, i => Event { time: 60 * (i + 1), difficulty: 1000 })
-  retarget.verify(rules, history, now: 60 * count).summary()
-}
 
 fn resume_json(rules: Rules, saved: Str) -> Tracker {
   Tracker.resume(rules, json.decode<Summary>(saved))
 }
 
 test "a summary with one wrong digit in a date is refused" {
-  saved = json.encode(on_pace(by_schedule, 100))
+  saved = json.encode(tracker_on_pace(by_schedule, 100).summary())
   var tracker = resume_json(by_schedule, saved)
   tracker.add(Event { time: 5730, difficulty: 1000 }, now: 6000)
   expect tracker.next_difficulty == 1023
@@ -25,14 +19,14 @@ test "a summary with one wrong digit in a date is refused" {
 }
 
 test "other rules are reported before damage, and damage before parts that disagree" {
-  saved = json.encode(on_pace(by_schedule, 100))
+  saved = json.encode(tracker_on_pace(by_schedule, 100).summary())
   other = saved.replace(`"interval":60`, `"interval":70`)
   expect resume_json(by_schedule, other) fails :other_rules
   expect resume_json(by_schedule, saved.replace(`"count":100`, `"count":1`)) fails :damaged
 }
 
 test "dates that are swapped, lost or doubled are damage, and so is any other checksum" {
-  summary = on_pace(by_schedule, 100)
+  summary = tracker_on_pace(by_schedule, 100).summary()
   var damaged = copy summary
   match each(0..4) {
     0 => damaged.recent_times.swap(each(0..10), 10)
@@ -45,7 +39,7 @@ test "dates that are swapped, lost or doubled are damage, and so is any other ch
 }
 
 test "a summary whose checksum has run into its total is damaged" {
-  saved = json.encode(on_pace(by_schedule, 100))
+  saved = json.encode(tracker_on_pace(by_schedule, 100).summary())
   expect saved.ends_with(`"total_work":"100000","checksum":2359809471426}`)
   expect resume_json(by_schedule, saved.replace(`"100000","checksum":`, "")) fails :damaged
 }
@@ -58,26 +52,35 @@ fn read_back(summary: Summary) -> Summary? {
 }
 
 test "a summary with a total and no checksum is damaged, unless it has other rules" {
-  summary = try read_back(Summary { ..on_pace(by_schedule, each(100, 3, 0)), checksum: none })
+  summary = try read_back(Summary {
+    ..tracker_on_pace(by_schedule, each(100, 3, 0)).summary(),
+    checksum: none,
+  })
+
   expect Tracker.resume(by_schedule, summary) fails :damaged
   expect Tracker.resume(Rules { ..by_schedule, interval: 70 }, summary) fails :other_rules
 }
 
 test "a summary with neither counts as old" {
-  summary = try read_back(Summary { ..on_pace(by_schedule, 100), total_work: none, checksum: none })
+  summary = try read_back(Summary {
+    ..tracker_on_pace(by_schedule, 100).summary(),
+    total_work: none,
+    checksum: none,
+  })
+
   tracker = Tracker.resume(by_schedule, summary)
   expect tracker.count == 100 and tracker.total_work is none
 }
 
 test "an impossible total is damaged with no checksum, and inconsistent with a forged one" {
-  edited = Summary { ..on_pace(by_schedule, 100), total_work: 99, checksum: none }
+  edited = Summary { ..tracker_on_pace(by_schedule, 100).summary(), total_work: 99, checksum: none }
   forged = Summary { ..edited, checksum: model.checksum(edited) }
   expect Tracker.resume(by_schedule, try read_back(edited)) fails :damaged
   expect Tracker.resume(by_schedule, try read_back(forged)) fails :inconsistent
 }
 
 test "a summary still resumes once a JSON tool has sorted and indented it" {
-  saved = json.encode(on_pace(by_schedule, 100))
+  saved = json.encode(tracker_on_pace(by_schedule, 100).summary())
   expect resume_json(by_schedule, json.pretty(try json.sort_keys(saved))).count == 100
 }
 
@@ -116,10 +119,8 @@ test "no summary resumes with any one digit wrong" (rules: Rules, times: Times, 
 // other.
 fn long_summary() -> Summary {
   rules = each(by_schedule, Rules { ..by_schedule, method: :window(20), max_ahead: 100 })
-  on_pace(
-    Rules { ..rules, easing: each(none, Easing { after: 240, max_steps: 12, from: 30 }) },
-    200,
-  )
+  easing = each(none, Easing { after: 240, max_steps: 12, from: 30 })
+  tracker_on_pace(Rules { ..rules, easing }, 200).summary()
 }
 
 test "a long history's summary is refused with any one digit wrong" {

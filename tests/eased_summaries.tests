@@ -2,21 +2,14 @@
 import bytes
 import json
 import retarget { Easing, Event, Rules, Sample, Summary, Tracker }
+import ./helpers { history_on_pace, times_on_pace, tracker_after, tracker_on_pace }
 import ./model
 
 const easing = Easing { after: 240 }
 const rules = Rules { start: 0, interval: 60, initial: 1000, method: :window(60), easing }
 
-fn after_times(chosen: Rules, times: [Int]) -> Summary {
-  var tracker = Tracker.new(chosen)
-  for time in times { tracker.add(tracker.next_event(time), now: time) }
-  tracker.summary()
-}
-
-fn on_pace(count: Size) -> List<Int> { List.filled_by(count, i => 60 * (i + 1)) }
-
 fn overdue() -> Summary {
-  history = on_pace(100).map(time => Event { time, difficulty: 1000 })
+  history = history_on_pace(rules, 100)
   retarget.verify(rules, history + [Event { time: 6520, difficulty: 250 }], now: 6520).summary()
 }
 
@@ -83,7 +76,7 @@ test "in a window, a difficulty is within one step of the last, and then down by
 }
 
 test "a window that has every event has to have exactly the eased difficulties" {
-  summary = after_times(rules, on_pace(20) + [1720])
+  summary = tracker_after(rules, times_on_pace(20) + [1720]).summary()
   expect resume_edited(summary).summary() == summary
 
   // The method's own step could have made up for the one that's missing, but it didn't call for it.
@@ -96,7 +89,7 @@ test "a window can't be further below the initial difficulty than its count and 
   small = Rules { ..rules, initial: 600_000, method: :window(2), median_span: 3 }
   difficulty = each(1, 18_749)
   damaged = Summary {
-    ..after_times(small, on_pace(5)),
+    ..tracker_on_pace(small, 5).summary(),
     samples: [Sample { difficulty, gap: 60 }; 2],
     next_difficulty: difficulty,
   }
@@ -112,7 +105,8 @@ test "a summary resumes after its overdue event has left the window and the rece
     median_span: 2,
   }
 
-  summary = after_times(chosen, on_pace(each(1, 3, 5, 70)).map(time => time + 4800))
+  times = times_on_pace(each(1, 3, 5, 70)).map(time => time + 4800)
+  summary = tracker_after(chosen, times).summary()
   expect Tracker.resume(chosen, summary).summary() == summary
   if summary.count <= 5 {
     expect resume_edited(with_easing(summary, none)) fails :inconsistent
@@ -121,7 +115,8 @@ test "a summary resumes after its overdue event has left the window and the rece
 
 // Even from a difficulty of 1, the last ten events would have doubled it ten times.
 test "under a schedule, recent dates that earned no step have to have raised a low difficulty" {
-  summary = after_times(Rules { ..rules, initial: 600_000, method: :schedule(3600) }, on_pace(200))
+  chosen = Rules { ..rules, initial: 600_000, method: :schedule(3600) }
+  summary = tracker_on_pace(chosen, 200).summary()
   expect resume_edited(Summary {
     ..summary,
     next_difficulty: each(1, 1023, 600_001),

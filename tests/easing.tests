@@ -1,6 +1,7 @@
 // How the difficulty comes down while an event is overdue.
 import json
 import retarget { Easing, Event, Limits, Ratio, Rejected, Rules, Tracker }
+import ./helpers { events, tracker_on_pace }
 
 const easing = Easing { after: 240 }
 const rules = Rules { start: 0, interval: 60, initial: 1000, method: :window(60), easing }
@@ -114,10 +115,8 @@ test "a wait counts in full, even if it doesn't fit in an Int" {
   expect tracker.difficulty_at(most) == 250 and tracker.next_drop(most - 1) is none
 }
 
-const three_events = [60, 120, 180].map(time => Event { time, difficulty: 1000 })
-
 test "after a backdated event, the wait still counts from the latest time" {
-  var tracker = retarget.verify(rules, three_events, now: 180)
+  var tracker = tracker_on_pace(rules, 3)
   tracker.add(Event { time: 130, difficulty: 1000 }, now: 180)
   expect tracker.next_difficulty == 1667
   expect tracker.difficulty_at(419) == 1667 and tracker.difficulty_at(420) == 834
@@ -125,7 +124,7 @@ test "after a backdated event, the wait still counts from the latest time" {
 
 test "an overdue event must have exactly the eased difficulty, and the method carries on from it" {
   (method, next) = each((rules.method, 172), (:schedule(1800), 500))
-  var tracker = retarget.verify(Rules { ..rules, method }, three_events, now: 180)
+  var tracker = tracker_on_pace(Rules { ..rules, method }, 3)
   event = tracker.next_event(now: 700)
   expect event == Event { time: 700, difficulty: 250 }
   expect tracker.add(Event { ..event, difficulty: each(1000, 125) }, each(0, 700)) fails Rejected {
@@ -139,10 +138,7 @@ test "an overdue event must have exactly the eased difficulty, and the method ca
 }
 
 test "a live history adopts easing from an index on" {
-  history = [(300, 1000), (600, 500), (900, 125)].map(((time, difficulty)) => {
-    Event { time, difficulty }
-  })
-
+  history = events([(300, 1000), (600, 500), (900, 125)])
   adopted = Rules { ..rules, easing: Easing { ..easing, from: 2 } }
   expect retarget.verify(adopted, history, now: 900).next_difficulty == 79
   expect retarget.verify(Rules { ..rules, easing: none }, history, now: 900) fails Rejected {
@@ -157,7 +153,7 @@ test "a live history adopts easing from an index on" {
 }
 
 test "backdating an event can earn the following one a step" {
-  var honest = retarget.verify(Rules { ..rules, method: :schedule(1800) }, three_events, now: 180)
+  var honest = tracker_on_pace(Rules { ..rules, method: :schedule(1800) }, 3)
   var backdated = copy honest
   honest.add(honest.next_event(now: 240), now: 240)
   backdated.add(backdated.next_event(now: 180), now: 240)

@@ -2,22 +2,16 @@
 // That makes its events ever harder, so that a few lucky wins make most of its total.
 import random
 import retarget { Event, Method, Rules, Tracker }
+import ./helpers { history_on_pace, tracker_on_pace }
 
-const rules = Rules { start: 0, interval: 60, initial: 60_000, method: :window(60) }
+const by_window = Rules { start: 0, interval: 60, initial: 60_000, method: :window(60) }
+const by_schedule = Rules { ..by_window, method: :schedule(1800) }
 const forked_at = 6000
 const week = 604_800
 const honest_tries = 1000
 
-fn steady_events(count: Size) -> List<Event> {
-  List.filled_by(count, i => Event { time: 60 * (i + 1), difficulty: 60_000 })
-}
-
-fn on_pace(method: Method, count: Size) -> Tracker {
-  retarget.verify(Rules { ..rules, method }, steady_events(count), now: 60 * count)
-}
-
-fn backdated_events(method: Method, count: Size) -> List<Event> {
-  var fork = on_pace(method, 100), events = List<Event>()
+fn backdated_events(rules: Rules, count: Size) -> List<Event> {
+  var fork = tracker_on_pace(rules, 100), events = List<Event>()
   for _ in 0..count {
     event = fork.next_event(Int.min_value())
     fork.add(event, now: forked_at)
@@ -28,18 +22,18 @@ fn backdated_events(method: Method, count: Size) -> List<Event> {
 }
 
 test "under a window, 49 backdated events have more work than a week of honest ones" {
-  events = backdated_events(:window(60), 49)
+  events = backdated_events(by_window, 49)
   expect events.first() == Event { time: 5701, difficulty: 60_000 }
   expect events.last() == Event { time: 5714, difficulty: 271_389_434 }
 
-  fork = retarget.verify(rules, steady_events(100) + events, now: forked_at)
+  fork = retarget.verify(by_window, history_on_pace(by_window, 100) + events, now: forked_at)
   expect fork.total_work == 644_041_375
-  expect on_pace(:window(60), 10_180).total_work == 610_800_000
+  expect tracker_on_pace(by_window, 10_180).total_work == 610_800_000
 }
 
 test "under a schedule, they have under a fiftieth of that" {
-  var fork = on_pace(:schedule(1800), 100)
-  fork.add_all(backdated_events(:schedule(1800), 49), now: forked_at)
+  var fork = tracker_on_pace(by_schedule, 100)
+  fork.add_all(backdated_events(by_schedule, 49), now: forked_at)
   expect fork.total_work == 11_396_517
 }
 
@@ -57,7 +51,7 @@ fn total_after_week(trunk: Tracker, edit rng: random.Rng, tries: Int, backdates:
 // Returns how many of the party's forks beat the honest one. An honest week is slow to run and
 // varies little, so each is the rival of 100 forks.
 fn wins(method: Method, tries: Int, runs: Int, backdates: Bool) -> Int {
-  trunk = on_pace(method, 100)
+  trunk = tracker_on_pace(Rules { ..by_window, method }, 100)
   var rng = random.new(1), count = 0
   for _ in 0..runs / 100 {
     honest = total_after_week(trunk, edit rng, honest_tries, backdates: false)

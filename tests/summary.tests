@@ -1,6 +1,7 @@
 import bytes
 import json
 import retarget { Event, Limits, Rejected, Rules, Sample, Summary, Tracker }
+import ./helpers { tracker_on_pace }
 import ./model
 
 const rules = Rules {
@@ -19,10 +20,7 @@ const saved_json = `{"rules":{"start":0,"interval":60,"initial":1000,"method":{"
   + `"samples":[{"difficulty":1000,"gap":60},{"difficulty":1000,"gap":60}],`
   + `"total_work":"4000","checksum":1873252859000}`
 
-fn saved() -> Summary {
-  history = [60, 120, 180, 240].map(time => Event { time, difficulty: 1000 })
-  retarget.verify(rules, history, now: 240).summary()
-}
+fn saved() -> Summary { tracker_on_pace(rules, 4).summary() }
 
 test "a summary reads back from JSON and from bytes" {
   expect json.encode(saved()) == saved_json
@@ -111,11 +109,6 @@ test "no time has passed in a summary of no events" {
   expect resume_edited(chosen, damaged) fails :inconsistent
 }
 
-fn on_pace(chosen: Rules, count: Size) -> Summary {
-  history = List.filled_by(count, i => Event { time: 60 * (i + 1), difficulty: chosen.initial })
-  retarget.verify(chosen, history, now: Int.max_value()).summary()
-}
-
 const hard = Rules { start: 0, interval: 60, initial: 600_000, method: :schedule(3600) }
 
 test "events on pace can't have changed the difficulty" {
@@ -125,7 +118,7 @@ test "events on pace can't have changed the difficulty" {
     median_span: each(3, 11),
   }
 
-  summary = on_pace(chosen, each(0, 1, 5, 64, 65, 200))
+  summary = tracker_on_pace(chosen, each(0, 1, 5, 64, 65, 200)).summary()
   expect Tracker.resume(chosen, summary).next_difficulty == 600_000
 
   damaged = Summary { ..summary, next_difficulty: each(1, 2, 599_999, Int.max_value()) }
@@ -136,7 +129,7 @@ test "a window can't be further from the initial difficulty than its count allow
   chosen = Rules { ..hard, method: :window(2), median_span: 3 }
   difficulty = each(1, 18_749, 19_200_001)
   damaged = Summary {
-    ..on_pace(chosen, 5),
+    ..tracker_on_pace(chosen, 5).summary(),
     samples: [Sample { difficulty, gap: 60 }; 2],
     next_difficulty: difficulty,
   }
@@ -147,20 +140,20 @@ test "a window can't be further from the initial difficulty than its count allow
 // In each, the last difficulty and the next are 600,000, which is what the window calls for.
 test "a window that has every event has to have the difficulties that they called for" {
   chosen = Rules { ..hard, method: :window(60) }
-  var damaged = on_pace(chosen, 30)
+  var damaged = tracker_on_pace(chosen, 30).summary()
   damaged.samples[each(0, 10)].difficulty += 1
   expect resume_edited(chosen, damaged) fails :inconsistent
 }
 
 test "a schedule's count and latest time have to fit its difficulty" {
-  summary = on_pace(hard, 200)
+  summary = tracker_on_pace(hard, 200).summary()
   damaged = each(Summary { ..summary, count: 201 }, Summary { ..summary, latest_time: 12_060 })
   expect resume_edited(hard, damaged) fails :inconsistent
 }
 
 // So no check of its parts could refuse either, which is why a summary has a checksum.
 test "two histories' summaries under a schedule can differ in nothing but their difficulty and total" {
-  steady = on_pace(hard, 2000)
+  steady = tracker_on_pace(hard, 2000).summary()
   var rushed = Tracker.new(hard)
   for number in 1..=2000 {
     now = if number <= 2000 - hard.median_span { number } else { 60 * number }
@@ -179,7 +172,7 @@ test "two histories' summaries under a schedule can differ in nothing but their 
 }
 
 test "a summary that has every date has to be just what they lead to" {
-  summary = on_pace(hard, 5)
+  summary = tracker_on_pace(hard, 5).summary()
   damaged = each(
     Summary { ..summary, recent_times: [60, 120, 180, 100, 300] },  // 100 is before the median.
     Summary { ..summary, recent_times: [60, 120, 180, 240, 299] },  // No event reached 300.

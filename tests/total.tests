@@ -2,20 +2,10 @@
 import bytes
 import json
 import retarget { Easing, Event, Limits, Rejected, Rules, Summary, Tracker }
+import ./helpers { by_schedule, by_window, events, tracker_on_pace }
 import ./model
 
-const by_window = Rules { start: 0, interval: 60, initial: 1000, method: :window(60) }
-const by_schedule = Rules { ..by_window, method: :schedule(1800) }
 const now = 10_000
-
-fn events(pairs: [(Int, Int)]) -> List<Event> {
-  pairs.map(((time, difficulty)) => Event { time, difficulty })
-}
-
-fn on_pace(rules: Rules, count: Size) -> Tracker {
-  history = List.filled_by(count, i => Event { time: 60 * (i + 1), difficulty: rules.initial })
-  retarget.verify(rules, history, now)
-}
 
 // Reads a summary back from JSON and from bytes, and resumes it.
 fn save_and_resume(summary: Summary) -> Tracker {
@@ -39,7 +29,7 @@ test "the total begins at 0, and each event adds its difficulty" {
 }
 
 test "a rejected event adds nothing, and a batch counts up to its wrong one" {
-  var tracker = on_pace(by_window, 3)
+  var tracker = tracker_on_pace(by_window, 3)
   expect tracker.total_work == 3000
   expect tracker.add(Event { time: 240, difficulty: 999 }, now) fails Rejected { index: 3, .. }
   expect tracker.total_work == 3000
@@ -50,13 +40,13 @@ test "a rejected event adds nothing, and a batch counts up to its wrong one" {
 }
 
 test "a backdated event counts in full" {
-  var tracker = on_pace(by_window, 3)
+  var tracker = tracker_on_pace(by_window, 3)
   tracker.add(Event { time: 130, difficulty: 1000 }, now)
   expect tracker.total_work == 4000
 }
 
 test "each fork has its own total, and a longer one that was eased has less" {
-  trunk = on_pace(Rules { ..by_window, easing: Easing { after: 240 } }, 3)
+  trunk = tracker_on_pace(Rules { ..by_window, easing: Easing { after: 240 } }, 3)
   var honest = copy trunk, eased = copy trunk
   honest.add_all(events([(240, 1000), (300, 1000)]), now)
   eased.add_all(events([(1140, 63), (1141, 89), (1142, 96), (1143, 104)]), now)
@@ -64,7 +54,7 @@ test "each fork has its own total, and a longer one that was eased has less" {
 }
 
 test "events that a summary no longer holds still count once it's resumed" {
-  tracker = on_pace(each(by_window, by_schedule), 100)
+  tracker = tracker_on_pace(each(by_window, by_schedule), 100)
   expect tracker.total_work == 100_000
 
   var resumed = save_and_resume(tracker.summary())
@@ -74,13 +64,13 @@ test "events that a summary no longer holds still count once it's resumed" {
 }
 
 test "the total is exact beyond the largest Int" {
-  tracker = on_pace(Rules { ..each(by_window, by_schedule), initial: Int.max_value() }, 3)
+  tracker = tracker_on_pace(Rules { ..each(by_window, by_schedule), initial: Int.max_value() }, 3)
   expect "{try tracker.total_work}" == "27670116110564327421"
   expect save_and_resume(tracker.summary()).total_work == tracker.total_work
 }
 
 test "a summary whose total was changed or removed is damaged" {
-  summary = on_pace(each(by_window, by_schedule), 100).summary()
+  summary = tracker_on_pace(each(by_window, by_schedule), 100).summary()
   total_work: i128? =
     each(100_001, 100_000 + (i128(1) << 64), i128.min_value(), i128.max_value(), none)
   expect save_and_resume(Summary { ..summary, total_work }) fails :damaged
@@ -99,14 +89,14 @@ test "each event whose difficulty a summary lacks counts as at least the lowest"
     (Rules { ..by_window, limits: Limits { lowest: 10 } }, 60_400),
   )
 
-  summary = on_pace(rules, 100).summary()
+  summary = tracker_on_pace(rules, 100).summary()
   expect resume_with_total(summary, least).total_work == least
   expect resume_with_total(summary, each(least - 1, 0, -1, i128.min_value())) fails :inconsistent
 }
 
 test "and as at most the highest" {
   (rules, most) = each((by_window, 140_000), (by_schedule, 200_000))
-  summary = on_pace(Rules { ..rules, limits: Limits { highest: 2000 } }, 100).summary()
+  summary = tracker_on_pace(Rules { ..rules, limits: Limits { highest: 2000 } }, 100).summary()
   expect resume_with_total(summary, most).total_work == most
   expect resume_with_total(summary, each(most + 1, i128.max_value())) fails :inconsistent
 }
@@ -118,7 +108,7 @@ test "a summary that has every difficulty or every date has only one total" {
     (Rules { ..by_window, method: :window(2) }, each(3, 11)),
   )
 
-  summary = on_pace(rules, count).summary()
+  summary = tracker_on_pace(rules, count).summary()
   expect resume_with_total(summary, 1000 * count).total_work == 1000 * count
   expect resume_with_total(summary, 1000 * count + each(-1, 1)) fails :inconsistent
 }
@@ -126,7 +116,7 @@ test "a summary that has every difficulty or every date has only one total" {
 test "the longest history of the hardest events doesn't overflow the total" {
   most = Int.max_value()
   summary = Summary {
-    ..on_pace(Rules { ..by_window, initial: most }, 100).summary(),
+    ..tracker_on_pace(Rules { ..by_window, initial: most }, 100).summary(),
     count: most - 1,
   }
 
