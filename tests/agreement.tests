@@ -1,6 +1,7 @@
 // The package and the plain model are offered the same events, and have to agree on every answer.
 import random
 import retarget { Easing, Event, Limits, Method, Ratio, Rejected, Rules, Summary, Tracker }
+import ./helpers { with_checksum }
 import ./model
 
 // With no `false_difficulty`, the event has the right one.
@@ -43,8 +44,7 @@ fn expect_only_the_total_is_lost(tracker: Tracker) {
   has_every_difficulty = rules.method is :window(size) and tracker.count <= size
   has_enough = has_every_difficulty or tracker.count <= rules.median_span
 
-  without = Summary { ..tracker.summary(), total_work: none }
-  saved = Summary { ..without, checksum: model.checksum(without) }
+  saved = with_checksum(Summary { ..tracker.summary(), total_work: none })
   expect Tracker.resume(rules, saved).summary()
     == if has_enough { tracker.summary() } else { saved }
 }

@@ -2,8 +2,7 @@
 import bytes
 import json
 import retarget { Easing, Event, Rules, Summary, Tracker }
-import ./helpers { by_schedule, tracker_on_pace }
-import ./model
+import ./helpers { by_schedule, read_back, resume_forged, tracker_on_pace }
 
 fn resume_json(rules: Rules, saved: Str) -> Tracker {
   Tracker.resume(rules, json.decode<Summary>(saved))
@@ -44,39 +43,25 @@ test "a summary whose checksum has run into its total is damaged" {
   expect resume_json(by_schedule, saved.replace(`"100000","checksum":`, "")) fails :damaged
 }
 
-fn read_back(summary: Summary) -> Summary? {
-  each(
-    json.try_decode<Summary>(json.encode(summary)),
-    bytes.try_decode<Summary>(bytes.encode(summary)),
-  )
-}
-
 test "a summary with a total and no checksum is damaged, unless it has other rules" {
-  summary = try read_back(Summary {
-    ..tracker_on_pace(by_schedule, each(100, 3, 0)).summary(),
-    checksum: none,
-  })
+  made = tracker_on_pace(by_schedule, each(100, 3, 0)).summary()
+  summary = read_back(Summary { ..made, checksum: none })
 
   expect Tracker.resume(by_schedule, summary) fails :damaged
   expect Tracker.resume(Rules { ..by_schedule, interval: 70 }, summary) fails :other_rules
 }
 
 test "a summary with neither counts as old" {
-  summary = try read_back(Summary {
-    ..tracker_on_pace(by_schedule, 100).summary(),
-    total_work: none,
-    checksum: none,
-  })
-
+  made = tracker_on_pace(by_schedule, 100).summary()
+  summary = read_back(Summary { ..made, total_work: none, checksum: none })
   tracker = Tracker.resume(by_schedule, summary)
   expect tracker.count == 100 and tracker.total_work is none
 }
 
 test "an impossible total is damaged with no checksum, and inconsistent with a forged one" {
   edited = Summary { ..tracker_on_pace(by_schedule, 100).summary(), total_work: 99, checksum: none }
-  forged = Summary { ..edited, checksum: model.checksum(edited) }
-  expect Tracker.resume(by_schedule, try read_back(edited)) fails :damaged
-  expect Tracker.resume(by_schedule, try read_back(forged)) fails :inconsistent
+  expect Tracker.resume(by_schedule, read_back(edited)) fails :damaged
+  expect resume_forged(edited) fails :inconsistent
 }
 
 test "a summary still resumes once a JSON tool has sorted and indented it" {

@@ -1,8 +1,8 @@
 // With easing, a summary's parts have to agree on the steps that its times earned, and no others.
-import bytes
-import json
 import retarget { Easing, Event, Rules, Sample, Summary, Tracker }
-import ./helpers { history_on_pace, times_on_pace, tracker_after, tracker_on_pace }
+import ./helpers {
+  history_on_pace, read_back, resume_in_each_form, times_on_pace, tracker_after, tracker_on_pace,
+}
 import ./model
 
 const easing = Easing { after: 240 }
@@ -13,26 +13,12 @@ fn overdue() -> Summary {
   retarget.verify(rules, history + [Event { time: 6520, difficulty: 250 }], now: 6520).summary()
 }
 
-// Resumes a summary with a forged checksum, so that only its parts can refuse it. It's tried with
-// no total too, so that the total's check can't stand in for another, and then with no checksum
-// either.
-fn resume_edited(edited: Summary) -> Tracker {
-  summary = Summary { ..edited, total_work: each(edited.total_work, none) }
-  forged = Summary { ..summary, checksum: model.checksum(summary) }
-  Tracker.resume(edited.rules, each(forged, Summary { ..edited, total_work: none, checksum: none }))
-}
-
 fn with_easing(summary: Summary, other: Easing?) -> Summary {
   Summary { ..summary, rules: Rules { ..summary.rules, easing: other } }
 }
 
 test "a summary with an eased event resumes from JSON and from bytes" {
-  read = each(
-    json.try_decode<Summary>(json.encode(overdue())),
-    bytes.try_decode<Summary>(bytes.encode(overdue())),
-  )
-
-  tracker = Tracker.resume(rules, try read)
+  tracker = Tracker.resume(rules, read_back(overdue()))
   expect tracker.next_difficulty == 500 and tracker.difficulty_at(6760) == 250
 
   other = Rules { ..rules, easing: each(none, Easing { after: 241 }) }
@@ -44,7 +30,7 @@ test "a summary whose easing was changed is damaged, and its drop wasn't earned"
     with_easing(overdue(), each(Easing { after: 600 }, Easing { ..easing, from: 101 }, none))
 
   expect Tracker.resume(changed.rules, changed) fails :damaged
-  expect resume_edited(changed) fails :inconsistent
+  expect resume_in_each_form(changed) fails :inconsistent
 }
 
 // The window holds 1000 and then `difficulty`, and the next difficulty is the one they call for.
@@ -71,17 +57,19 @@ test "in a window, a difficulty is within one step of the last, and then down by
     (720, Easing { ..easing, from: 101 }, 500, 2000),
   )
 
-  expect resume_edited(window_ending(each(least, most), gap, chosen)).count == 101
-  expect resume_edited(window_ending(each(least - 1, most + 1), gap, chosen)) fails :inconsistent
+  expect resume_in_each_form(window_ending(each(least, most), gap, chosen)).count == 101
+
+  beyond = window_ending(each(least - 1, most + 1), gap, chosen)
+  expect resume_in_each_form(beyond) fails :inconsistent
 }
 
 test "a window that has every event has to have exactly the eased difficulties" {
   summary = tracker_after(rules, times_on_pace(20) + [1720]).summary()
-  expect resume_edited(summary).summary() == summary
+  expect resume_in_each_form(summary).summary() == summary
 
   // The method's own step could have made up for the one that's missing, but it didn't call for it.
   fewer = each(Easing { after: 261 }, Easing { ..easing, max_steps: 1 })
-  expect resume_edited(with_easing(summary, fewer)) fails :inconsistent
+  expect resume_in_each_form(with_easing(summary, fewer)) fails :inconsistent
 }
 
 // Five steps from 600,000 reach 18,750. The window took 120, which leaves 180 for all before it.
@@ -94,7 +82,7 @@ test "a window can't be further below the initial difficulty than its count and 
     next_difficulty: difficulty,
   }
 
-  expect resume_edited(damaged) fails :inconsistent
+  expect resume_in_each_form(damaged) fails :inconsistent
 }
 
 test "a summary resumes after its overdue event has left the window and the recent dates" {
@@ -109,7 +97,7 @@ test "a summary resumes after its overdue event has left the window and the rece
   summary = tracker_after(chosen, times).summary()
   expect Tracker.resume(chosen, summary).summary() == summary
   if summary.count <= 5 {
-    expect resume_edited(with_easing(summary, none)) fails :inconsistent
+    expect resume_in_each_form(with_easing(summary, none)) fails :inconsistent
   }
 }
 
@@ -117,7 +105,7 @@ test "a summary resumes after its overdue event has left the window and the rece
 test "under a schedule, recent dates that earned no step have to have raised a low difficulty" {
   chosen = Rules { ..rules, initial: 600_000, method: :schedule(3600) }
   summary = tracker_on_pace(chosen, 200).summary()
-  expect resume_edited(Summary {
+  expect resume_in_each_form(Summary {
     ..summary,
     next_difficulty: each(1, 1023, 600_001),
   }) fails :inconsistent

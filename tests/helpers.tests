@@ -1,5 +1,8 @@
-// The rules and histories that the tests share.
-import retarget { Event, Rules, Tracker }
+// The rules, histories and summaries that the tests share.
+import bytes
+import json
+import retarget { Event, Rules, Summary, Tracker }
+import ./model
 
 pub const by_window = Rules { start: 0, interval: 60, initial: 1000, method: :window(60) }
 pub const by_schedule = Rules { ..by_window, method: :schedule(1800) }
@@ -28,4 +31,31 @@ pub fn tracker_after(rules: Rules, times: [Int]) -> Tracker {
   }
 
   tracker
+}
+
+// The test is run for both formats.
+pub fn read_back(summary: Summary) -> Summary {
+  found = each(
+    json.try_decode<Summary>(json.encode(summary)),
+    bytes.try_decode<Summary>(bytes.encode(summary)),
+  )
+
+  found else panic("it didn't read back")
+}
+
+// Gives a summary the checksum that matches the rest of it, as a forger would.
+pub fn with_checksum(summary: Summary) -> Summary {
+  Summary { ..summary, checksum: model.checksum(summary) }
+}
+
+// Resumes a summary under its own rules with a forged checksum, so only its parts can refuse it.
+pub fn resume_forged(edited: Summary) -> Tracker {
+  Tracker.resume(edited.rules, read_back(with_checksum(edited)))
+}
+
+// Tries a forgery with no total too, so that the total's check can't stand in for another, and then
+// as the oldest summaries are, with no checksum either.
+pub fn resume_in_each_form(edited: Summary) -> Tracker {
+  oldest = Summary { ..edited, total_work: none, checksum: none }
+  each(resume_forged(edited), resume_forged(oldest), Tracker.resume(edited.rules, oldest))
 }

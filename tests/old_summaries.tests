@@ -3,7 +3,7 @@ import bytes
 import codec
 import json
 import retarget { Easing, Event, Rules, Summary, Tracker }
-import ./model
+import ./helpers { with_checksum }
 
 const rules = Rules { start: 0, interval: 60, initial: 1000, method: :window(60) }
 
@@ -52,7 +52,7 @@ test "a summary with a checksum from before there was easing resumes, and only g
   expect tracker.total_work == 1000
 
   without = Summary { ..tracker.summary(), total_work: none }
-  expect json.encode(Summary { ..without, checksum: model.checksum(without) }) == checked_json
+  expect json.encode(with_checksum(without)) == checked_json
 }
 
 test "an old summary's rules have no easing" {

@@ -1,8 +1,7 @@
 import bytes
 import json
 import retarget { Event, Limits, Rejected, Rules, Sample, Summary, Tracker }
-import ./helpers { tracker_on_pace }
-import ./model
+import ./helpers { resume_in_each_form, tracker_on_pace, with_checksum }
 
 const rules = Rules {
   start: 0,
@@ -50,15 +49,6 @@ test "the allowance is one of a summary's rules, whether it's given or left out"
   expect Tracker.resume(Rules { ..rules, max_ahead: each(0, 11) }, summary) fails :other_rules
 }
 
-// Resumes a summary with a forged checksum, so that only its parts can refuse it. It's tried with
-// no total too, so that the total's check can't stand in for another, and then with no checksum
-// either.
-fn resume_edited(chosen: Rules, edited: Summary) -> Tracker {
-  summary = Summary { ..edited, total_work: each(edited.total_work, none) }
-  forged = Summary { ..summary, checksum: model.checksum(summary) }
-  Tracker.resume(chosen, each(forged, Summary { ..edited, total_work: none, checksum: none }))
-}
-
 test "a summary that contradicts itself is refused" {
   damaged = each(
     Summary { ..saved(), count: 2 },
@@ -69,19 +59,19 @@ test "a summary that contradicts itself is refused" {
     Summary { ..saved(), samples: [] },
   )
 
-  expect resume_edited(rules, damaged) fails :inconsistent
+  expect resume_in_each_form(damaged) fails :inconsistent
 }
 
 test "a next difficulty that the window doesn't call for is refused" {
   damaged = Summary { ..saved(), next_difficulty: each(1, 999, 1001) }
-  expect resume_edited(rules, damaged) fails :inconsistent
+  expect resume_in_each_form(damaged) fails :inconsistent
 }
 
 // In each, the next difficulty is the right one for those samples.
 test "a window whose own difficulties break the limits is refused" {
   (older, newer, next_difficulty) = each((499, 1000, 833), (2001, 1000, 1334), (5001, 4000, 4334))
   samples = [older, newer].map(difficulty => Sample { difficulty, gap: 60 })
-  expect resume_edited(rules, Summary { ..saved(), samples, next_difficulty }) fails :inconsistent
+  expect resume_in_each_form(Summary { ..saved(), samples, next_difficulty }) fails :inconsistent
 }
 
 test "a window's gaps have to be those of its dates" {
@@ -95,18 +85,18 @@ test "a window's gaps have to be those of its dates" {
     },
   )
 
-  expect resume_edited(rules, damaged) fails :inconsistent
+  expect resume_in_each_form(damaged) fails :inconsistent
 }
 
 test "a window's gaps can't begin before the start" {
   late = Rules { ..rules, start: 121 }
-  expect resume_edited(late, Summary { ..saved(), rules: late }) fails :inconsistent
+  expect resume_in_each_form(Summary { ..saved(), rules: late }) fails :inconsistent
 }
 
 test "no time has passed in a summary of no events" {
   chosen = Rules { ..rules, method: each(:window(2), :schedule(600)) }
   damaged = Summary { ..Tracker.new(chosen).summary(), latest_time: 1 }
-  expect resume_edited(chosen, damaged) fails :inconsistent
+  expect resume_in_each_form(damaged) fails :inconsistent
 }
 
 const hard = Rules { start: 0, interval: 60, initial: 600_000, method: :schedule(3600) }
@@ -122,7 +112,7 @@ test "events on pace can't have changed the difficulty" {
   expect Tracker.resume(chosen, summary).next_difficulty == 600_000
 
   damaged = Summary { ..summary, next_difficulty: each(1, 2, 599_999, Int.max_value()) }
-  expect resume_edited(chosen, damaged) fails :inconsistent
+  expect resume_in_each_form(damaged) fails :inconsistent
 }
 
 test "a window can't be further from the initial difficulty than its count allows" {
@@ -134,7 +124,7 @@ test "a window can't be further from the initial difficulty than its count allow
     next_difficulty: difficulty,
   }
 
-  expect resume_edited(chosen, damaged) fails :inconsistent
+  expect resume_in_each_form(damaged) fails :inconsistent
 }
 
 // In each, the last difficulty and the next are 600,000, which is what the window calls for.
@@ -142,13 +132,13 @@ test "a window that has every event has to have the difficulties that they calle
   chosen = Rules { ..hard, method: :window(60) }
   var damaged = tracker_on_pace(chosen, 30).summary()
   damaged.samples[each(0, 10)].difficulty += 1
-  expect resume_edited(chosen, damaged) fails :inconsistent
+  expect resume_in_each_form(damaged) fails :inconsistent
 }
 
 test "a schedule's count and latest time have to fit its difficulty" {
   summary = tracker_on_pace(hard, 200).summary()
   damaged = each(Summary { ..summary, count: 201 }, Summary { ..summary, latest_time: 12_060 })
-  expect resume_edited(hard, damaged) fails :inconsistent
+  expect resume_in_each_form(damaged) fails :inconsistent
 }
 
 // So no check of its parts could refuse either, which is why a summary has a checksum.
@@ -167,7 +157,7 @@ test "two histories' summaries under a schedule can differ in nothing but their 
     total_work: rushed.total_work,
   }
 
-  expect rushed.summary() == Summary { ..swapped, checksum: model.checksum(swapped) }
+  expect rushed.summary() == with_checksum(swapped)
   expect Tracker.resume(hard, swapped) fails :damaged
 }
 
@@ -178,7 +168,7 @@ test "a summary that has every date has to be just what they lead to" {
     Summary { ..summary, recent_times: [60, 120, 180, 240, 299] },  // No event reached 300.
   )
 
-  expect resume_edited(hard, damaged) fails :inconsistent
+  expect resume_in_each_form(damaged) fails :inconsistent
 }
 
 test "verifying finds a date that a wrong clock let in, though resuming doesn't" {
@@ -214,7 +204,7 @@ test "numbers out of range are refused as they're read" {
 
 test "a count that can't grow is refused, and doesn't overflow" {
   full = Summary { ..saved(), count: Int.max_value(), total_work: 1000 * i128(Int.max_value()) }
-  var tracker = resume_edited(rules, full)
+  var tracker = resume_in_each_form(full)
   expect tracker.add(tracker.next_event(now: 300), now: 300) fails Rejected {
     reason: :history_full,
     ..,

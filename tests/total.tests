@@ -1,21 +1,8 @@
 // A history's total work, in a tracker and in its summary.
-import bytes
-import json
 import retarget { Easing, Event, Limits, Rejected, Rules, Summary, Tracker }
-import ./helpers { by_schedule, by_window, events, tracker_on_pace }
-import ./model
+import ./helpers { by_schedule, by_window, events, read_back, resume_forged, tracker_on_pace }
 
 const now = 10_000
-
-// Reads a summary back from JSON and from bytes, and resumes it.
-fn save_and_resume(summary: Summary) -> Tracker {
-  read = each(
-    json.try_decode<Summary>(json.encode(summary)),
-    bytes.try_decode<Summary>(bytes.encode(summary)),
-  )
-
-  Tracker.resume(summary.rules, read else panic("it didn't read back"))
-}
 
 test "the total begins at 0, and each event adds its difficulty" {
   history = events([(40, 1000), (100, 1500)])
@@ -57,7 +44,7 @@ test "events that a summary no longer holds still count once it's resumed" {
   tracker = tracker_on_pace(each(by_window, by_schedule), 100)
   expect tracker.total_work == 100_000
 
-  var resumed = save_and_resume(tracker.summary())
+  var resumed = Tracker.resume(tracker.rules, read_back(tracker.summary()))
   expect resumed.total_work == 100_000
   resumed.add(Event { time: 6060, difficulty: 1000 }, now)
   expect resumed.total_work == 101_000
@@ -66,20 +53,16 @@ test "events that a summary no longer holds still count once it's resumed" {
 test "the total is exact beyond the largest Int" {
   tracker = tracker_on_pace(Rules { ..each(by_window, by_schedule), initial: Int.max_value() }, 3)
   expect "{try tracker.total_work}" == "27670116110564327421"
-  expect save_and_resume(tracker.summary()).total_work == tracker.total_work
+
+  resumed = Tracker.resume(tracker.rules, read_back(tracker.summary()))
+  expect resumed.total_work == tracker.total_work
 }
 
 test "a summary whose total was changed or removed is damaged" {
   summary = tracker_on_pace(each(by_window, by_schedule), 100).summary()
   total_work: i128? =
     each(100_001, 100_000 + (i128(1) << 64), i128.min_value(), i128.max_value(), none)
-  expect save_and_resume(Summary { ..summary, total_work }) fails :damaged
-}
-
-// It has a forged checksum, so that only its parts can refuse it.
-fn resume_with_total(summary: Summary, total_work: i128) -> Tracker {
-  edited = Summary { ..summary, total_work }
-  save_and_resume(Summary { ..edited, checksum: model.checksum(edited) })
+  expect Tracker.resume(summary.rules, read_back(Summary { ..summary, total_work })) fails :damaged
 }
 
 test "each event whose difficulty a summary lacks counts as at least the lowest" {
@@ -90,15 +73,19 @@ test "each event whose difficulty a summary lacks counts as at least the lowest"
   )
 
   summary = tracker_on_pace(rules, 100).summary()
-  expect resume_with_total(summary, least).total_work == least
-  expect resume_with_total(summary, each(least - 1, 0, -1, i128.min_value())) fails :inconsistent
+  expect resume_forged(Summary { ..summary, total_work: least }).total_work == least
+
+  impossible: i128 = each(least - 1, 0, -1, i128.min_value())
+  expect resume_forged(Summary { ..summary, total_work: impossible }) fails :inconsistent
 }
 
 test "and as at most the highest" {
   (rules, most) = each((by_window, 140_000), (by_schedule, 200_000))
   summary = tracker_on_pace(Rules { ..rules, limits: Limits { highest: 2000 } }, 100).summary()
-  expect resume_with_total(summary, most).total_work == most
-  expect resume_with_total(summary, each(most + 1, i128.max_value())) fails :inconsistent
+  expect resume_forged(Summary { ..summary, total_work: most }).total_work == most
+
+  impossible: i128 = each(most + 1, i128.max_value())
+  expect resume_forged(Summary { ..summary, total_work: impossible }) fails :inconsistent
 }
 
 test "a summary that has every difficulty or every date has only one total" {
@@ -109,8 +96,10 @@ test "a summary that has every difficulty or every date has only one total" {
   )
 
   summary = tracker_on_pace(rules, count).summary()
-  expect resume_with_total(summary, 1000 * count).total_work == 1000 * count
-  expect resume_with_total(summary, 1000 * count + each(-1, 1)) fails :inconsistent
+  expect resume_forged(Summary { ..summary, total_work: 1000 * count }).total_work == 1000 * count
+
+  impossible: i128 = 1000 * count + each(-1, 1)
+  expect resume_forged(Summary { ..summary, total_work: impossible }) fails :inconsistent
 }
 
 test "the longest history of the hardest events doesn't overflow the total" {
@@ -118,9 +107,10 @@ test "the longest history of the hardest events doesn't overflow the total" {
   summary = Summary {
     ..tracker_on_pace(Rules { ..by_window, initial: most }, 100).summary(),
     count: most - 1,
+    total_work: i128(most - 1) * most,
   }
 
-  var tracker = resume_with_total(summary, i128(most - 1) * most)
+  var tracker = resume_forged(summary)
   tracker.add(Event { time: 6060, difficulty: most }, now)
   expect Tracker.resume(tracker.rules, tracker.summary()).total_work == i128(most) * most
 }
