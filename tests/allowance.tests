@@ -1,13 +1,12 @@
 // How far ahead of the caller's clock an event may be dated.
 import json
-import retarget { Easing, Event, Rejected, Rules, Summary, Tracker }
+import retarget { Event, Rejected, Rules, Summary, Tracker }
+import ./helpers { by_schedule, by_window, large_window }
 
-const rules = Rules { start: 0, interval: 60, initial: 1000, method: :window(60) }
-const by_schedule = Rules { ..rules, method: :schedule(1800) }
 const most = Int.max_value()
 
 test "an event may be dated up to the clock plus the allowance" {
-  var tracker = Tracker.new(rules)
+  var tracker = Tracker.new(by_window)
   early = Event { time: 221, difficulty: 1000 }
   expect tracker.add(early, now: 100) fails Rejected { index: 0, reason: :in_future(220) }
   expect tracker.add(Event { ..early, difficulty: 999 }, now: 100) fails Rejected {
@@ -17,27 +16,25 @@ test "an event may be dated up to the clock plus the allowance" {
 
   tracker.add(Event { ..early, time: 220 }, now: 100)
   expect tracker.next_difficulty == 500
-  expect retarget.verify(rules, [early], now: 101).count == 1
+  expect retarget.verify(by_window, [early], now: 101).count == 1
 }
 
 test "a later clock or a larger allowance lets a history in, with the same difficulty" {
   history = [60, 120, 180, 320].map(time => Event { time, difficulty: 1000 })
-  expect retarget.verify(rules, history, now: 180) fails Rejected {
+  expect retarget.verify(by_window, history, now: 180) fails Rejected {
     index: 3,
     reason: :in_future(300),
   }
 
-  expect retarget.verify(rules, history, now: 200).next_difficulty == 652
-  larger = Rules { ..rules, max_ahead: 140 }
+  expect retarget.verify(by_window, history, now: 200).next_difficulty == 652
+  larger = Rules { ..by_window, max_ahead: 140 }
   expect retarget.verify(larger, history, now: 180).next_difficulty == 652
 }
 
 test "within the limit, the allowance is max_ahead" {
-  (base, max_ahead) = each((rules, 0), (rules, 360), (by_schedule, 0), (by_schedule, 1800))
+  (base, max_ahead) = each((by_window, 0), (by_window, 360), (by_schedule, 0), (by_schedule, 1800))
   expect Rules { ..base, max_ahead }.allowance() == max_ahead
 }
-
-const large_window = Rules { ..rules, initial: 60_000, method: :window(1200), max_ahead: 7200 }
 
 test "under a window, a max_ahead of over six intervals counts as six" {
   (max_ahead, allowance): (Int?, Int) = each((7200, 360), (360, 360), (359, 359), (none, 120))
@@ -52,7 +49,7 @@ test "under a schedule, it counts as at most a half-life, or two intervals if th
     (:schedule(60), 100, 100),
   )
 
-  expect Rules { ..rules, method, max_ahead }.allowance() == allowance
+  expect Rules { ..by_window, method, max_ahead }.allowance() == allowance
 }
 
 test "a schedule's summary resumes under any max_ahead that counts as the same" {
@@ -60,19 +57,6 @@ test "a schedule's summary resumes under any max_ahead that counts as the same" 
   same = Rules { ..by_schedule, max_ahead: each(1800, 86_400, most) }
   expect Tracker.resume(same, summary).summary() == summary
   expect Tracker.resume(Rules { ..by_schedule, max_ahead: 1799 }, summary) fails :other_rules
-}
-
-test "easing's after still has to be at least max_ahead, and not just the limit" {
-  base = each(large_window, Rules { ..by_schedule, max_ahead: 7200 })
-  saved = json.encode(Rules { ..base, easing: Easing { after: 7200 } })
-  expect json.try_decode<Rules>(saved) is not none
-  expect json.try_decode<Rules>(saved.replace(`"after":7200`, `"after":7199`)) is none
-}
-
-test "a large window's rules are still saved as they're given, and refused beyond a tenth of it" {
-  saved = json.encode(large_window)
-  expect json.decode<Rules>(saved).max_ahead == 7200
-  expect json.try_decode<Rules>(saved.replace("7200", "7201")) is none
 }
 
 test "a history with a date beyond the limit verifies once the clock is within the limit of it" {
@@ -101,24 +85,17 @@ test "that history's summary resumes under any max_ahead that counts as the limi
   expect Tracker.resume(Rules { ..large_window, max_ahead: 359 }, summary) fails :other_rules
 }
 
-test "rules that allow less than nothing, or over a tenth of their window, are refused" {
-  saved = json.encode(Rules { ..rules, max_ahead: 360 })
-  changed = saved.replace(`"max_ahead":360`, `"max_ahead":` + each("-1", "361", "7200"))
-  expect json.try_decode<Rules>(saved) is not none
-  expect json.try_decode<Rules>(changed) is none
-}
-
 test "left out, the allowance is two intervals, or a tenth of the window if that's less" {
-  expect each(rules, by_schedule).allowance() == 120
-  expect Rules { ..rules, method: :window(10) }.allowance() == 60
-  expect Rules { ..rules, method: :window(1), interval: 9 }.allowance() == 0
+  expect each(by_window, by_schedule).allowance() == 120
+  expect Rules { ..by_window, method: :window(10) }.allowance() == 60
+  expect Rules { ..by_window, method: :window(1), interval: 9 }.allowance() == 0
 }
 
 test "an allowance may reach beyond the last time that there is" {
   last = Event { time: most, difficulty: 1000 }
-  expect retarget.verify(rules, [last], now: most - 10).count == 1
+  expect retarget.verify(by_window, [last], now: most - 10).count == 1
 
-  widest = Rules { ..rules, method: :window(1 << 31), interval: most, max_ahead: most }
+  widest = Rules { ..by_window, method: :window(1 << 31), interval: most, max_ahead: most }
   expect retarget.verify(widest, [last], now: each(0, most)).count == 1
 }
 

@@ -7,6 +7,14 @@ import ./model
 pub const by_window = Rules { start: 0, interval: 60, initial: 1000, method: :window(60) }
 pub const by_schedule = Rules { ..by_window, method: :schedule(1800) }
 
+// Its `max_ahead` is a tenth of the window, which is allowed, but far beyond the limit.
+pub const large_window = Rules {
+  ..by_window,
+  initial: 60_000,
+  method: :window(1200),
+  max_ahead: 7200,
+}
+
 // Makes an event of each (time, difficulty).
 pub fn events(pairs: [(Int, Int)]) -> List<Event> {
   pairs.map(((time, difficulty)) => Event { time, difficulty })

@@ -1,9 +1,8 @@
 // Writing a history and its rules, and reading them back.
-import bytes { Bytes }
+import bytes
 import json
-import retarget { Easing, Event, Method, Rules }
-
-const rules = Rules { start: 0, interval: 60, initial: 1000, method: :window(60) }
+import retarget { Easing, Event, Rules }
+import ./helpers { by_window }
 
 test "a history reads back from JSON and from bytes" {
   history: List<Event> = [
@@ -23,25 +22,7 @@ test "one event reads back from JSON and from bytes" (event: Event) {
 
 test "rules read back from JSON and from bytes" {
   easing = each(none, Easing { after: 360 }, Easing { after: 400, max_steps: 3, from: 7 })
-  chosen = Rules { ..rules, max_ahead: each(none, 0, 360), easing }
+  chosen = Rules { ..by_window, max_ahead: each(none, 0, 360), easing }
   expect json.decode<Rules>(json.encode(chosen)) == chosen
   expect bytes.try_decode<Rules>(bytes.encode(chosen)) == chosen
-}
-
-test "bad rules are refused as they're read from JSON" {
-  expect json.try_decode<Rules>(json.encode(rules).replace(`"interval":60`, `"interval":0`)) is none
-}
-
-// This is written as rules are, but can hold bad ones.
-data Unchecked is Bytes { start: Int, interval: Int, initial: Int, method: Method, max_ahead: Int }
-
-test "bad rules are refused as they're read from bytes" {
-  good = Unchecked { start: 0, interval: 60, initial: 1000, method: :window(60), max_ahead: 360 }
-  expect bytes.try_decode<Rules>(bytes.encode(good)) == Rules { ..rules, max_ahead: 360 }
-
-  bad = each(
-    Unchecked { ..good, interval: 0, max_ahead: 0 },
-    Unchecked { ..good, max_ahead: each(-1, 361) },
-  )
-  expect bytes.try_decode<Rules>(bytes.encode(bad)) is none
 }

@@ -187,21 +187,6 @@ test "a refusal says why" {
   expect "{retarget.BadSummary.inconsistent}" == "the summary's parts contradict each other"
 }
 
-test "numbers out of range are refused as they're read" {
-  (good, bad) = each(
-    (`"interval":60`, `"interval":0`),
-    (`"initial":1000`, `"initial":5001`),
-    (`"lowest":1`, `"lowest":5001`),
-    (`"window":2`, `"window":0`),
-    (`"numerator":2`, `"numerator":1`),
-    (`"numerator":2,"denominator":1`, `"numerator":5,"denominator":4`),
-    (`"count":4`, `"count":-1`),
-    (`"gap":60`, `"gap":-1`),
-  )
-
-  expect json.try_decode<Summary>(saved_json.replace(good, bad)) is none
-}
-
 test "a count that can't grow is refused, and doesn't overflow" {
   full = Summary { ..saved(), count: Int.max_value(), total_work: 1000 * i128(Int.max_value()) }
   var tracker = resume_in_each_form(full)

@@ -1,0 +1,99 @@
+// Which rules are good. Building bad ones panics, so these tests read them from JSON or bytes.
+import bytes { Bytes }
+import json
+import retarget { Easing, Limits, Method, Rules, Summary }
+import ./helpers { by_schedule, by_window, large_window, tracker_on_pace }
+
+const most = Int.max_value()
+
+test "bad rules are refused as they're read from JSON" {
+  saved = json.encode(by_window)
+  expect json.try_decode<Rules>(saved.replace(`"interval":60`, `"interval":0`)) is none
+}
+
+// This is written as rules are, but can hold bad ones.
+data Unchecked is Bytes { start: Int, interval: Int, initial: Int, method: Method, max_ahead: Int }
+
+test "bad rules are refused as they're read from bytes" {
+  good = Unchecked { start: 0, interval: 60, initial: 1000, method: :window(60), max_ahead: 360 }
+  expect bytes.try_decode<Rules>(bytes.encode(good)) == Rules { ..by_window, max_ahead: 360 }
+
+  bad = each(
+    Unchecked { ..good, interval: 0, max_ahead: 0 },
+    Unchecked { ..good, max_ahead: each(-1, 361) },
+  )
+  expect bytes.try_decode<Rules>(bytes.encode(bad)) is none
+}
+
+test "numbers out of range are refused as a summary and its rules are read" {
+  rules = Rules {
+    ..by_window,
+    method: :window(2),
+    limits: Limits { highest: 5000 },
+    median_span: 3,
+  }
+
+  saved = json.encode(tracker_on_pace(rules, 4).summary())
+  (good, bad) = each(
+    (`"interval":60`, `"interval":0`),
+    (`"initial":1000`, `"initial":5001`),
+    (`"lowest":1`, `"lowest":5001`),
+    (`"window":2`, `"window":0`),
+    (`"numerator":2`, `"numerator":1`),
+    (`"numerator":2,"denominator":1`, `"numerator":5,"denominator":4`),
+    (`"count":4`, `"count":-1`),
+    (`"gap":60`, `"gap":-1`),
+  )
+
+  expect json.try_decode<Summary>(saved) is not none
+  expect json.try_decode<Summary>(saved.replace(good, bad)) is none
+}
+
+test "rules that allow less than nothing, or over a tenth of their window, are refused" {
+  saved = json.encode(Rules { ..by_window, max_ahead: 360 })
+  changed = saved.replace(`"max_ahead":360`, `"max_ahead":` + each("-1", "361", "7200"))
+  expect json.try_decode<Rules>(saved) is not none
+  expect json.try_decode<Rules>(changed) is none
+}
+
+test "a large window's rules are still saved as they're given, and refused beyond a tenth of it" {
+  saved = json.encode(large_window)
+  expect json.decode<Rules>(saved).max_ahead == 7200
+  expect json.try_decode<Rules>(saved.replace("7200", "7201")) is none
+}
+
+// Reads rules that have these fields for their easing.
+fn read_easing(base: Rules, fields: Str) -> Easing? {
+  saved = json.encode(base).trim_suffix("}")
+  (try json.try_decode<Rules>(saved + `,"easing":{` + fields + "}}")).easing
+}
+
+test "left out, max_steps is 64 and from is 0" {
+  expect read_easing(by_window, `"after":240`) == Easing { after: 240, max_steps: 64, from: 0 }
+}
+
+test "max_steps is from 1 to 64, and from can't be negative" {
+  good = each(`"max_steps":1`, `"max_steps":64`, `"from":0`)
+  bad = each(`"max_steps":0`, `"max_steps":65`, `"from":-1`)
+  expect read_easing(by_window, `"after":240,` + good) is not none
+  expect read_easing(by_window, `"after":240,` + bad) is none
+}
+
+test "after has to be at least three intervals, and at least max_ahead" {
+  (base, least) = each((by_window, 180), (Rules { ..by_window, max_ahead: 360 }, 360))
+  chosen = Rules { ..base, method: each(:window(60), :schedule(1800)) }
+  expect read_easing(chosen, `"after":` + "{least}") == Easing { after: least }
+  expect read_easing(chosen, `"after":` + "{each(least - 1, 0, -1)}") is none
+}
+
+test "no after is long enough if three intervals don't fit in an Int" {
+  expect read_easing(Rules { ..by_window, interval: most / 3 }, `"after":` + "{most}") is not none
+  expect read_easing(Rules { ..by_window, interval: most / 3 + 1 }, `"after":` + "{most}") is none
+}
+
+test "easing's after still has to be at least max_ahead, and not just the limit" {
+  base = each(large_window, Rules { ..by_schedule, max_ahead: 7200 })
+  saved = json.encode(Rules { ..base, easing: Easing { after: 7200 } })
+  expect json.try_decode<Rules>(saved) is not none
+  expect json.try_decode<Rules>(saved.replace(`"after":7200`, `"after":7199`)) is none
+}
