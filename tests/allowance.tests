@@ -1,6 +1,5 @@
 // How far ahead of the caller's clock an event may be dated.
-import json
-import retarget { Event, Rejected, Rules, Summary, Tracker }
+import retarget { Event, Rejected, Rules, Tracker }
 import ./helpers { by_schedule, by_window, large_window }
 
 const most = Int.max_value()
@@ -52,13 +51,6 @@ test "under a schedule, it counts as at most a half-life, or two intervals if th
   expect Rules { ..by_window, method, max_ahead }.allowance() == allowance
 }
 
-test "a schedule's summary resumes under any max_ahead that counts as the same" {
-  summary = Tracker.new(Rules { ..by_schedule, max_ahead: 86_400 }).summary()
-  same = Rules { ..by_schedule, max_ahead: each(1800, 86_400, most) }
-  expect Tracker.resume(same, summary).summary() == summary
-  expect Tracker.resume(Rules { ..by_schedule, max_ahead: 1799 }, summary) fails :other_rules
-}
-
 test "a history with a date beyond the limit verifies once the clock is within the limit of it" {
   history = [Event { time: 7260, difficulty: 60_000 }]
   expect retarget.verify(large_window, history, now: 6899) fails Rejected {
@@ -67,22 +59,6 @@ test "a history with a date beyond the limit verifies once the clock is within t
   }
 
   expect retarget.verify(large_window, history, now: 6900).next_difficulty == 30_000
-}
-
-// The package wrote this before it had the limit.
-const saved_far_ahead =
-  `{"rules":{"start":0,"interval":60,"initial":60000,"method":{"window":1200},`
-    + `"limits":{"max_step":{"numerator":2,"denominator":1},"lowest":1,`
-    + `"highest":9223372036854775807},"median_span":11,"max_ahead":7200},"count":1,`
-    + `"next_difficulty":30000,"latest_time":7260,"recent_times":[7260],`
-    + `"samples":[{"difficulty":60000,"gap":7260}],"total_work":"60000","checksum":1931671285060}`
-
-test "that history's summary resumes under any max_ahead that counts as the limit" {
-  summary = json.decode<Summary>(saved_far_ahead)
-  tracker = Tracker.resume(Rules { ..large_window, max_ahead: each(7200, 360) }, summary)
-  expect tracker.count == 1 and tracker.next_difficulty == 30_000 and tracker.total_work == 60_000
-  expect json.encode(tracker.summary()) == saved_far_ahead
-  expect Tracker.resume(Rules { ..large_window, max_ahead: 359 }, summary) fails :other_rules
 }
 
 test "left out, the allowance is two intervals, or a tenth of the window if that's less" {

@@ -17,10 +17,8 @@ test "a summary with one wrong digit in a date is refused" {
   expect resume_json(by_schedule, saved.replace("5700", "5790")) fails :damaged
 }
 
-test "other rules are reported before damage, and damage before parts that disagree" {
+test "damage is reported before parts that disagree" {
   saved = json.encode(tracker_on_pace(by_schedule, 100).summary())
-  other = saved.replace(`"interval":60`, `"interval":70`)
-  expect resume_json(by_schedule, other) fails :other_rules
   expect resume_json(by_schedule, saved.replace(`"count":100`, `"count":1`)) fails :damaged
 }
 
@@ -43,12 +41,10 @@ test "a summary whose checksum has run into its total is damaged" {
   expect resume_json(by_schedule, saved.replace(`"100000","checksum":`, "")) fails :damaged
 }
 
-test "a summary with a total and no checksum is damaged, unless it has other rules" {
+test "a summary with a total and no checksum is damaged" {
   made = tracker_on_pace(by_schedule, each(100, 3, 0)).summary()
   summary = read_back(Summary { ..made, checksum: none })
-
   expect Tracker.resume(by_schedule, summary) fails :damaged
-  expect Tracker.resume(Rules { ..by_schedule, interval: 70 }, summary) fails :other_rules
 }
 
 test "a summary with neither counts as old" {

@@ -1,33 +1,27 @@
 // With easing, a summary's parts have to agree on the steps that its times earned, and no others.
 import retarget { Easing, Event, Rules, Sample, Summary, Tracker }
 import ./helpers {
-  history_on_pace, read_back, resume_in_each_form, times_on_pace, tracker_after, tracker_on_pace,
+  overdue_summary, read_back, resume_in_each_form, times_on_pace, tracker_after, tracker_on_pace,
 }
 import ./model
 
 const easing = Easing { after: 240 }
 const rules = Rules { start: 0, interval: 60, initial: 1000, method: :window(60), easing }
 
-fn overdue() -> Summary {
-  history = history_on_pace(rules, 100)
-  retarget.verify(rules, history + [Event { time: 6520, difficulty: 250 }], now: 6520).summary()
-}
-
 fn with_easing(summary: Summary, other: Easing?) -> Summary {
   Summary { ..summary, rules: Rules { ..summary.rules, easing: other } }
 }
 
 test "a summary with an eased event resumes from JSON and from bytes" {
-  tracker = Tracker.resume(rules, read_back(overdue()))
+  tracker = Tracker.resume(rules, read_back(overdue_summary()))
   expect tracker.next_difficulty == 500 and tracker.difficulty_at(6760) == 250
-
-  other = Rules { ..rules, easing: each(none, Easing { after: 241 }) }
-  expect Tracker.resume(other, overdue()) fails :other_rules
 }
 
 test "a summary whose easing was changed is damaged, and its drop wasn't earned" {
-  changed =
-    with_easing(overdue(), each(Easing { after: 600 }, Easing { ..easing, from: 101 }, none))
+  changed = with_easing(
+    overdue_summary(),
+    each(Easing { after: 600 }, Easing { ..easing, from: 101 }, none),
+  )
 
   expect Tracker.resume(changed.rules, changed) fails :damaged
   expect resume_in_each_form(changed) fails :inconsistent

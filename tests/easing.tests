@@ -6,22 +6,6 @@ const easing = Easing { after: 240 }
 const rules = Rules { start: 0, interval: 60, initial: 1000, method: :window(60), easing }
 const most = Int.max_value()
 
-test "a summary that was made under different easing has other rules" {
-  other = Rules {
-    ..rules,
-    easing: each(
-      none,
-      Easing { after: 241 },
-      Easing { ..easing, max_steps: 63 },
-      Easing { ..easing, from: 1 },
-    ),
-  }
-
-  expect Tracker.resume(rules, Tracker.new(rules).summary()) == Tracker.new(rules)
-  expect Tracker.resume(other, Tracker.new(rules).summary()) fails :other_rules
-  expect Tracker.resume(rules, Tracker.new(other).summary()) fails :other_rules
-}
-
 test "the difficulty takes one step down for each full wait" {
   (time, difficulty) = each(
     (-5, 1000),

@@ -1,11 +1,20 @@
 // The rules, histories and summaries that the tests share.
 import bytes
 import json
-import retarget { Event, Rules, Summary, Tracker }
+import retarget { Easing, Event, Limits, Rules, Summary, Tracker }
 import ./model
 
 pub const by_window = Rules { start: 0, interval: 60, initial: 1000, method: :window(60) }
 pub const by_schedule = Rules { ..by_window, method: :schedule(1800) }
+pub const eased_window = Rules { ..by_window, easing: Easing { after: 240 } }
+
+// Four events are enough for one to leave both its window and its median's span.
+pub const small_window = Rules {
+  ..by_window,
+  method: :window(2),
+  limits: Limits { highest: 5000 },
+  median_span: 3,
+}
 
 // Its `max_ahead` is a tenth of the window, which is allowed, but far beyond the limit.
 pub const large_window = Rules {
@@ -39,6 +48,12 @@ pub fn tracker_after(rules: Rules, times: [Int]) -> Tracker {
   }
 
   tracker
+}
+
+// Its last event waited long enough for two steps down.
+pub fn overdue_summary() -> Summary {
+  history = history_on_pace(eased_window, 100) + [Event { time: 6520, difficulty: 250 }]
+  retarget.verify(eased_window, history, now: 6520).summary()
 }
 
 // The test is run for both formats.

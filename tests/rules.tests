@@ -1,8 +1,8 @@
 // Which rules are good. Building bad ones panics, so these tests read them from JSON or bytes.
 import bytes { Bytes }
 import json
-import retarget { Easing, Limits, Method, Rules, Summary }
-import ./helpers { by_schedule, by_window, large_window, tracker_on_pace }
+import retarget { Easing, Method, Rules, Summary }
+import ./helpers { by_schedule, by_window, large_window, small_window, tracker_on_pace }
 
 const most = Int.max_value()
 
@@ -26,14 +26,7 @@ test "bad rules are refused as they're read from bytes" {
 }
 
 test "numbers out of range are refused as a summary and its rules are read" {
-  rules = Rules {
-    ..by_window,
-    method: :window(2),
-    limits: Limits { highest: 5000 },
-    median_span: 3,
-  }
-
-  saved = json.encode(tracker_on_pace(rules, 4).summary())
+  saved = json.encode(tracker_on_pace(small_window, 4).summary())
   (good, bad) = each(
     (`"interval":60`, `"interval":0`),
     (`"initial":1000`, `"initial":5001`),

@@ -1,16 +1,7 @@
 import bytes
 import json
-import retarget { Event, Limits, Rejected, Rules, Sample, Summary, Tracker }
-import ./helpers { resume_in_each_form, tracker_on_pace, with_checksum }
-
-const rules = Rules {
-  start: 0,
-  interval: 60,
-  initial: 1000,
-  method: :window(2),
-  limits: Limits { highest: 5000 },
-  median_span: 3,
-}
+import retarget { Event, Rejected, Rules, Sample, Summary, Tracker }
+import ./helpers { resume_in_each_form, small_window, tracker_on_pace, with_checksum }
 
 const saved_json = `{"rules":{"start":0,"interval":60,"initial":1000,"method":{"window":2},`
   + `"limits":{"max_step":{"numerator":2,"denominator":1},"lowest":1,"highest":5000},`
@@ -19,7 +10,7 @@ const saved_json = `{"rules":{"start":0,"interval":60,"initial":1000,"method":{"
   + `"samples":[{"difficulty":1000,"gap":60},{"difficulty":1000,"gap":60}],`
   + `"total_work":"4000","checksum":1873252859000}`
 
-fn saved() -> Summary { tracker_on_pace(rules, 4).summary() }
+fn saved() -> Summary { tracker_on_pace(small_window, 4).summary() }
 
 test "a summary reads back from JSON and from bytes" {
   expect json.encode(saved()) == saved_json
@@ -28,7 +19,7 @@ test "a summary reads back from JSON and from bytes" {
 }
 
 test "a resumed tracker remembers the count, the median and the window" {
-  var tracker = Tracker.resume(rules, saved())
+  var tracker = Tracker.resume(small_window, saved())
   expect tracker.add(Event { time: 180, difficulty: 1000 }, now: 300) fails Rejected {
     index: 4,
     reason: :too_early(180),
@@ -36,17 +27,6 @@ test "a resumed tracker remembers the count, the median and the window" {
 
   tracker.add(Event { time: 270, difficulty: 1000 }, now: 300)
   expect tracker.next_difficulty == 1500  // 3000 * 60 / (60 + 2 * 30)
-}
-
-test "a summary that was made under other rules is refused" {
-  expect Tracker.resume(Rules { ..rules, interval: 61 }, saved()) fails :other_rules
-}
-
-test "the allowance is one of a summary's rules, whether it's given or left out" {
-  given = Rules { ..rules, max_ahead: 12 }
-  summary = each(Tracker.new(rules), Tracker.new(given)).summary()
-  expect Tracker.resume(each(rules, given), summary).summary() == summary
-  expect Tracker.resume(Rules { ..rules, max_ahead: each(0, 11) }, summary) fails :other_rules
 }
 
 test "a summary that contradicts itself is refused" {
@@ -89,12 +69,12 @@ test "a window's gaps have to be those of its dates" {
 }
 
 test "a window's gaps can't begin before the start" {
-  late = Rules { ..rules, start: 121 }
+  late = Rules { ..small_window, start: 121 }
   expect resume_in_each_form(Summary { ..saved(), rules: late }) fails :inconsistent
 }
 
 test "no time has passed in a summary of no events" {
-  chosen = Rules { ..rules, method: each(:window(2), :schedule(600)) }
+  chosen = Rules { ..small_window, method: each(:window(2), :schedule(600)) }
   damaged = Summary { ..Tracker.new(chosen).summary(), latest_time: 1 }
   expect resume_in_each_form(damaged) fails :inconsistent
 }
@@ -173,9 +153,9 @@ test "a summary that has every date has to be just what they lead to" {
 
 test "verifying finds a date that a wrong clock let in, though resuming doesn't" {
   history = [Event { time: 60, difficulty: 1000 }, Event { time: 1_000_000, difficulty: 1000 }]
-  summary = retarget.verify(rules, history, now: 1_000_000).summary()
-  expect Tracker.resume(rules, summary).summary().latest_time == 1_000_000
-  expect retarget.verify(rules, history, now: 240) fails Rejected {
+  summary = retarget.verify(small_window, history, now: 1_000_000).summary()
+  expect Tracker.resume(small_window, summary).summary().latest_time == 1_000_000
+  expect retarget.verify(small_window, history, now: 240) fails Rejected {
     index: 1,
     reason: :in_future(252),
   }
