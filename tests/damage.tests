@@ -2,7 +2,9 @@
 import bytes
 import json
 import retarget { Easing, Event, Rules, Summary, Tracker }
-import ./helpers { by_schedule, read_back, resume_forged, tracker_on_pace }
+import ./helpers {
+  by_schedule, by_window, read_back, resume_forged, tracker_on_pace, with_checksum,
+}
 
 fn resume_json(rules: Rules, saved: Str) -> Tracker {
   Tracker.resume(rules, json.decode<Summary>(saved))
@@ -41,23 +43,44 @@ test "a summary whose checksum has run into its total is damaged" {
   expect resume_json(by_schedule, saved.replace(`"100000","checksum":`, "")) fails :damaged
 }
 
+test "a summary whose total was changed or removed is damaged" {
+  summary = tracker_on_pace(each(by_window, by_schedule), 100).summary()
+  total_work: i128? =
+    each(100_001, 100_000 + (i128(1) << 64), i128.min_value(), i128.max_value(), none)
+  expect Tracker.resume(summary.rules, read_back(Summary { ..summary, total_work })) fails :damaged
+}
+
 test "a summary with a total and no checksum is damaged" {
   made = tracker_on_pace(by_schedule, each(100, 3, 0)).summary()
   summary = read_back(Summary { ..made, checksum: none })
   expect Tracker.resume(by_schedule, summary) fails :damaged
 }
 
-test "a summary with neither counts as old" {
-  made = tracker_on_pace(by_schedule, 100).summary()
-  summary = read_back(Summary { ..made, total_work: none, checksum: none })
-  tracker = Tracker.resume(by_schedule, summary)
-  expect tracker.count == 100 and tracker.total_work is none
-}
-
 test "an impossible total is damaged with no checksum, and inconsistent with a forged one" {
   edited = Summary { ..tracker_on_pace(by_schedule, 100).summary(), total_work: 99, checksum: none }
   expect Tracker.resume(by_schedule, read_back(edited)) fails :damaged
   expect resume_forged(edited) fails :inconsistent
+}
+
+// No check of a summary's parts could refuse either of these, which is why it has a checksum.
+test "two histories' summaries under a schedule can differ in nothing but their difficulty and total" {
+  hard = Rules { ..by_window, initial: 600_000, method: :schedule(3600) }
+  steady = tracker_on_pace(hard, 2000).summary()
+  var rushed = Tracker.new(hard)
+  for number in 1..=2000 {
+    now = if number <= 2000 - hard.median_span { number } else { 60 * number }
+    rushed.add(rushed.next_event(now), now)
+  }
+
+  expect rushed.next_difficulty > 1_000_000 * steady.next_difficulty
+  swapped = Summary {
+    ..steady,
+    next_difficulty: rushed.next_difficulty,
+    total_work: rushed.total_work,
+  }
+
+  expect rushed.summary() == with_checksum(swapped)
+  expect Tracker.resume(hard, swapped) fails :damaged
 }
 
 test "a summary still resumes once a JSON tool has sorted and indented it" {

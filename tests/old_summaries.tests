@@ -3,9 +3,7 @@ import bytes
 import codec
 import json
 import retarget { Easing, Event, Rules, Summary, Tracker }
-import ./helpers { with_checksum }
-
-const rules = Rules { start: 0, interval: 60, initial: 1000, method: :window(60) }
+import ./helpers { by_schedule, by_window, read_back, tracker_on_pace, with_checksum }
 
 const old_json = `{"rules":{"start":0,"interval":60,"initial":1000,"method":{"window":60},`
   + `"limits":{"max_step":{"numerator":2,"denominator":1},"lowest":1,`
@@ -20,15 +18,23 @@ pub fn old_summary() -> Summary? {
 }
 
 test "an old summary resumes, and the next one has a checksum" {
-  tracker = Tracker.resume(each(rules, Rules { ..rules, max_ahead: 120 }), try old_summary())
+  tracker =
+    Tracker.resume(each(by_window, Rules { ..by_window, max_ahead: 120 }), try old_summary())
   expect tracker.count == 1 and tracker.next_difficulty == 1500
-  expect tracker == retarget.verify(rules, [Event { time: 40, difficulty: 1000 }], now: 40)
+  expect tracker == retarget.verify(by_window, [Event { time: 40, difficulty: 1000 }], now: 40)
   expect tracker.summary().checksum is not none
+}
+
+test "a summary with neither counts as old" {
+  made = tracker_on_pace(by_schedule, 100).summary()
+  summary = read_back(Summary { ..made, total_work: none, checksum: none })
+  tracker = Tracker.resume(by_schedule, summary)
+  expect tracker.count == 100 and tracker.total_work is none
 }
 
 test "an old summary's parts still have to agree" {
   damaged = json.decode<Summary>(old_json.replace("1500", "1501"))
-  expect Tracker.resume(rules, damaged) fails :inconsistent
+  expect Tracker.resume(by_window, damaged) fails :inconsistent
 }
 
 const checked_json = old_json.trim_suffix("}") + `,"checksum":2342549399729}`
@@ -43,7 +49,7 @@ pub fn checked_summary() -> Summary? {
 }
 
 test "a summary with a checksum from before there was easing resumes, and only gains a total" {
-  tracker = Tracker.resume(rules, try checked_summary())
+  tracker = Tracker.resume(by_window, try checked_summary())
   expect tracker.next_difficulty == 1500
   expect tracker.total_work == 1000
 
@@ -51,12 +57,7 @@ test "a summary with a checksum from before there was easing resumes, and only g
   expect json.encode(with_checksum(without)) == checked_json
 }
 
-const by_schedule = Rules {
-  ..rules,
-  method: :schedule(1800),
-  median_span: 3,
-  easing: Easing { after: 240 },
-}
+const eased_schedule = Rules { ..by_schedule, median_span: 3, easing: Easing { after: 240 } }
 
 // These are of the events (60, 1000), (400, 500) and (420, 898), and then of (480, 912) too.
 const every_date_bytes = "872f2787ab9aaf30d55ade45e476f2881308c636a54b755c415ff4617ea6b5f683b815a7"
@@ -76,12 +77,12 @@ const longer_json = `{"rules":{"start":0,"interval":60,"initial":1000,"method":{
 fn from_hex(saved: Str) -> Summary? { bytes.try_decode<Summary>(try codec.from_hex(saved)) }
 
 test "an old summary that has every date gets its total" {
-  expect Tracker.resume(by_schedule, try from_hex(every_date_bytes)).total_work == 2398
+  expect Tracker.resume(eased_schedule, try from_hex(every_date_bytes)).total_work == 2398
 }
 
 test "a longer one resumes with no total, is written the same, and never gains one" {
   var tracker = Tracker.resume(
-    by_schedule,
+    eased_schedule,
     try each(from_hex(longer_bytes), json.try_decode<Summary>(longer_json)),
   )
   expect tracker.total_work is none
@@ -89,5 +90,5 @@ test "a longer one resumes with no total, is written the same, and never gains o
 
   tracker.add(Event { time: 540, difficulty: 912 }, now: 540)
   expect tracker.total_work is none
-  expect Tracker.resume(by_schedule, tracker.summary()) == tracker
+  expect Tracker.resume(eased_schedule, tracker.summary()) == tracker
 }

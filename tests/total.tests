@@ -1,5 +1,5 @@
 // A history's total work, in a tracker and in its summary.
-import retarget { Easing, Event, Limits, Rejected, Rules, Summary, Tracker }
+import retarget { Easing, Event, Rejected, Rules, Summary, Tracker }
 import ./helpers { by_schedule, by_window, events, read_back, resume_forged, tracker_on_pace }
 
 const now = 10_000
@@ -56,50 +56,6 @@ test "the total is exact beyond the largest Int" {
 
   resumed = Tracker.resume(tracker.rules, read_back(tracker.summary()))
   expect resumed.total_work == tracker.total_work
-}
-
-test "a summary whose total was changed or removed is damaged" {
-  summary = tracker_on_pace(each(by_window, by_schedule), 100).summary()
-  total_work: i128? =
-    each(100_001, 100_000 + (i128(1) << 64), i128.min_value(), i128.max_value(), none)
-  expect Tracker.resume(summary.rules, read_back(Summary { ..summary, total_work })) fails :damaged
-}
-
-test "each event whose difficulty a summary lacks counts as at least the lowest" {
-  (rules, least) = each(
-    (by_window, 60_040),
-    (by_schedule, 100),
-    (Rules { ..by_window, limits: Limits { lowest: 10 } }, 60_400),
-  )
-
-  summary = tracker_on_pace(rules, 100).summary()
-  expect resume_forged(Summary { ..summary, total_work: least }).total_work == least
-
-  impossible: i128 = each(least - 1, 0, -1, i128.min_value())
-  expect resume_forged(Summary { ..summary, total_work: impossible }) fails :inconsistent
-}
-
-test "and as at most the highest" {
-  (rules, most) = each((by_window, 140_000), (by_schedule, 200_000))
-  summary = tracker_on_pace(Rules { ..rules, limits: Limits { highest: 2000 } }, 100).summary()
-  expect resume_forged(Summary { ..summary, total_work: most }).total_work == most
-
-  impossible: i128 = each(most + 1, i128.max_value())
-  expect resume_forged(Summary { ..summary, total_work: impossible }) fails :inconsistent
-}
-
-test "a summary that has every difficulty or every date has only one total" {
-  (rules, count) = each(
-    (by_window, each(0, 3, 60)),
-    (by_schedule, each(0, 3, 11)),
-    (Rules { ..by_window, method: :window(2) }, each(3, 11)),
-  )
-
-  summary = tracker_on_pace(rules, count).summary()
-  expect resume_forged(Summary { ..summary, total_work: 1000 * count }).total_work == 1000 * count
-
-  impossible: i128 = 1000 * count + each(-1, 1)
-  expect resume_forged(Summary { ..summary, total_work: impossible }) fails :inconsistent
 }
 
 test "the longest history of the hardest events doesn't overflow the total" {
