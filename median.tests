@@ -5,7 +5,7 @@ test "the median is the middle time, in whatever order they came" {
   expect of([5, 5, 9]) == 5
 }
 
-test "of two in the middle, the median is the later" { expect of([40, 10, 30, 20]) == 30 }
+test "of two times in the middle, the median is the later" { expect of([40, 10, 30, 20]) == 30 }
 
 test "a minority of wild times doesn't move the median" {
   expect of([10, Int.max_value(), 20, Int.min_value(), 30]) == 20

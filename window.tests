@@ -8,7 +8,7 @@ test "events at twice the pace want twice the difficulty" {
   expect window_of([(1000, 30), (1000, 30)], 3).wanted(60) == 2000
 }
 
-test "a newer event counts for more" {
+test "a newer event counts for more in a window" {
   expect window_of([(1000, 30), (1000, 90)], 3).wanted(60) == 857   // 3000 * 60 / 210
   expect window_of([(1000, 90), (1000, 30)], 3).wanted(60) == 1200  // 3000 * 60 / 150
 }
@@ -21,7 +21,7 @@ test "events that took no time want as much as there is" {
   expect window_of([(1, 0), (1, 0)], 2).wanted(60) == Int.max_value()
 }
 
-test "the largest numbers are still exact" {
+test "a window is still exact with the largest numbers" {
   most = Int.max_value()
   expect window_of(List.filled(500, (Difficulty(most), u64(most))), 144).wanted(most) == most
 }

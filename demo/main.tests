@@ -1,6 +1,6 @@
 import system { FakeLog, FakeStdout }
 
-test "the pace returns after each change, everyone agrees on the difficulty, and a rush is held" {
+test "the demo keeps the pace, agrees with a newcomer and a summary, and holds finds in a rush" {
   var stdout = FakeStdout.new()
   code = with Console = edit stdout, Log = FakeLog.new() { main() }
   expect code == 0

@@ -9,13 +9,13 @@ const source: Str = embed "main.stet"
 
 with Clock = FakeClock { ms: 1000 * (launch + 100) }
 
-test "README.md shows this program" {
+test "README.md shows example/main.stet as it is" {
   expect readme.contains(
     "```stet\n" + source.replace("import retarget", "import pace/retarget") + "```"
   )
 }
 
-test "it prints what its comments say" {
+test "the example prints what its comments say" {
   var stdout = FakeStdout.new()
   code = with Console = edit stdout, Log = FakeLog.new() { main() }
   expect code == 0
@@ -53,7 +53,7 @@ test "in the rush after an outage, an honest event is early for its own clock"
   tracker.add(event, now: 92_521)
 }
 
-test "the example keeps running through that rush, and gets back on pace"
+test "the example keeps running through the rush after an outage, and gets back on pace"
     with Clock = FakeClock { ms: 0 } {
   expect (run_until(3000).next_difficulty - 60_000).abs() <= 100
 }

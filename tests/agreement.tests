@@ -54,12 +54,15 @@ fn rejection(edit tracker: Tracker, event: Event, now: Int) -> Rejected? {
   none
 }
 
-test "they agree on any rules and any times" (rules: Rules, offers: List<Offer>) {
+test "the package and the model agree on any rules and any times" (
+  rules: Rules,
+  offers: List<Offer>,
+) {
   expect_agreement(rules, offers)
   expect_agreement(rules, offers.sorted_by(offer => offer.time))  // More of these are accepted.
 }
 
-test "they agree at the ends of every range" {
+test "the package and the model agree at the ends of every range" {
   most = Int.max_value()
   rules = Rules {
     start: each(Int.min_value(), 0, most),
@@ -74,7 +77,7 @@ test "they agree at the ends of every range" {
   expect_agreement(rules, times.map(time => Offer { time }))
 }
 
-test "they agree on what's in the future, at the ends of every range" {
+test "the package and the model agree on what's in the future, at the ends of every range" {
   most = Int.max_value()
   rules = Rules {
     start: 0,
@@ -89,7 +92,7 @@ test "they agree on what's in the future, at the ends of every range" {
   expect_agreement(rules, times.map(time => Offer { time, now }))
 }
 
-test "they agree on a max_ahead beyond the limit, at the ends of every range" {
+test "the package and the model agree on a max_ahead beyond the limit, at the ends of every range" {
   most = Int.max_value()
   (method, interval, max_ahead) = each<(Method, Int, Int)>(
     (:window(1 << 31), each(1, 3), 1 << 27),
@@ -103,7 +106,7 @@ test "they agree on a max_ahead beyond the limit, at the ends of every range" {
   expect_agreement(rules, times.map(time => Offer { time, now }))
 }
 
-test "they agree on long histories with clocks that disagree" {
+test "the package and the model agree on long histories with clocks that disagree" {
   var rng = random.new(each(1, 2, 3))
   rules = Rules {
     start: 0,
@@ -117,7 +120,7 @@ test "they agree on long histories with clocks that disagree" {
   expect_agreement(rules, List.filled_by(300, i => Offer { time: 55 * i + rng.below(600) - 300 }))
 }
 
-test "they agree on easing at the ends of every range" {
+test "the package and the model agree on easing at the ends of every range" {
   most = Int.max_value()
   rules = Rules {
     start: each(Int.min_value(), 0),
@@ -133,7 +136,7 @@ test "they agree on easing at the ends of every range" {
   expect_agreement(rules, times.map(time => Offer { time }))
 }
 
-test "they agree on long histories with overdue and backdated events" {
+test "the package and the model agree on long histories with overdue and backdated events" {
   var rng = random.new(1)
   rules = Rules {
     start: 0,

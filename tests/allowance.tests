@@ -40,7 +40,7 @@ test "under a window, a max_ahead of over six intervals counts as six" {
   expect Rules { ..large_window, max_ahead }.allowance() == allowance
 }
 
-test "under a schedule, it counts as at most a half-life, or two intervals if that's more" {
+test "under a schedule, max_ahead counts as at most a half-life, or two intervals if that's more" {
   (method, max_ahead, allowance) = each(
     (by_schedule.method, 1799, 1799),
     (by_schedule.method, each(1800, 7200, 86_400, most), 1800),
@@ -61,7 +61,7 @@ test "a history with a date beyond the limit verifies once the clock is within t
   expect retarget.verify(large_window, history, now: 6900).next_difficulty == 30_000
 }
 
-test "left out, the allowance is two intervals, or a tenth of the window if that's less" {
+test "with no max_ahead, the allowance is two intervals, or a tenth of the window if that's less" {
   expect each(by_window, by_schedule).allowance() == 120
   expect Rules { ..by_window, method: :window(10) }.allowance() == 60
   expect Rules { ..by_window, method: :window(1), interval: 9 }.allowance() == 0
@@ -75,7 +75,7 @@ test "an allowance may reach beyond the last time that there is" {
   expect retarget.verify(widest, [last], now: each(0, most)).count == 1
 }
 
-test "two intervals count in full, even if they don't fit in an Int" {
+test "an allowance of two intervals counts in full, even if it doesn't fit in an Int" {
   expect retarget.verify(
     Rules { ..by_schedule, interval: most },
     [Event { time: most, difficulty: 1000 }],

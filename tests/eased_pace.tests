@@ -33,11 +33,11 @@ fn pace_under(chosen: Rules) -> Int {
   lottery.run(20_000, tries: 1000) / (20 * 60)
 }
 
-test "honest events keep the pace to within 2%" {
+test "with easing, honest events keep the pace to within 2%" {
   expect 980 <= pace_under(Rules { ..rules, method: each(:window(60), :schedule(1800)) }) < 1020
 }
 
-test "a window runs about 2% fast with the shortest after, or 5% with a huge ratio too" {
+test "an eased window runs about 2% fast with the shortest after, or 5% with a huge ratio too" {
   shortest = Rules { ..rules, easing: Easing { after: 180 } }
   steep = Rules { ..shortest, limits: Limits { max_step: Ratio { numerator: 1000 } } }
   expect 975 <= pace_under(shortest) <= 985
@@ -45,7 +45,7 @@ test "a window runs about 2% fast with the shortest after, or 5% with a huge rat
   expect 998 <= pace_under(Rules { ..steep, method: :schedule(1800) }) < 1002
 }
 
-test "when effort falls to a thousandth, the next event takes under 35 intervals" {
+test "with easing, an event takes under 35 intervals when effort falls to a thousandth" {
   method = each(Method.window(60), :schedule(1800))
   var next = 0, nine_more = 0
   for seed in 0..200 {
@@ -58,7 +58,7 @@ test "when effort falls to a thousandth, the next event takes under 35 intervals
   expect next < 200 * 35 * 60 and nine_more < 200 * 70 * 60
 }
 
-test "with an after of ten intervals, that event takes nearly 60" {
+test "with an after of ten intervals, an event takes nearly 60 when effort falls to a thousandth" {
   var next = 0
   for seed in 0..200 {
     var lottery = Lottery.new(Rules { ..rules, easing: Easing { after: 600 } }, seed)
@@ -108,12 +108,12 @@ test "a party that dates every event outruns a window by less as after grows, an
   expect not can_keep_up(Rules { ..chosen, method: :schedule(30 * interval) }, long, quick, percent)
 }
 
-test "one step in each wait gains that party nearly as much" {
+test "with a max_steps of 1, a party that dates every event still cuts a window's waits by 10%" {
   chosen = Rules { ..waiting(4), easing: Easing { after: 4 * interval, max_steps: 1 } }
   expect can_keep_up(chosen, long: 4, quick: 4, percent: 90)
 }
 
-test "such rounds gain nothing once after is 20 intervals" {
+test "saving up long waits gains a party that dates every event nothing once after is 20 intervals" {
   (long, quick) = each((20, 20), (20, 30), (60, 62))
   expect not can_keep_up(waiting(20), long, quick, percent: 99)
 }

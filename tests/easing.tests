@@ -36,20 +36,20 @@ test "with no easing, or before the first eased event, the difficulty never drop
   expect tracker.difficulty_at(time) == 1000 and tracker.next_drop(time) is none
 }
 
-test "each step keeps to the ratio, and they stop at the lowest difficulty" {
+test "easing's steps keep to the ratio, and stop at the lowest difficulty" {
   limits = Limits { max_step: Ratio { numerator: 5, denominator: 4 }, lowest: 600 }
   tracker = Tracker.new(Rules { ..rules, limits })
   expect [240, 480, 720].map(time => tracker.difficulty_at(time)) == [800, 640, 600]
   expect tracker.next_drop(720) is none
 }
 
-test "the steps stop at max_steps" {
+test "easing's steps stop at max_steps" {
   tracker = Tracker.new(Rules { ..rules, easing: Easing { ..easing, max_steps: 2 } })
   expect tracker.difficulty_at(10_000) == 250
   expect tracker.next_drop(479) == 480 and tracker.next_drop(480) is none
 }
 
-test "each of 64 steps is rounded by itself" {
+test "each of easing's 64 steps is rounded by itself" {
   limits = Limits { max_step: Ratio { numerator: 1001, denominator: 1000 }, lowest: 1000 }
   expect Tracker.new(Rules { ..rules, initial: 1_000_000, limits }).difficulty_at(most) == 938_059
 }

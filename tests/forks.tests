@@ -31,7 +31,7 @@ test "under a window, 49 backdated events have more work than a week of honest o
   expect tracker_on_pace(by_window, 10_180).total_work == 610_800_000
 }
 
-test "under a schedule, they have under a fiftieth of that" {
+test "under a schedule, a fork of 49 backdated events has under a fiftieth of a week's honest work" {
   var fork = tracker_on_pace(by_schedule, 100)
   fork.add_all(backdated_events(by_schedule, 49), now: forked_at)
   expect fork.total_work == 11_396_517
@@ -80,6 +80,6 @@ test "a backdating minority often beats a window, and seldom a schedule with a l
   expect minorities.map(tries => wins(method, tries, runs: 2000, backdates: true)) == expected
 }
 
-test "with honest dates, even the largest of them never wins" {
+test "with honest dates, a fork with 45% of all effort never beats the honest week" {
   expect wins(each(:window(60), :schedule(1800)), minorities[3], runs: 100, backdates: false) == 0
 }

@@ -64,7 +64,7 @@ test "no time has passed in a summary of no events" {
   expect resume_in_each_form(damaged) fails :inconsistent
 }
 
-test "events on pace can't have changed the difficulty" {
+test "a summary of events on pace has to have the initial difficulty" {
   chosen = Rules {
     ..hard,
     method: each(:window(2), :window(60), :schedule(3600)),
@@ -104,7 +104,7 @@ test "a schedule's count and latest time have to fit its difficulty" {
   expect resume_in_each_form(damaged) fails :inconsistent
 }
 
-test "a summary that has every date has to be just what they lead to" {
+test "a summary that has every date has to be just what those dates lead to" {
   summary = tracker_on_pace(hard, 5).summary()
   damaged = each(
     Summary { ..summary, recent_times: [60, 120, 180, 100, 300] },  // 100 is before the median.
@@ -170,7 +170,7 @@ test "a window that has every event has to have exactly the eased difficulties" 
 }
 
 // Five steps from 600,000 reach 18,750. The window took 120, which leaves 180 for all before it.
-test "a window can't be further below the initial difficulty than its count and its times allow" {
+test "an eased window can't be further below the initial difficulty than its count and times allow" {
   small = Rules { ..eased_window, initial: 600_000, method: :window(2), median_span: 3 }
   difficulty = each(1, 18_749)
   damaged = Summary {
@@ -210,7 +210,7 @@ test "under a schedule, recent dates that earned no step have to have raised a l
 
 // ---- The total ----
 
-test "each event whose difficulty a summary lacks counts as at least the lowest" {
+test "a total has to count each event whose difficulty the summary lacks as at least the lowest" {
   (rules, least) = each(
     (by_window, 60_040),
     (by_schedule, 100),
@@ -224,7 +224,7 @@ test "each event whose difficulty a summary lacks counts as at least the lowest"
   expect resume_forged(Summary { ..summary, total_work: impossible }) fails :inconsistent
 }
 
-test "and as at most the highest" {
+test "a total has to count each event whose difficulty the summary lacks as at most the highest" {
   (rules, most) = each((by_window, 140_000), (by_schedule, 200_000))
   summary = tracker_on_pace(Rules { ..rules, limits: Limits { highest: 2000 } }, 100).summary()
   expect resume_forged(Summary { ..summary, total_work: most }).total_work == most

@@ -25,7 +25,7 @@ test "an old summary resumes, and the next one has a checksum" {
   expect tracker.summary().checksum is not none
 }
 
-test "a summary with neither counts as old" {
+test "a summary with neither a total nor a checksum counts as old" {
   made = tracker_on_pace(by_schedule, 100).summary()
   summary = read_back(Summary { ..made, total_work: none, checksum: none })
   tracker = Tracker.resume(by_schedule, summary)
@@ -80,7 +80,7 @@ test "an old summary that has every date gets its total" {
   expect Tracker.resume(eased_schedule, try from_hex(every_date_bytes)).total_work == 2398
 }
 
-test "a longer one resumes with no total, is written the same, and never gains one" {
+test "an old summary that lacks some dates has no total, is written the same, and never gains one" {
   var tracker = Tracker.resume(
     eased_schedule,
     try each(from_hex(longer_bytes), json.try_decode<Summary>(longer_json)),

@@ -41,7 +41,7 @@ test "one event dated ahead doesn't stall a window" {
   expect waits(rules, 300, Lie { index: 100, ahead: 360 }).all(wait => 51 <= wait <= 61)
 }
 
-test "nor does it stall a large window that has no events yet" {
+test "one event dated ahead doesn't stall a large window that has no events yet" {
   expect waits(large_window, 3000, Lie { index: 0, ahead: each(7200, 361) }) fails Rejected {
     index: 0,
     reason: :in_future(420),
@@ -50,7 +50,7 @@ test "nor does it stall a large window that has no events yet" {
   expect waits(large_window, 3000, Lie { index: 0, ahead: 360 }).max() == 232
 }
 
-test "nor a large window that's full, after a week's outage" {
+test "one event dated ahead doesn't stall a large window that's full, after a week's outage" {
   outage = Outage { index: 2400, length: 7 * day }
   expect waits(large_window, 5000, Lie { index: 2400, ahead: 7200 }, outage) fails Rejected {
     index: 2400,

@@ -104,7 +104,7 @@ test "a schedule settles after an outage, if its steps can double the difficulty
 
 // The difficulty lags behind what's wanted, and overshoots each way. See "Keeping the pace" in
 // README.md.
-test "with a much tighter ratio, a schedule goes on swinging between rushes and droughts" {
+test "with a ratio of 1001 to 1000, a schedule goes on swinging after an outage" {
   paces = paces_after_outage(Ratio { numerator: 1001, denominator: 1000 })
   expect paces.any(pace => pace < 250) and paces.any(pace => pace > 2500)
 }

@@ -33,7 +33,7 @@ test "verifying finds a date that a wrong clock let in, though resuming doesn't"
   }
 }
 
-test "a refusal says why" {
+test "a summary's refusal says why" {
   expect "{retarget.BadSummary.other_rules}" == "the summary was made under other rules"
   expect "{retarget.BadSummary.damaged}" == "the summary doesn't match its checksum"
   expect "{retarget.BadSummary.inconsistent}" == "the summary's parts contradict each other"

@@ -42,14 +42,14 @@ test "numbers out of range are refused as a summary and its rules are read" {
   expect json.try_decode<Summary>(saved.replace(good, bad)) is none
 }
 
-test "rules that allow less than nothing, or over a tenth of their window, are refused" {
+test "a max_ahead that's negative, or over a tenth of the window, is refused" {
   saved = json.encode(Rules { ..by_window, max_ahead: 360 })
   changed = saved.replace(`"max_ahead":360`, `"max_ahead":` + each("-1", "361", "7200"))
   expect json.try_decode<Rules>(saved) is not none
   expect json.try_decode<Rules>(changed) is none
 }
 
-test "a large window's rules are still saved as they're given, and refused beyond a tenth of it" {
+test "a large window's max_ahead is saved as it's given, and refused beyond a tenth of the window" {
   saved = json.encode(large_window)
   expect json.decode<Rules>(saved).max_ahead == 7200
   expect json.try_decode<Rules>(saved.replace("7200", "7201")) is none
@@ -61,30 +61,30 @@ fn read_easing(base: Rules, fields: Str) -> Easing? {
   (try json.try_decode<Rules>(saved + `,"easing":{` + fields + "}}")).easing
 }
 
-test "left out, max_steps is 64 and from is 0" {
+test "if easing leaves them out, max_steps is 64 and from is 0" {
   expect read_easing(by_window, `"after":240`) == Easing { after: 240, max_steps: 64, from: 0 }
 }
 
-test "max_steps is from 1 to 64, and from can't be negative" {
+test "easing's max_steps is from 1 to 64, and its from can't be negative" {
   good = each(`"max_steps":1`, `"max_steps":64`, `"from":0`)
   bad = each(`"max_steps":0`, `"max_steps":65`, `"from":-1`)
   expect read_easing(by_window, `"after":240,` + good) is not none
   expect read_easing(by_window, `"after":240,` + bad) is none
 }
 
-test "after has to be at least three intervals, and at least max_ahead" {
+test "easing's after has to be at least three intervals, and at least max_ahead" {
   (base, least) = each((by_window, 180), (Rules { ..by_window, max_ahead: 360 }, 360))
   chosen = Rules { ..base, method: each(:window(60), :schedule(1800)) }
   expect read_easing(chosen, `"after":` + "{least}") == Easing { after: least }
   expect read_easing(chosen, `"after":` + "{each(least - 1, 0, -1)}") is none
 }
 
-test "no after is long enough if three intervals don't fit in an Int" {
+test "easing's after can't be long enough if three intervals don't fit in an Int" {
   expect read_easing(Rules { ..by_window, interval: most / 3 }, `"after":` + "{most}") is not none
   expect read_easing(Rules { ..by_window, interval: most / 3 + 1 }, `"after":` + "{most}") is none
 }
 
-test "easing's after still has to be at least max_ahead, and not just the limit" {
+test "easing's after has to be at least max_ahead, even if that's over the allowance's limit" {
   base = each(large_window, Rules { ..by_schedule, max_ahead: 7200 })
   saved = json.encode(Rules { ..base, easing: Easing { after: 7200 } })
   expect json.try_decode<Rules>(saved) is not none

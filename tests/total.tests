@@ -15,7 +15,7 @@ test "the total begins at 0, and each event adds its difficulty" {
   expect retarget.verify(by_window, history, now).total_work == 2500
 }
 
-test "a rejected event adds nothing, and a batch counts up to its wrong one" {
+test "a rejected event adds nothing to the total, and a batch counts up to its wrong one" {
   var tracker = tracker_on_pace(by_window, 3)
   expect tracker.total_work == 3000
   expect tracker.add(Event { time: 240, difficulty: 999 }, now) fails Rejected { index: 3, .. }
@@ -26,7 +26,7 @@ test "a rejected event adds nothing, and a batch counts up to its wrong one" {
   expect tracker.total_work == 5000
 }
 
-test "a backdated event counts in full" {
+test "a backdated event counts in full toward the total" {
   var tracker = tracker_on_pace(by_window, 3)
   tracker.add(Event { time: 130, difficulty: 1000 }, now)
   expect tracker.total_work == 4000
@@ -40,7 +40,7 @@ test "each fork has its own total, and a longer one that was eased has less" {
   expect honest.total_work == 5000 and eased.total_work == 3352 and trunk.total_work == 3000
 }
 
-test "events that a summary no longer holds still count once it's resumed" {
+test "events that a summary no longer holds still count toward the total once it's resumed" {
   tracker = tracker_on_pace(each(by_window, by_schedule), 100)
   expect tracker.total_work == 100_000
 
