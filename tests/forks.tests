@@ -2,7 +2,7 @@
 // That makes its events ever harder, so that a few lucky wins make most of its total.
 import random
 import retarget { Event, Method, Rules, Tracker }
-import ./helpers { history_on_pace, tracker_on_pace }
+import ./helpers { backdated_events, history_on_pace, tracker_on_pace }
 
 const by_window = Rules { start: 0, interval: 60, initial: 60_000, method: :window(60) }
 const by_schedule = Rules { ..by_window, method: :schedule(1800) }
@@ -10,19 +10,8 @@ const forked_at = 6000
 const week = 604_800
 const honest_tries = 1000
 
-fn backdated_events(rules: Rules, count: Size) -> List<Event> {
-  var fork = tracker_on_pace(rules, 100), events = List<Event>()
-  for _ in 0..count {
-    event = fork.next_event(Int.min_value())
-    fork.add(event, now: forked_at)
-    events.push(event)
-  }
-
-  events
-}
-
 test "under a window, 49 backdated events have more work than a week of honest ones" {
-  events = backdated_events(by_window, 49)
+  events = backdated_events(tracker_on_pace(by_window, 100), 49, now: forked_at)
   expect events.first() == Event { time: 5701, difficulty: 60_000 }
   expect events.last() == Event { time: 5714, difficulty: 271_389_434 }
 
@@ -33,7 +22,8 @@ test "under a window, 49 backdated events have more work than a week of honest o
 
 test "under a schedule, a fork of 49 backdated events has under a fiftieth of a week's honest work" {
   var fork = tracker_on_pace(by_schedule, 100)
-  fork.add_all(backdated_events(by_schedule, 49), now: forked_at)
+  events = backdated_events(fork, 49, now: forked_at)
+  fork.add_all(events, now: forked_at)
   expect fork.total_work == 11_396_517
 }
 

@@ -50,6 +50,18 @@ pub fn tracker_after(rules: Rules, times: [Int]) -> Tracker {
   tracker
 }
 
+// Returns the events that follow if each is dated as early as is allowed.
+pub fn backdated_events(trunk: Tracker, count: Size, now: Int) -> List<Event> {
+  var fork = copy trunk, made = List<Event>()
+  for _ in 0..count {
+    event = fork.next_event(Int.min_value())
+    fork.add(event, now)
+    made.push(event)
+  }
+
+  made
+}
+
 // Its last event waited long enough for two steps down.
 pub fn overdue_summary() -> Summary {
   history = history_on_pace(eased_window, 100) + [Event { time: 6520, difficulty: 250 }]

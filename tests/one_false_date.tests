@@ -1,8 +1,8 @@
 // What one event that's dated ahead does to the pace, at a steady effort and with no luck.
 import retarget { Limits, Ratio, Rejected, Rules, Tracker }
+import ./helpers { large_window }
 
 const rules = Rules { start: 0, interval: 60, initial: 60_000, method: :window(60), max_ahead: 360 }
-const large_window = Rules { ..rules, method: :window(1200), max_ahead: 7200 }
 const by_schedule = Rules { ..rules, method: :schedule(1800), max_ahead: 86_400 }
 const day = 86_400
 
