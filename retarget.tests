@@ -1,4 +1,4 @@
-import ./tests/helpers { history_on_pace, tracker_after }
+import ./tests/helpers { events, history_on_pace, tracker_after, tracker_on_pace }
 
 const by_window = Rules {
   start: 0,
@@ -66,6 +66,17 @@ test "an event at or before the recent median is rejected" {
   expect tracker.count == 6
 }
 
+test "with an even median_span, an event has to follow the later of the two times in the middle" {
+  var tracker = tracker_on_pace(Rules { ..helpers.by_window, median_span: 4 }, 5)
+  expect tracker.add(Event { time: 240, difficulty: 1000 }, now: 300) fails Rejected {
+    index: 5,
+    reason: :too_early(240),
+  }
+
+  tracker.add(Event { time: 241, difficulty: 1000 }, now: 300)
+  expect tracker.next_difficulty == 1400 and tracker.total_work == 6000
+}
+
 test "an event with any other difficulty is rejected, even if it's in the future too" {
   var tracker = Tracker.new(by_window)
   expect tracker.add(
@@ -93,6 +104,12 @@ test "going back in time and forward again doesn't count that time twice" {
   rules = each(by_window, by_schedule)
   expect tracker_after(rules, [60, 120, 180, 121, 240]).next_difficulty
     == tracker_after(rules, [60, 120, 180, 180, 240]).next_difficulty
+}
+
+test "under a schedule, dates before the start take no time" {
+  var tracker = Tracker.new(helpers.by_schedule)
+  tracker.add_all(events([(-500, 1000), (-499, 1023), (180, 1047)]), now: 180)
+  expect tracker.next_difficulty == 1000 and tracker.total_work == 3070
 }
 
 // The time that's taken from one event goes to the next, which a window weighs more.

@@ -1,5 +1,5 @@
 // How far ahead of the caller's clock an event may be dated.
-import retarget { Event, Rejected, Rules, Tracker }
+import retarget { Easing, Event, Rejected, Rules, Tracker }
 import ./helpers { by_schedule, by_window, large_window }
 
 const most = Int.max_value()
@@ -59,6 +59,19 @@ test "a history with a date beyond the limit verifies once the clock is within t
   }
 
   expect retarget.verify(large_window, history, now: 6900).next_difficulty == 30_000
+}
+
+test "an event that's dated ahead to earn a step is held to the limit, and not to max_ahead" {
+  var tracker = Tracker.new(Rules { ..large_window, initial: 1000, easing: Easing { after: 7200 } })
+  eased = Event { time: 7200, difficulty: 500 }
+  expect tracker.add(Event { ..eased, difficulty: 1000 }, now: 6839) fails Rejected {
+    index: 0,
+    reason: :wrong_difficulty(500),
+  }
+
+  expect tracker.add(eased, now: 6839) fails Rejected { index: 0, reason: :in_future(7199) }
+  tracker.add(eased, now: 6840)
+  expect tracker.next_difficulty == 250 and tracker.total_work == 500
 }
 
 test "with no max_ahead, the allowance is two intervals, or a tenth of the window if that's less" {

@@ -1,6 +1,7 @@
 // Runs lotteries with random waits, honest and not, and measures the pace by the true time.
 import random
 import retarget { Event, Limits, Method, Ratio, Rules, Tracker }
+import ./helpers { backdated_events, tracker_on_pace }
 
 const interval = 60_000
 const allowed_drift = 5 * interval
@@ -114,6 +115,18 @@ test "a third of the events lying as far as they can barely moves the pace" {
   lie = each(allowed_drift, -1000 * interval)
   pace = world.run(20_000, (number, now) => if number % 3 == 0 { now + lie } else { now })
   expect 998 <= pace <= 1030
+}
+
+// At the same effort, the first of these is a wait of three and a half hours.
+test "ten backdated events in a row stall a window of 10, and a larger one far less" {
+  (size, next) = each((10, 12_542_176), (30, 177_264), (60, 91_434))
+  rules = Rules { start: 0, interval: 60, initial: 60_000, method: :window(size) }
+  var tracker = tracker_on_pace(rules, 100)
+  events = backdated_events(tracker, 10, now: 6000)
+  expect events.first()?.time == 5701 and events.last()?.time == 5707
+
+  tracker.add_all(events, now: 6000)
+  expect tracker.next_difficulty == next
 }
 
 // Returns the pace while one event in every `period` is dated as far ahead as is believed.

@@ -2,7 +2,8 @@
 // damage.tests and inconsistent.tests.
 import retarget { Event, Rejected, Summary, Tracker }
 import ./helpers {
-  eased_window, overdue_summary, read_back, resume_in_each_form, small_window, tracker_on_pace,
+  by_schedule, eased_window, overdue_summary, read_back, resume_in_each_form, small_window,
+  tracker_after, tracker_on_pace,
 }
 
 fn saved() -> Summary { tracker_on_pace(small_window, 4).summary() }
@@ -31,6 +32,17 @@ test "verifying finds a date that a wrong clock let in, though resuming doesn't"
     index: 1,
     reason: :in_future(252),
   }
+}
+
+test "after resuming with the clock set back, an honest event is held until the clock catches up" {
+  var tracker = Tracker.resume(by_schedule, tracker_after(by_schedule, [5000]).summary())
+  event = tracker.next_event(now: 100)
+  expect event == Event { time: 5001, difficulty: 500 }
+  expect tracker.add(event, now: 100) fails Rejected { index: 1, reason: :in_future(220) }
+  expect tracker.add(event, now: 4880) fails Rejected { index: 1, reason: :in_future(5000) }
+
+  tracker.add(event, now: 4881)
+  expect tracker.next_difficulty == 250 and tracker.total_work == 1500
 }
 
 test "a summary's refusal says why" {

@@ -11,6 +11,16 @@ test "bad rules are refused as they're read from JSON" {
   expect json.try_decode<Rules>(saved.replace(`"interval":60`, `"interval":0`)) is none
 }
 
+test "json.decode ignores a misspelled field in rules, and json.decode_strict refuses it" {
+  misspelled = `{"start":0,"interval":60,"initial":1000,"method":{"window":60},"maxAhead":0}`
+  expect json.decode<Rules>(misspelled).allowance() == 120
+  expect json.decode_strict<Rules>(misspelled) fails json.Error { .. }
+
+  spelled = misspelled.replace("maxAhead", "max_ahead")
+  expect json.decode<Rules>(spelled).allowance() == 0
+  expect json.decode_strict<Rules>(spelled).allowance() == 0
+}
+
 // This is written as rules are, but can hold bad ones.
 data Unchecked is Bytes { start: Int, interval: Int, initial: Int, method: Method, max_ahead: Int }
 
@@ -53,6 +63,13 @@ test "a large window's max_ahead is saved as it's given, and refused beyond a te
   saved = json.encode(large_window)
   expect json.decode<Rules>(saved).max_ahead == 7200
   expect json.try_decode<Rules>(saved.replace("7200", "7201")) is none
+}
+
+test "the ceiling that refuses a max_ahead and the one that caps it meet at a window of 60" {
+  (size, largest, allowance) = each((59, 354, 354), (60, 360, 360), (61, 366, 360))
+  saved = json.encode(Rules { ..by_window, method: :window(size), max_ahead: largest })
+  expect json.decode<Rules>(saved).allowance() == allowance
+  expect json.try_decode<Rules>(saved.replace("{largest}", "{largest + 1}")) is none
 }
 
 // Reads rules that have these fields for their easing.
