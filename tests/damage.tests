@@ -1,9 +1,9 @@
 // A summary that has been damaged since it was saved must not resume.
 import bytes
 import json
-import retarget { Easing, Event, Rules, Summary, Tracker }
+import retarget { Easing, Event, Limits, Rules, Summary, Tracker }
 import ./helpers {
-  by_schedule, by_window, read_back, resume_forged, tracker_on_pace, with_checksum,
+  by_schedule, by_window, read_back, resume_forged, tracker_after, tracker_on_pace, with_checksum,
 }
 
 fn resume_json(rules: Rules, saved: Str) -> Tracker {
@@ -86,6 +86,15 @@ test "two histories' summaries under a schedule can differ in nothing but their 
 test "a summary still resumes once a JSON tool has sorted and indented it" {
   saved = json.encode(tracker_on_pace(by_schedule, 100).summary())
   expect resume_json(by_schedule, json.pretty(try json.sort_keys(saved))).count == 100
+}
+
+// Such a tool writes the nearest double in place of the date, whatever `highest` is.
+test "a summary in Unix nanoseconds is damaged by a JSON tool that keeps numbers as doubles" {
+  rules = Rules { ..by_schedule, limits: Limits { highest: 1 << 53 } }
+  time = 1_767_225_660_000_000_001
+  saved = json.encode(tracker_after(rules, [time]).summary())
+  expect resume_json(rules, saved).count == 1
+  expect resume_json(rules, saved.replace("{time}", "{try F64(time).to_int()}")) fails :damaged
 }
 
 // A caller may take the rules from the summary itself, so it's tried under those.

@@ -11,14 +11,18 @@ fn Lottery.new(chosen: Rules, seed: Int) -> Lottery {
   Lottery { tracker: Tracker.new(chosen), rng: random.new(seed) }
 }
 
+fn Lottery.any_wins(edit self, tries: Int, dated: Int) -> Bool {
+  all_lose = (1.0 - 1.0 / F64(@tracker.difficulty_at(dated))).powi(tries)
+  @rng.float() >= all_lose
+}
+
 // Returns how long the events took, with so many tries in each unit of time.
 fn Lottery.run(edit self, events: Int, tries: Int) -> Int {
   began = @now
   for _ in 0..events {
     loop {
       @now += 1
-      all_lose = (1.0 - 1.0 / F64(@tracker.difficulty_at(@now))).powi(tries)
-      if @rng.float() >= all_lose { break }
+      if @any_wins(tries, dated: @now) { break }
     }
 
     @tracker.add(@tracker.next_event(@now), @now)
@@ -67,6 +71,34 @@ test "with an after of ten intervals, an event takes nearly 60 when effort falls
   }
 
   expect 55 <= next / (200 * 60) < 60
+}
+
+// Returns the share of 50,000 events, in thousandths, that a party wins with a tenth of the tries.
+// It dates its tries as far ahead as is allowed whenever that makes them easier.
+fn share_by_dating_ahead(chosen: Rules) -> Int {
+  var lottery = Lottery.new(chosen, seed: 1), won = 0
+  while lottery.tracker.count < 50_000 {
+    lottery.now += 1
+    now = lottery.now
+    ahead = now + Int(chosen.allowance())
+    is_easier = lottery.tracker.difficulty_at(ahead) < lottery.tracker.difficulty_at(now)
+    dated = if is_easier { ahead } else { now }
+    if lottery.any_wins(900, dated: now) {
+      lottery.tracker.add(lottery.tracker.next_event(now), now)
+    } else if lottery.any_wins(100, dated) {
+      lottery.tracker.add(lottery.tracker.next_event(dated), now)
+      won += 1
+    }
+  }
+
+  won / 50
+}
+
+test "with easing, a tenth of the tries wins about 11% by dating ahead, or 17% at a ratio of 16" {
+  (numerator, share) = each((2, 110), (16, 170))
+  limits = Limits { max_step: Ratio { numerator } }
+  chosen = Rules { ..rules, limits, method: each(:window(60), :schedule(1800)) }
+  expect (share_by_dating_ahead(chosen) - share).abs() <= 10
 }
 
 const interval = 60_000
