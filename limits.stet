@@ -37,20 +37,20 @@ pub fn Limits.may_step(self, from: Difficulty, to: Difficulty) -> Bool {
   i128(max(from, to)) * @max_step.denominator <= i128(min(from, to)) * @max_step.numerator
 }
 
-// Whether one step either way, and then `drops` whole steps down, can end at `to`.
-internal spec fn Limits.leads_to(self, from: Int, drops: Int, to: Int) -> Bool {
-  if drops <= 0 { return @max_step.allows(from, to) }
+// Whether one step either way, and then `steps` whole steps down, can end at `to`.
+internal spec fn Limits.leads_to(self, from: Int, steps: Int, to: Int) -> Bool {
+  if steps <= 0 { return @max_step.allows(from, to) }
   @lowest <= from <= @highest
-    and @lowered(@step(from, 0), drops) <= to <= @lowered(@step(from, Int.max_value()), drops)
+    and @lowered(@step(from, 0), steps) <= to <= @lowered(@step(from, Int.max_value()), steps)
 }
 
-internal fn Limits.may_lead_to(self, from: Difficulty, drops: Int, to: Difficulty) -> Bool {
+internal fn Limits.may_lead_to(self, from: Difficulty, steps: Int, to: Difficulty) -> Bool {
   require @contains(from)
 
-  claim result == @leads_to(from, drops, to)
+  claim result == @leads_to(from, steps, to)
 
-  if drops <= 0 { return @may_step(from, to) }
-  @step_down(@step(from, 0), drops) <= to <= @step_down(@step(from, Int.max_value()), drops)
+  if steps <= 0 { return @may_step(from, to) }
+  @step_down(@step(from, 0), steps) <= to <= @step_down(@step(from, Int.max_value()), steps)
 }
 
 // Returns the difficulty nearest to `wanted` that may follow `previous`.
@@ -127,25 +127,25 @@ pub proof fn steps_keep_order(
 }
 
 // Steps down end no lower if they start higher, or if there are fewer of them.
-pub proof fn drops_keep_order(limits: Limits, low: Int, high: Int, more: Int, fewer: Int) {
+pub proof fn steps_down_keep_order(limits: Limits, low: Int, high: Int, more: Int, fewer: Int) {
   require limits.lowest <= low <= high <= limits.highest, 0 <= fewer <= more
   decreases more
 
   claim limits.lowered(low, more) <= limits.lowered(high, fewer)
 
   if more > fewer {
-    drops_keep_order(limits, low, high, more - 1, fewer)
+    steps_down_keep_order(limits, low, high, more - 1, fewer)
   } else if more > 0 {
-    drops_keep_order(limits, low, high, more - 1, fewer - 1)
+    steps_down_keep_order(limits, low, high, more - 1, fewer - 1)
   }
 }
 
-internal proof fn any_step_leads_on(limits: Limits, from: Difficulty, wanted: Int, drops: Int) {
-  require limits.contains(from), 0 <= wanted <= Int.max_value(), drops >= 0
+internal proof fn any_step_leads_on(limits: Limits, from: Difficulty, wanted: Int, steps: Int) {
+  require limits.contains(from), 0 <= wanted <= Int.max_value(), steps >= 0
 
-  claim limits.leads_to(from, drops, limits.lowered(limits.step(from, wanted), drops))
+  claim limits.leads_to(from, steps, limits.lowered(limits.step(from, wanted), steps))
 
   to = limits.step(from, wanted)
-  drops_keep_order(limits, limits.step(from, 0), to, drops, drops)
-  drops_keep_order(limits, to, limits.step(from, Int.max_value()), drops, drops)
+  steps_down_keep_order(limits, limits.step(from, 0), to, steps, steps)
+  steps_down_keep_order(limits, to, limits.step(from, Int.max_value()), steps, steps)
 }

@@ -85,8 +85,6 @@ pub spec fn difficulty_after(rules: Rules, history: [Event]) -> Int {
 
 pub spec fn work_of(history: [Event]) -> Int { history.sum(event => event.difficulty) }
 
-spec fn work_in(samples: [Sample]) -> Int { samples.sum(sample => Int(sample.difficulty)) }
-
 // The events at these times, each with the difficulty that it should have.
 pub spec fn history_dated(rules: Rules, times: [Int]) -> [Event] {
   claim result.map(event => event.time) == times

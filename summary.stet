@@ -155,11 +155,11 @@ pub fn Tracker.resume(rules: Rules, summary: Summary) -> Tracker fails BadSummar
 
   if not summary.rules.is_same_as(rules) { fail :other_rules }
   if summary.is_damaged() { fail :damaged }
-  if not summary.contents().is_consistent() { fail :inconsistent }
+  if not summary.contents().check_holds_together() { fail :inconsistent }
 
-  total_work = summary.total_work else summary.contents().recount_work()
+  total_work = summary.total_work else summary.contents().find_only_total()
   proof if summary.total_work is none and total_work is some(total) {
-    recount_agrees(summary.contents(), total)
+    only_total_agrees(summary.contents(), total)
   }
 
   Tracker {
@@ -171,36 +171,4 @@ pub fn Tracker.resume(rules: Rules, summary: Summary) -> Tracker fails BadSummar
     recent_times: summary.recent_times,
     window: Window.of(summary.samples),
   }
-}
-
-spec fn Summary.only_total(self) -> Int {
-  if @count == @samples.size {
-    work_in(@samples)
-  } else {
-    work_of(history_dated(@rules, @recent_times))
-  }
-}
-
-// Works the total out, if the summary has every event's difficulty or every date.
-fn Summary.recount_work(self) -> i128? {
-  proved require @holds_together()
-
-  claim if @has_every_event() { result == @only_total() } else { result is none }
-
-  if @count == @samples.size { return @held_work() }
-  if @count > @rules.median_span { return none }
-  (try @replay()).total_work
-}
-
-fn Summary.held_work(self) -> i128 {
-  claim result == work_in(@samples) and 0 <= result <= @samples.size << 63
-
-  var total: i128 = 0
-  for at, sample in @samples {
-    invariant total == work_in(@samples[..at]) and 0 <= total <= at << 63
-
-    total += sample.difficulty
-  }
-
-  total
 }

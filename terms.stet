@@ -106,7 +106,7 @@ internal proof fn easing_keeps_order(
 
   more = easing.steps_earned(rules.easing, index, longer)
   fewer = easing.steps_earned(rules.easing, index, shorter)
-  limits.drops_keep_order(rules.limits, low, high, more, fewer)
+  limits.steps_down_keep_order(rules.limits, low, high, more, fewer)
 }
 
 // A `max_ahead` that's left out, or over the limit, is the same as the allowance that it stands

@@ -73,7 +73,7 @@ internal proof fn earlier_dates_are_no_easier(
     valid_without_last(rules, honest, now)
     valid_is_in_range(rules, backdated[..last], now)
     earlier_dates_are_no_easier(rules, backdated[..last], honest[..last], now)
-    limits.drops_keep_order(
+    limits.steps_down_keep_order(
       rules.limits,
       difficulty_after(rules, honest[..last]),
       difficulty_after(rules, backdated[..last]),

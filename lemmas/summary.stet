@@ -25,8 +25,8 @@ proof fn window_stays(before: Summary, event: Event, after: Summary) {
   if before.samples.last() is some(last) {
     rules = before.rules
     wanted = window.estimate(before.samples, rules.interval)
-    drops = easing.steps_earned(rules.easing, before.count, max(event.time - before.latest_time, 0))
-    limits.any_step_leads_on(rules.limits, last.difficulty, wanted, drops)
+    steps = easing.steps_earned(rules.easing, before.count, max(event.time - before.latest_time, 0))
+    limits.any_step_leads_on(rules.limits, last.difficulty, wanted, steps)
   }
 }
 

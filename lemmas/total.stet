@@ -21,10 +21,10 @@ proof fn total_fits(summary: Summary) {
 
   claim if summary.total_work is some(total) { 0 <= total < 1 << 126 }
 
-  held_work_fits(summary.samples)
+  work_in_fits(summary.samples)
 }
 
-proof fn held_work_fits(samples: [Sample]) {
+proof fn work_in_fits(samples: [Sample]) {
   claim 0 <= work_in(samples) <= samples.size * Int.max_value()
 }
 
@@ -65,7 +65,7 @@ proof fn reach_ignores_total(summary: Summary, other: Summary, events: Int) {
 }
 
 // A summary that has every event holds together with the total that's worked out for it.
-proof fn recount_agrees(summary: Summary, total: i128) {
+proof fn only_total_agrees(summary: Summary, total: i128) {
   require summary.holds_together(), summary.has_every_event(), total == summary.only_total()
 
   claim Summary { ..summary, total_work: total }.holds_together()

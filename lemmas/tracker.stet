@@ -143,5 +143,5 @@ internal proof fn one_step_ahead(tracker: Tracker, now: Int, time: Int) {
   difficulty = tracker.next_difficulty
   by_clock = easing.steps_earned(rules.easing, tracker.count, max(now - tracker.latest_time, 0))
   by_date = easing.steps_earned(rules.easing, tracker.count, max(time - tracker.latest_time, 0))
-  limits.drops_keep_order(rules.limits, difficulty, difficulty, by_clock + 1, by_date)
+  limits.steps_down_keep_order(rules.limits, difficulty, difficulty, by_clock + 1, by_date)
 }
