@@ -19,24 +19,6 @@ internal fn Method.samples_kept(self) -> Int {
 
 pub type Allowance = Int where it >= 0
 
-// After an event that's dated ahead, honest ones seem to take no time. If they could fill much of a
-// window, the difficulty would soar and the events would stall.
-fn Method.tolerates(self, allowance: Allowance, interval: Positive) -> Bool {
-  if self is :window(size) { allowance <= tenth_of_window(size, interval) } else { true }
-}
-
-fn tenth_of_window(size: WindowSize, interval: Positive) -> i128 { i128(size) * interval / 10 }
-
-// The most that `max_ahead` counts as. One date that's further ahead could stall even a large
-// window, or make a schedule give its events away. Rules that ask for more are still good, since
-// saved summaries hold them.
-fn Method.most_ahead(self, interval: Positive) -> i128 {
-  match self {
-    :window(_) => 6 * i128(interval)
-    :schedule(half_life) => max(half_life, 2 * i128(interval))
-  }
-}
-
 // Times can be in any one unit, such as seconds or a game's ticks.
 pub data Rules is Json, Bytes {
   start: Int,           // When the wait for the first event began.
@@ -49,7 +31,8 @@ pub data Rules is Json, Bytes {
   easing: Easing? = none,
 }
   where limits.contains(initial), "initial must be within the limits",
-    method.tolerates(max_ahead else 0, interval), "max_ahead can't be over a tenth of the window",
+    (max_ahead else 0) <= method.refuses_above(interval),
+    "max_ahead can't be over a tenth of the window",
     waits_at_least(easing, 3 * i128(interval)), "easing's after must be at least three intervals",
     waits_at_least(easing, max_ahead else 0), "easing's after must be at least max_ahead"
 
@@ -73,9 +56,27 @@ pub fn Rules.allowance(self) -> i128 {
   claim if @method is :window(size) { 10 * result <= size * @interval }
   claim if @easing is some(easing) { result <= easing.after }
 
-  if @max_ahead is some(given) { return min(given, @method.most_ahead(@interval)) }
-  usual = 2 * i128(@interval)
-  if @method is :window(size) { min(usual, tenth_of_window(size, @interval)) } else { usual }
+  if @max_ahead is some(given) { return min(given, @method.caps_at(@interval)) }
+  min(2 * i128(@interval), @method.refuses_above(@interval))
+}
+
+// Rules with a larger `max_ahead` can't be built or read. That keeps the allowance a small part of
+// a small window. A schedule refuses none.
+fn Method.refuses_above(self, interval: Positive) -> i128 {
+  match self {
+    :window(size) => i128(size) * interval / 10
+    :schedule(_) => i128.max_value()
+  }
+}
+
+// A larger `max_ahead` counts as this, but its rules are good, since saved summaries hold such
+// rules. Honest events seem to take no time after one that's dated ahead, so this limits how far
+// one date can stall a window of any size, or make a schedule give its events away.
+fn Method.caps_at(self, interval: Positive) -> i128 {
+  match self {
+    :window(_) => 6 * i128(interval)
+    :schedule(half_life) => max(half_life, 2 * i128(interval))
+  }
 }
 
 // Returns what `difficulty` comes down to while the event at `index` waits.
