@@ -1,3 +1,4 @@
+import retarget { Easing }
 import system { FakeLog, FakeStdout }
 
 test "the demo keeps the pace, agrees with a newcomer and a summary, and holds finds in a rush" {
@@ -17,4 +18,12 @@ test "the demo keeps the pace, agrees with a newcomer and a summary, and holds f
     With one find backdated by a day: event 700 must be dated after 397397, the recent median
     On a schedule, after a month's closure: 465 of 4003 finds were held
     """
+}
+
+// Without easing, the player would wait about 30 years. Thirty steps take the difficulty to 1.
+test "under rules with easing, the demo's odds improve while a find is overdue" {
+  eased = Rules { ..rules, initial: 1 << 30, easing: Easing { after: 2400 } }
+  var world = World { tracker: Tracker.new(eased) }, rng = random.new(1)
+  world.wait_for_find(edit rng, players: 1)
+  expect world.now <= 30 * 2400
 }
