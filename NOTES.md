@@ -8,6 +8,7 @@
 5. Verifying a history names its first wrong entry, and never refuses a history that has none.
 6. Events keep the target pace however many people take part, and the difficulty never gets stuck. The exceptions are a caller's own wrong clock, and these rules, which are allowed so long as README.md warns of each: a small window, a tight ratio, a large ratio under a window, a low `highest`, a half-life of under an interval, and easing.
 7. False timestamps buy little. Backdating an event never lowers the next difficulty, no stretch of time is counted twice or earns two steps of easing, and no accepted event is more than one step easier than the checker's clock calls for. README.md has to warn of what they do buy:
+   - A minority that backdates can stall a small window.
    - With easing, backdating can earn the following event a step, a party that dates most events can quicken a window, and one that dates ahead wins more than its share.
    - Under a window or a short half-life, a minority that backdates its own fork can beat honest work by luck. That warning goes beside the advice on forks, and tells a ledger to choose the schedule.
 8. `resume` never refuses a summary that a tracker made under the same rules, even one from before there were checksums, easing or totals.
@@ -22,6 +23,8 @@
 - The median of an even number of times is the later of the two in the middle.
 - The first event has no predecessors, so no time is too early for it. A time before `start` counts as `start`.
 - Until a history fills the median's span or the window, they use the events that there are.
+- Any `median_span` from 1 up is allowed, and each event costs time in proportion to it.
+- An event that's dated before the latest so far has a wait of 0. It counts in full toward the total.
 - Two intervals count in full as an allowance, even if that's more than `max_ahead` could hold.
 - An event with several faults is rejected for the first of: a full history, too early, the wrong difficulty, in the future.
 
@@ -31,11 +34,17 @@
 - If the window's events took no time at all, the difficulty rises as far as the limits allow.
 - A wanted difficulty is rounded to the nearest, with halves going up. The ratio's bounds are rounded toward the previous difficulty.
 - The schedule's exponent is rounded down to 1/65,536 of a half-life, and its power of 2 is the cubic of aserti3-2d. Changing any rounding would make existing histories invalid.
-- The first event that's eased counts its whole wait, from the latest time before it.
+- The first event that's eased counts its whole wait, from the latest time before it. A window counts an eased event at its eased difficulty, with all the time that it took.
 
 ### Summaries
 - Rules that leave `max_ahead` out, or give one beyond the limit, are the same to `resume` as rules that give the number that it stands for. `==` compares them as they were given, and the resumed tracker has the rules as its summary wrote them.
 - Any difference in easing makes other rules, even a `from` that the history has already passed, or hasn't reached.
-- A summary that has neither a checksum nor a total is treated as an old one, even if its rules give an allowance or easing.
-- A total is checked by no more than the range in README.md, even where the ratio or `initial` would rule out more. So in a long summary, only the checksum may catch a wrong total, or a difficulty that's too low because of waits that the summary no longer holds.
-- checksum.stet and `Summary.numbers` define the checksum, and neither rules with no easing nor a missing total add anything to it. Changing either would make saved summaries `damaged`.
+- A summary that has neither a checksum nor a total is treated as an old one, even if its rules give an allowance or easing. Rules from before there was an allowance count as leaving it out, and those from before there was easing have none.
+- A summary is `inconsistent` unless all of these hold:
+  - Its lists have the sizes that its count and rules give, its difficulties are in range, and neither `start` nor any recent date is after its latest time.
+  - Under a window, each difficulty that it holds is within the ratio of the one before, and then down by just the steps that its own wait earned. The next difficulty is exactly what the window calls for. So is every earlier one, until an event leaves the window.
+  - Under a window, the time that each event took fits its date, and together they fit in the time since `start`.
+  - The next difficulty is no lower or higher than its steps could have taken it from `initial`. After more than 64 events, only the last 64 steps count, and they may begin anywhere in the range. Under a schedule the steps have to follow it, as far as the summary's dates show. With easing, an event whose wait the summary no longer holds may have waited as long as its times leave room for.
+  - If it has no more than `median_span` events, and so still has every date, it's exactly the summary of a valid history.
+  - Its total, if it has one, is possible. If it holds every event's difficulty or every date, only one is. Otherwise each event whose difficulty it lacks counts as anything from `lowest` to `highest`, even where the ratio or `initial` would rule out more.
+- checksum.stet and `Summary.numbers` define the checksum. It doesn't depend on spacing or the order of fields, and neither rules with no easing nor a missing total add anything to it. Changing either would make saved summaries `damaged`.

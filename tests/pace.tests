@@ -103,8 +103,7 @@ test "a schedule settles after an outage, if its steps can double the difficulty
   expect paces.all(pace => 950 <= pace <= 1050)
 }
 
-// The difficulty lags behind what's wanted, and overshoots each way. See "Keeping the pace" in
-// README.md.
+// The difficulty lags behind what's wanted, and overshoots. See "The schedule" in README.md.
 test "with a ratio of 1001 to 1000, a schedule goes on swinging after an outage" {
   paces = paces_after_outage(Ratio { numerator: 1001, denominator: 1000 })
   expect paces.any(pace => pace < 250) and paces.any(pace => pace > 2500)
@@ -172,7 +171,7 @@ fn slow_then_burst(number: Int, _now: Int) -> Int {
   (number / 2000 * 1000 + min(number % 2000, 1000) + 1) * interval * 11 / 10
 }
 
-// A window with a ratio this tight does forget it. See "Keeping the pace" in README.md.
+// A window with a ratio this tight does forget it. See "The window" in README.md.
 test "a schedule remembers a burst, however tight the ratio" {
   tight = Limits { max_step: Ratio { numerator: 1001, denominator: 1000 }, lowest: 1000 }
   var world = World.new(by_schedule, tight)
@@ -210,7 +209,7 @@ fn after_claiming(gaps: [Int], method: Method, max_step: Ratio, count: Int = 300
   tracker.next_difficulty
 }
 
-// The ratio cuts short the answer to a very quick event. See "Keeping the pace" in README.md.
+// The ratio cuts short the answer to a very quick event. See "The window" in README.md.
 test "a party that dates every event can outrun a window of 1, but not one of 60 or a schedule" {
   (gaps, max_step) = each(
     ([1, 85, 85][..], Ratio { numerator: 2 }),
@@ -244,7 +243,7 @@ fn World.after_wrong_clock(method: Method) -> World {
   world
 }
 
-// The latest time never goes back. See "Keeping the pace" in README.md.
+// The latest time never goes back. See "The allowance" in README.md.
 test "after one date that's a year ahead, a window's next 100 events take most of that year" {
   var world = World.after_wrong_clock(by_window)
   _ = world.run(100, honest)
